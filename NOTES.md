@@ -1,0 +1,61 @@
+# Notes
+
+## Open questions about the spec
+
+1. **Does "everyone secretly insures a different one" mean that no two players share a rack?** We
+   take it that it does. But refusing a rack because it's taken would give away a secret. So at the
+   start the racks are shuffled and dealt, face down, as *offers*. No rack is offered to two
+   players, and each insures one of their own offers. The price is that you can't pick any rack on
+   the floor, and that you know nobody else has the racks that you were offered.
+2. **May the forklift's rack be insured?** We say no. It always falls, so whoever was offered it
+   would have a sure thing. It can be stacked and turned like any other.
+3. **Who picks the forklift's rack?** The host does, while setting out the floor. Everyone sees it
+   before they insure.
+4. **Does the host play?** Yes. They move first, since they chose the floor and the last move is the
+   strongest.
+
+## Rules that must always hold
+
+Who may see and do what:
+
+- A visitor can read how to play, and sign in or join. They see no game.
+- Anyone who is signed in can host a game. With a game's invitation they can see its name and who
+  is in it, and take a seat until it starts.
+- Only a game's players can see it or act in it. Staff and admins look after accounts, and have no
+  more rights in a game than anyone else.
+- Only the host sets out the racks, picks the forklift's rack, adds robots, removes players, and
+  starts or deletes the game.
+
+Insurance:
+
+- Nobody finds out what I've insured, or what I was offered, before the crash. Not even the host.
+- Once I've insured a rack, nobody can change that. Not even me.
+- I insure one of the racks that I was offered, and no two players insure the same rack.
+- Nobody moves until everyone has insured.
+
+Play:
+
+- Once a game has started, nobody changes its players, where its racks stand or which one the
+  forklift bumps, and nobody deletes it. Racks start empty.
+- Nobody moves out of turn, or for me, unless a robot has my seat.
+- A turn adds one crate of my color to a rack, or turns one rack to lean another way.
+- A move is never changed or taken back.
+- Everyone gets exactly ten turns, and then the forklift comes.
+- Nobody gives my seat to a robot unless the game has waited for me longer than its time limit.
+
+The crash:
+
+- The forklift's rack falls first. A falling rack topples every rack within as many squares as it
+  has crates, in the direction that it leans. Nothing else falls, and no rack falls twice.
+- I score a point for each of my crates that's still standing, and a point for every crate, of any
+  color, on my insured rack if it fell.
+
+## Other rules
+
+- The floor is 6 squares by 6, and holds up to 20 racks. A rack leans north, east, south or west.
+- A game has 2 to 6 players, who move in the order that they sat down.
+- A game can't start without enough racks to offer each player two, besides the forklift's. Each
+  player gets as many offers as go round evenly.
+- A rack holds any number of crates. An empty one can be toppled, and topples nothing.
+- Nothing shields a rack: a fall reaches over other racks, standing or fallen, as far as the wall.
+- Players who tie for the highest score share the win.
