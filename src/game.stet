@@ -1,10 +1,9 @@
 // A game as it's saved. It holds nothing that has to be hidden from its players.
+import ../share/racks { max_players }
 
 // A form shows the message that follows a `where`.
 pub type GameName = Text
   where not it.is_blank() and it.char_count() <= 60, "Enter a name of up to 60 characters."
-
-pub const max_players = 6
 
 pub data Player { id: Text, name: Text }
 

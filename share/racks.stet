@@ -1,0 +1,22 @@
+// The racks, and the crates on them.
+import ./grid { Direction, Square }
+
+pub const max_players = 6
+
+// A player's place in the order of play, which also gives them their color.
+pub type Seat = Int where 0 <= it < max_players
+
+// `crates` has each crate's owner, from the bottom up.
+pub data Rack { square: Square, lean: Direction, crates: List<Seat> = [] }
+
+// Whether this rack, as it falls, would topple one that stands on `square`.
+pub fn Rack.reaches(self, square: Square) -> Bool {
+  @square.steps_to(square, @lean) is some(steps) and steps <= @crates.size
+}
+
+// How many squares its fall covers, which is fewer than it has crates if the wall is in the way.
+pub fn Rack.reach(self) -> Int { min(@crates.size, @square.room(@lean)) }
+
+pub fn rack_on(racks: [Rack], square: Square) -> Rack? {
+  racks.first_where(rack => rack.square == square)
+}
