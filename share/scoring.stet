@@ -1,0 +1,27 @@
+// What each player scores when the racks come down.
+import ./collapse { Fall, has_fallen }
+import ./grid { Square }
+import ./racks { Rack, Seat }
+
+pub data Score { standing: Int, payout: Int }
+
+pub fn Score.total(self) -> Int { @standing + @payout }
+
+// `insured` is none for someone whose rack isn't known, which leaves out their payout.
+pub fn score(racks: [Rack], falls: [Fall], seat: Seat, insured: Square?) -> Score {
+  var standing = 0, payout = 0
+  for rack in racks {
+    if not has_fallen(falls, rack.square) {
+      standing += rack.crates.count(owner => owner == seat)
+    } else if rack.square == insured {
+      payout += rack.crates.size
+    }
+  }
+
+  Score { standing, payout }
+}
+
+// The winner's place is 1. Players who tie share a place, and the next one is skipped.
+pub fn place(scores: [Score], own: Score) -> Int {
+  1 + scores.count(other => other.total() > own.total())
+}
