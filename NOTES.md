@@ -59,3 +59,5 @@ The crash:
 - A rack holds any number of crates. An empty one can be toppled, and topples nothing.
 - Nothing shields a rack: a fall reaches over other racks, standing or fallen, as far as the wall.
 - Players who tie for the highest score share the win.
+- Any player can pass on the invitation. Removing a person changes its code, so the old one stops working.
+- Nobody can be in more than 30 unfinished games.

@@ -4,6 +4,7 @@ import server/two_worlds
 import ./account { joined, signed_in }
 import ./main { play }
 import ./people { invited }
+import ./seats { Party, gather }
 
 // This fails if a user can see or change what's another's, or use what's only for staff. It finds
 // each export by itself, so keep it when you replace the example. If the app is meant to share
@@ -13,6 +14,8 @@ test "each route keeps users apart" with scenarios {
   access_test.run(play, set_up_users, [
     :shared("/_calls/account/join"),
     :shared("/_calls/reset/*"),
+    :shared_input("/_calls/seats/invitation", "code"),  // An invitation is for whoever has it.
+    :shared_input("/_calls/seats/join", "code"),
   ])
 }
 
@@ -41,15 +44,26 @@ const only_for_admins = """
 // This is called for each of two users, on one server. If the test can't make an export work, it
 // prints a line to add here, and a release waits for that.
 fn set_up_users(name: Str) -> Customer {
-  (user, signed_out, admin) = (joined(name), joined("old-{name}"), signed_in("admin"))
+  (signed_out, admin) = (joined("old-{name}"), signed_in("admin"))
+  party = gather([name, "friend-{name}"])
+  leave_and_be_removed(party)
   expect signed_out.post("/_calls/sign_out", "").status() == 204
   ((clerk, _), (leaver, leaver_id)) =
     (invited("clerk-{name}", :staff), invited("left-{name}", :staff))
   Customer {
-    people: [user],
+    people: party.players,
     staff: [copy admin, copy clerk],  // They may see every user's data.
     staff_only: ["/_calls/people/*"],
     refused: [(signed_out, "/_calls/account/my_name"), (clerk, only_for_admins)],
     leavers: [(leaver, admin.new_call(Server.people.set_disabled(leaver_id, true)))],
   }
+}
+
+// The test can't find these requests by itself. The friend ends up in the game again.
+fn leave_and_be_removed(party: Party) {
+  (host, friend) = (party.players[0], party.players[1])
+  friend.send(Server.seats.leave(party.id))
+  _ = friend.send(Server.seats.join(party.shown(0).code))
+  host.send(Server.seats.remove(party.id, party.shown(0).players[1].id))
+  _ = friend.send(Server.seats.join(party.shown(0).code))
 }

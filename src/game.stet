@@ -1,5 +1,5 @@
 // A game as it's saved. It holds nothing that has to be hidden from its players.
-import ../share/racks { max_players }
+import ../share/racks { Seat, max_players }
 
 // A form shows the message that follows a `where`.
 pub type GameName = Text
@@ -7,7 +7,15 @@ pub type GameName = Text
 
 pub data Player { id: Text, name: Text }
 
-// The players are in the order that they move, and a player's place in that order is their seat.
-pub data Game { name: GameName, players: List<Player> } where 1 <= players.size <= max_players
+// The players are in the order that they move, and the first is the host. Whoever knows `code` is
+// invited.
+pub data Game { name: GameName, code: Text, players: List<Player> }
+  where 1 <= players.size <= max_players
 
 pub fn Game.host(self) -> read Player { @players[0] }
+
+pub fn Game.seat_of(self, player_id: Str) -> Seat? {
+  Seat(try @players.find_where(player => player.id == player_id))
+}
+
+pub fn Game.is_full(self) -> Bool { @players.size == max_players }

@@ -1,21 +1,33 @@
-// Hosting a game, and the list of one's games.
-import server/backend { Tx, User }
+// What a player is shown of their games.
+import server/backend { User }
+import ../share/racks { Seat }
 import ./access
-import ./account
-import ./game { Game, GameName, Player }
 import ./state { State }
 
 pub data ListedGame { key id: Text, name: Text, players: List<Text> }
 
 export query list(user: User, db: State) -> List<ListedGame> {
-  access.open_games(db, user).map(((id, game)) => {
+  access.open_games(db, user.id).map(((id, game)) => {
     ListedGame { id, name: game.name, players: game.players.map(player => player.name) }
   })
 }
 
-export mutation create(user: User, edit db: State, edit tx: Tx, name: GameName) -> Text {
-  id = tx.new_id()
-  host = Player { id: tx.user_id, name: account.name_of(db, user.id) }
-  db.games.insert(id, Game { name, players: [host] })
-  id
+pub data ShownPlayer { key id: Text, seat: Seat, name: Text }
+
+pub data ShownGame {
+  key id: Text,
+  name: Text,
+  code: Text,
+  players: List<ShownPlayer>,
+  my_seat: Seat,
+}
+
+export query show(user: User, db: State, id: Text) -> ShownGame {
+  (game, my_seat) = access.seated(db, user.id, id)
+  players = List.filled_by(game.players.size, seat => {
+    player = game.players[seat]
+    ShownPlayer { id: player.id, seat, name: player.name }
+  })
+
+  ShownGame { id, name: game.name, code: game.code, players, my_seat }
 }

@@ -10,10 +10,14 @@ import ./roles { Role }
 pub type UserName = Text
   where not it.is_blank() and it.char_count() <= 100, "Enter a name of up to 100 characters."
 
-pub data GameIndexes { open: store.Index<Text> }  // by player
+pub data GameIndexes {
+  code: store.Index<Text>,
+  open: store.Index<Text>,  // by player
+}
 
 pub GameIndexes is store.Indexes<Text, Game> {
   fn add_keys(edit self, _id: Text, game: Game) {
+    @code.add_unique(game.code)
     for player in game.players { @open.add(player.id) }
   }
 }

@@ -18,7 +18,7 @@ test "only staff can set someone else's name" {
 }
 
 test "nobody is made a host by someone else" {
-  anns = Game { name: "Friday", players: [Player { id: "ann", name: "Ann" }] }
+  anns = Game { name: "Friday", code: "A", players: [Player { id: "ann", name: "Ann" }] }
   expect is_allowed("ann", current => current.games.put("1", anns))
   expect not is_allowed("bo", current => current.games.put("1", anns))
 }

@@ -1,5 +1,6 @@
 // The first screen has a player's games, and a form to host another.
 import ../../src/games
+import ../../src/seats
 import ./layout { Field, Shell }
 
 view HomeScreen() at "/" in Shell {
@@ -13,7 +14,7 @@ view HomeScreen() at "/" in Shell {
         <li><div><strong>{game.name}</strong><small>{game.players.join(", ")}</small></div></li>
       }
     </ul>
-    <form class="card" on.submit={_ = await Server.games.create(form)}>
+    <form class="card" on.submit={_ = await Server.seats.host(form)}>
       <Field label="Name of the game" name="name" required autocomplete="off"/>
       <button class="primary">"Host a game"</button>
     </form>

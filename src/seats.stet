@@ -1,0 +1,78 @@
+// Who is in a game: hosting one, joining by invitation, and leaving before it starts.
+import calls
+import server/backend { Tx, User }
+import ./access
+import ./account
+import ./codes
+import ./game { Game, GameName, Player }
+import ./state { State }
+
+// This keeps the list of one's games short enough to read, and to send.
+const max_open_games = 30
+
+// Returns the new game's id.
+export mutation host(edit db: State, edit tx: Tx, name: GameName) -> Text {
+  id = tx.new_id()
+  players: List<Player> = [new_player(db, tx.user_id)]
+  db.games.insert(id, Game { name, code: codes.from_secret(tx.new_id()), players })
+  id
+}
+
+fn new_player(db: State, user_id: Str) -> Player {
+  if db.games.count_by(it => it.open, user_id) >= max_open_games {
+    fail calls.invalid("You're in {max_open_games} games already. Finish or leave one first.")
+  }
+
+  Player { id: user_id, name: account.name_of(db, user_id) }
+}
+
+// `game_id` is only given to someone who has a seat.
+pub data Invitation { name: Text, players: List<Text>, is_full: Bool, game_id: Text? }
+
+export query invitation(user: User, db: State, code: Text) -> Invitation {
+  (id, game) = access.invited_to(db, code)
+  Invitation {
+    name: game.name,
+    players: game.players.map(player => player.name),
+    is_full: game.is_full(),
+    game_id: if game.seat_of(user.id) is not none { id } else { none },
+  }
+}
+
+// Returns the game's id. Someone who has a seat already just keeps it.
+export mutation join(edit db: State, edit tx: Tx, code: Text) -> Text {
+  var (id, game) = access.invited_to(db, code)
+  if game.seat_of(tx.user_id) is not none { return id }
+  if game.is_full() { fail calls.invalid("Every seat in that game is taken.") }
+  game.players.push(new_player(db, tx.user_id))
+  db.games.put(id, game)
+  id
+}
+
+export mutation leave(edit db: State, edit tx: Tx, id: Text) {
+  var (game, seat) = access.seated(db, tx.user_id, id)
+  if seat == 0 {
+    fail calls.invalid("The host can't leave, but can delete the game.")
+  }
+
+  _ = game.players.remove(seat)
+  db.games.put(id, game)
+}
+
+// The code changes too, or they could walk straight back in.
+export mutation remove(edit db: State, edit tx: Tx, id: Text, player_id: Text) {
+  var game = access.to_set_up(db, tx.user_id, id)
+  seat = game.seat_of(player_id) else fail calls.invalid("They've already left.")
+  if seat == 0 {
+    fail calls.invalid("The host can't leave, but can delete the game.")
+  }
+
+  _ = game.players.remove(seat)
+  game.code = codes.from_secret(tx.new_id())
+  db.games.put(id, game)
+}
+
+export mutation delete_game(edit db: State, edit tx: Tx, id: Text) {
+  _ = access.to_set_up(db, tx.user_id, id)
+  db.games.remove(id)
+}

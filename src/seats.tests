@@ -1,0 +1,102 @@
+import tasks
+import server/scenarios { TestClient, anonymous }
+import ./account { joined }
+import ./games
+import ./main { play }
+
+with scenarios
+
+// A game, and a client for each of its players, in the order of their seats.
+pub data Party { id: Text, players: List<TestClient> }
+
+// The first of these people hosts a game, and the rest join it.
+pub fn gather(names: [Str]) -> Party {
+  players = names.map(name => joined(name))
+  party = Party { id: players[0].send(Server.seats.host("Friday")), players }
+  for friend in party.players[1..] { _ = friend.send(Server.seats.join(party.shown(0).code)) }
+  party
+}
+
+pub fn Party.shown(self, seat: Int) -> games.ShownGame {
+  @players[seat].send(Server.games.show(@id))
+}
+
+fn Party.names(self) -> List<Text> { @shown(0).players.map(player => player.name) }
+
+test "friends sit in the order that they join, and joining twice takes one seat" {
+  play(() => {
+    party = gather(["ann", "bo", "cy"])
+    typed = party.shown(0).code.lower_ascii()
+    expect party.players[1].send(Server.seats.join(typed)) == party.id
+    expect party.names() == ["ann", "bo", "cy"] and party.shown(2).my_seat == 2
+  })
+}
+
+test "a stranger can't see a game, and an invitation shows only who is in it" {
+  play(() => {
+    (party, mal) = (gather(["ann", "bo"]), joined("mal"))
+    expect mal.send(Server.games.show(party.id)) fails e and e.kind is :not_found
+    expect mal.send(Server.games.list()).is_empty()
+    expect mal.send(Server.seats.join("AAAAAAAA")) fails e and e.message.starts_with("No game has")
+
+    asking = Server.seats.invitation(party.shown(0).code)
+    expect anonymous().send(asking) fails e and e.kind is :signed_out
+    expect mal.send(asking)
+      == Invitation { name: "Friday", players: ["ann", "bo"], is_full: false, game_id: none }
+  })
+}
+
+test "four people race for the last two seats, and two get them" {
+  play(() => {
+    simulate(only: [], () => {
+      party = gather(["ann", "bo", "cy", "di"])
+      joining = Server.seats.join(party.shown(0).code)
+      late = ["ed", "flo", "gus", "hal"].map(name => joined(name))
+      replies = tasks.map_index(late.size, i => late[i].post_call(joining))
+      expect replies.count(reply => reply.status() == 200) == 2
+      expect replies.count(reply => reply.contains("Every seat in that game is taken.")) == 2
+      expect party.names().size == 6
+    })
+  })
+}
+
+test "a friend can leave and come back, but the host can't leave" {
+  play(() => {
+    party = gather(["ann", "bo", "cy"])
+    party.players[1].send(Server.seats.leave(party.id))
+    expect party.names() == ["ann", "cy"]
+    _ = party.players[1].send(Server.seats.join(party.shown(0).code))
+    expect party.names() == ["ann", "cy", "bo"]
+    expect party.players[0].send(Server.seats.leave(party.id)) fails e and e.kind is :invalid
+  })
+}
+
+test "someone who is removed can't come back with their old invitation" {
+  play(() => {
+    party = gather(["ann", "bo"])
+    before = party.shown(1)
+    party.players[0].send(Server.seats.remove(party.id, before.players[1].id))
+    expect party.shown(1) fails e and e.kind is :not_found
+    expect party.players[1].send(Server.seats.join(before.code)) fails e and e.kind is :not_found
+  })
+}
+
+test "only the host removes a player or deletes the game" {
+  play(() => {
+    party = gather(["ann", "bo", "cy"])
+    (bo, cys_id) = (party.players[1], party.shown(1).players[2].id)
+    expect bo.send(Server.seats.remove(party.id, cys_id)) fails e and e.kind is :forbidden
+    expect bo.send(Server.seats.delete_game(party.id)) fails e and e.kind is :forbidden
+    party.players[0].send(Server.seats.delete_game(party.id))
+    expect bo.send(Server.games.list()).is_empty()
+  })
+}
+
+test "nobody is in more than 30 unfinished games" {
+  play(() => {
+    (ann, code) = (joined("ann"), gather(["bo"]).shown(0).code)
+    for _ in 0..30 { _ = ann.send(Server.seats.host("Again")) }
+    expect ann.send(Server.seats.host("Again")) fails e and e.message.contains("30 games")
+    expect ann.send(Server.seats.join(code)) fails e and e.message.contains("30 games")
+  })
+}
