@@ -1,4 +1,5 @@
 import tasks
+import test_tabs { BrowserTab }
 import server/scenarios { TestClient, anonymous }
 import ./account { joined }
 import ./games
@@ -20,6 +21,8 @@ pub fn gather(names: [Str]) -> Party {
 pub fn Party.shown(self, seat: Int) -> games.ShownGame {
   @players[seat].send(Server.games.show(@id))
 }
+
+pub fn Party.tab(self, seat: Int) -> BrowserTab { @players[seat].open_tab("/games/{@id}") }
 
 fn Party.names(self) -> List<Text> { @shown(0).players.map(player => player.name) }
 

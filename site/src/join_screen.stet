@@ -1,0 +1,45 @@
+// Where an invitation leads.
+import icons { Icon }
+import router
+import ../../src/seats
+import ./crate { Crate }
+import ./layout { Shell }
+
+view JoinScreen(code: Text) at "/join/{code}" in Shell {
+  live invitation = await Server.seats.invitation(code)
+
+  <title>"You're invited · Mind the Racks"</title>
+  <main class="flow narrow">
+    <section class="card stack">
+      <hgroup>
+        <p class="eyebrow">"You're invited to"</p>
+        <h1>{@invitation.name}</h1>
+      </hgroup>
+      <ul class="players">
+        for seat, name in @invitation.players key seat {
+          <li>
+            <Crate seat={seat}/>
+            <span class="name">{name}</span>
+            if seat == 0 { <span class="badge">"Host"</span> }
+          </li>
+        }
+      </ul>
+      if @invitation.game_id is some(id) {
+        <a class="button primary" href="/games/{id}">"Go to the game"</a>
+      } else if @invitation.is_full {
+        <p class="alert warning">"Every seat in this game is taken."</p>
+      } else {
+        <button
+          class="primary"
+          on.click={
+            id = await Server.seats.join(code)
+            router.replace("/games/{id}")
+          }
+        >
+          <Icon name={icons.hard_hat}/>
+          "Take a seat"
+        </button>
+      }
+    </section>
+  </main>
+}

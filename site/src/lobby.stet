@@ -1,0 +1,86 @@
+// Who is in a game that hasn't started, and how to bring in more.
+import browser { window }
+import icons { Icon }
+import router
+import widgets/dialog
+import widgets/toasts
+import ../../share/racks { max_players }
+import ../../src/games { ShownGame, ShownPlayer }
+import ../../src/seats
+import ./crate { Crate }
+
+pub view Lobby(game: ShownGame) {
+  <section class="card stack" aria-label="Players">
+    <h2>"Players " <small class="muted">"{game.players.size} of {max_players}"</small></h2>
+    <ul class="players" tabindex="-1">
+      for player in game.players { <LobbyRow game={game} player={player}/> }
+    </ul>
+    if game.players.size < max_players { <Invite code={game.code}/> }
+  </section>
+  <LeaveButton game={game}/>
+}
+
+view LobbyRow(game: ShownGame, player: ShownPlayer) {
+  <li>
+    <Crate seat={player.seat}/>
+    <span class="name">{player.name}</span>
+    if player.seat == 0 { <span class="badge">"Host"</span> }
+    if player.seat == game.my_seat {
+      <span class="badge">"You"</span>
+    } else if game.my_seat == 0 {
+      <button
+        class="ghost icon small end"
+        aria-label="Remove {player.name}"
+        on.click={await remove(game.id, player)}
+      >
+        <Icon name={icons.x}/>
+      </button>
+    }
+  </li>
+}
+
+fn remove(game_id: Text, player: ShownPlayer) {
+  detail = "The game gets a new code, so the invitations that you've sent will stop working."
+  if await dialog.confirm("Remove {player.name}?", detail, accept: "Remove") {
+    await Server.seats.remove(game_id, player.id)
+  }
+}
+
+view Invite(code: Text) {
+  fn copy_link() {
+    if await Clipboard.write("{window.location.origin}/join/{code}") {
+      toasts.show("The link is copied. Send it to your friends.", kind: :success)
+    } else {
+      toasts.show("This browser wouldn't copy it. Send them the code instead.", kind: :error)
+    }
+  }
+
+  <div class="invite">
+    <p><small class="muted">"Friends join with this code"</small> <code>{code}</code></p>
+    <button class="small" on.click={await copy_link()}><Icon name={icons.link}/>"Copy link"</button>
+  </div>
+}
+
+view LeaveButton(game: ShownGame) {
+  fn delete_game() {
+    question = "Delete {game.name}?"
+    if await dialog.confirm(question, "It goes for everyone.", "Delete", is_destructive: true) {
+      await Server.seats.delete_game(game.id)
+      router.push("/")
+    }
+  }
+
+  if game.my_seat == 0 {
+    <button class="ghost small" on.click={await delete_game()}>"Delete this game"</button>
+  } else {
+    <button
+      class="ghost small"
+      on.click={
+        await Server.seats.leave(game.id)
+        router.push("/")
+      }
+    >
+      "Leave this game"
+    </button>
+  }
+}

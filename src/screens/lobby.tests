@@ -1,0 +1,54 @@
+import test_tabs { css, open_tab }
+import server/scenarios { becomes_true, wait }
+import ../account { join_by_form, joined }
+import ../main { play }
+import ../seats { gather }
+
+with scenarios, test_tabs
+
+test "a host copies the link, and a newcomer follows it to a seat" {
+  play(() => {
+    ann = joined("ann").open_tab("/")
+    ann.type("Name of the game", "Friday")
+    ann.click("Set out the racks")
+    ann.click("Copy link")
+    code = ann.texts(css("code"))[0]
+    expect (ann.copied() else "").ends_with("/join/{code}")
+
+    bo = open_tab("/join/{code}", browser: "phone")
+    join_by_form(bo, "bo")
+    expect bo.texts(css("h1")) == ["Friday"] and bo.texts(css(".name")) == ["ann"]
+    bo.click("Take a seat")
+    expect bo.address() == ann.address()
+    expect becomes_true(2s, () => ann.texts(css(".name")) == ["ann", "bo"])
+  })
+}
+
+test "a wrong code can be corrected, and a friend who joins can leave" {
+  play(() => {
+    (party, bo) = (gather(["ann"]), joined("bo").open_tab("/"))
+    bo.type("Their code", "nonsense")
+    bo.click("Find the game")
+    expect bo.is_visible("No game has that code. Ask the host for a new invitation.")
+    bo.type("Their code", party.shown(0).code.lower_ascii())
+    bo.click("Find the game")
+    bo.click("Take a seat")
+    expect not bo.is_visible("Remove ann") and not bo.is_visible("Delete this game")
+    bo.click("Leave this game")
+    expect bo.is_visible("You have no games going. Host one, or join a friend's.")
+  })
+}
+
+test "the host removes a friend, who is told, and then deletes the game" {
+  play(() => {
+    party = gather(["ann", "bo"])
+    (ann, bo) = (party.tab(0), party.tab(1))
+    ann.click("Remove bo")
+    ann.click("Remove")
+    expect becomes_true(2s, () => bo.has_text(css("h1"), "You aren't in that game"))
+    wait(1s)
+    ann.click("Delete this game")
+    ann.click("Delete")
+    expect ann.address() == "/" and ann.count(css(".games li")) == 0
+  })
+}
