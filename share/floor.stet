@@ -33,6 +33,6 @@ pub fn Floor.without_rack(self, square: Square) -> Floor {
 }
 
 // It's none if there's no rack on the square.
-pub fn Floor.with_target(self, square: Square) -> Floor? {
+pub fn Floor.with_target(take self, square: Square) -> Floor? {
   if @has_rack(square) { Floor { spots: @spots, target: square } } else { none }
 }

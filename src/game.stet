@@ -1,4 +1,5 @@
 // A game as it's saved. It holds nothing that has to be hidden from its players.
+import ../share/floor { Floor }
 import ../share/racks { Seat, max_players }
 
 // A form shows the message that follows a `where`.
@@ -9,7 +10,7 @@ pub data Player { id: Text, name: Text }
 
 // The players are in the order that they move, and the first is the host. Whoever knows `code` is
 // invited.
-pub data Game { name: GameName, code: Text, players: List<Player> }
+pub data Game { name: GameName, code: Text, players: List<Player>, floor: Floor = Floor {} }
   where 1 <= players.size <= max_players
 
 pub fn Game.host(self) -> read Player { @players[0] }

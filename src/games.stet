@@ -1,5 +1,6 @@
 // What a player is shown of their games.
 import server/backend { User }
+import ../share/floor { Floor }
 import ../share/racks { Seat }
 import ./access
 import ./state { State }
@@ -20,6 +21,7 @@ pub data ShownGame {
   code: Text,
   players: List<ShownPlayer>,
   my_seat: Seat,
+  floor: Floor,
 }
 
 export query show(user: User, db: State, id: Text) -> ShownGame {
@@ -29,5 +31,5 @@ export query show(user: User, db: State, id: Text) -> ShownGame {
     ShownPlayer { id: player.id, seat, name: player.name }
   })
 
-  ShownGame { id, name: game.name, code: game.code, players, my_seat }
+  ShownGame { id, name: game.name, code: game.code, players, my_seat, floor: game.floor }
 }
