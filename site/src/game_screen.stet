@@ -1,14 +1,14 @@
 // One game, at whatever stage it has reached.
 import ../../src/games
 import ./layout { Shell }
-import ./lobby { Lobby }
+import ./setup_stage { SetupStage }
 
 view GameScreen(id: Text) at "/games/{id}" in Shell {
   live game = await Server.games.show(id)
 
   <title>"{@game.name} · Mind the Racks"</title>
-  <main class="flow game">
+  <main class="game">
     <h1>{@game.name}</h1>
-    <Lobby game={@game}/>
+    <SetupStage game={@game}/>
   </main>
 }

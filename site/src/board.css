@@ -1,0 +1,27 @@
+.board { display: grid; grid-template: auto auto / auto minmax(0, 1fr); gap: .125rem .375rem; user-select: none }
+.letters, .numbers { display: grid; place-items: center; color: var(--muted-foreground); font-size: .8rem; font-weight: 700 }
+.letters { grid-column: 2; grid-template-columns: repeat(6, 1fr) }
+
+/* The tags are sized in cqw, so that they keep in step with the picture. */
+.floor { position: relative; container-type: inline-size; border: 5px solid #615b53; border-radius: 8px }
+.squares { position: absolute; inset: 0; display: grid; grid-template: repeat(6, 1fr) / repeat(6, 1fr) }
+.squares button { position: relative; min-width: 0; min-height: 0; height: auto; padding: 0; border-radius: 6px; background: none }
+@media (hover: hover) { .squares button:hover { background: #ffffff2b } }
+.squares button[aria-pressed=true] { box-shadow: inset 0 0 0 .6cqw var(--picked) }
+
+.tag {
+  position: absolute;
+  display: grid;
+  place-items: center;
+  min-width: max(4.4cqw, 17px);
+  height: max(4.4cqw, 17px);
+  border-radius: 99px;
+  box-shadow: 0 1px 3px #0007;
+  color: var(--ink);
+  font-size: max(2.6cqw, 11px);
+  font-weight: 800;
+  line-height: 1;
+}
+.tag :global(svg) { width: max(3.1cqw, 12px); height: max(3.1cqw, 12px) }
+.count { right: 2%; bottom: 2%; background: #fff }
+.forklift { top: -2%; left: -2%; scale: 1.3; background: var(--hazard) }

@@ -1,0 +1,95 @@
+// The warehouse with a button over each square. Tab stops at one of them, and the arrow keys reach
+// the rest.
+import icons { Icon }
+import ../../share/collapse { Fall, has_fallen }
+import ../../share/grid
+import ../../share/grid { Direction, Square }
+import ../../share/racks { Rack, rack_on }
+import ./crate
+import ./warehouse { Warehouse }
+
+// What a board shows.
+pub data Scene { racks: List<Rack>, target: Square?, forecast: List<Fall> = [] }
+
+pub view Board(scene: Scene, selected: Square? = none, on.pick: Square) {
+  var cursor = Square { column: 0, row: 0 }
+
+  <div class="board">
+    <div class="letters" aria-hidden="true">
+      for column in 0..grid.side { <span>{grid.column_name(column)}</span> }
+    </div>
+    <div class="numbers" aria-hidden="true">
+      for row in 1..=grid.side { <span>"{row}"</span> }
+    </div>
+    <div class="floor">
+      <Warehouse
+        racks={scene.racks}
+        target={scene.target}
+        forecast={scene.forecast}
+        selected={selected}
+      />
+      <div
+        class="squares"
+        role="group"
+        aria-label="Warehouse floor"
+        on.keydown={
+          direction = arrow_key(event.key) else return
+          event.prevent_default()
+          if @cursor.next(direction) is some(next) { Window.focus("at-{next.column}-{next.row}") }
+        }
+      >
+        for square in grid.squares() key square {
+          <button
+            id="at-{square.column}-{square.row}"
+            class="plain"
+            tabindex={if square == @cursor { 0 } else { -1 }}
+            aria-label={describe(scene, square)}
+            aria-pressed={square == selected}
+            on.focus={@cursor = square}
+            on.click={on.pick(square)}
+          >
+            <Tags scene={scene} square={square}/>
+          </button>
+        }
+      </div>
+    </div>
+  </div>
+}
+
+table arrow_key(key: Str) -> Direction? {
+  "ArrowUp"    => :north
+  "ArrowRight" => :east
+  "ArrowDown"  => :south
+  "ArrowLeft"  => :west
+  else         => none
+}
+
+// The small labels on a rack's corners.
+view Tags(scene: Scene, square: Square) {
+  if square == scene.target {
+    <span class="tag forklift"><Icon name={icons.forklift}/></span>
+  }
+  if rack_on(scene.racks, square) is some(rack) and not rack.crates.is_empty() {
+    <span class="tag count">"{rack.crates.size}"</span>
+  }
+}
+
+// All that the picture says about a square, for someone who can't see it.
+fn describe(scene: Scene, square: Square) -> Text {
+  rack = rack_on(scene.racks, square) else return "{square.name()}: no rack"
+  var facts: List<Text> = ["{square.name()}: {contents(rack)}", "leans {rack.lean.name}"]
+  if square == scene.target { facts.push("the forklift's") }
+  if has_fallen(scene.forecast, square) { facts.push("would fall") }
+  facts.join(", ")
+}
+
+// Such as "2 red and 1 blue".
+fn contents(rack: Rack) -> Text {
+  if rack.crates.is_empty() { return "empty" }
+  var parts = List<Text>()
+  for seat in Set.of(rack.crates.sorted()) {
+    parts.push("{rack.crates.count(owner => owner == seat)} {crate.color_name(seat)}")
+  }
+
+  parts.join(" and ")
+}
