@@ -5,6 +5,7 @@ import ./account { joined, signed_in }
 import ./main { play }
 import ./people { invited }
 import ./seats { Party, gather }
+import ./insurance
 
 // This fails if a user can see or change what's another's, or use what's only for staff. It finds
 // each export by itself, so keep it when you replace the example. If the app is meant to share
@@ -35,6 +36,28 @@ test "only staff can tell what a member's email address is" with scenarios {
   })
 }
 
+test "not even the host or an admin can tell which rack a player has insured" with scenarios {
+  set_time_limit(5m)
+  two_worlds.run(play, worlds => {
+    party = gather(["ann", "bo", "cy"])
+    party.start()
+    (bo, offered) = (party.players[1], party.shown(1).my_offers)
+    _ = worlds.secretly_either(
+      owner: bo,
+      outsiders: [party.players[0], party.players[2], signed_in("admin"), anonymous()],
+      () => bo.post_call(Server.insurance.insure(party.id, offered[0])),
+      () => bo.post_call(Server.insurance.insure(party.id, offered[1])),
+    )
+
+    // Ann fishes for it by trying to insure Bo's racks herself.
+    for square in offered {
+      _ = party.players[0].post_call(Server.insurance.insure(party.id, square))
+    }
+
+    for seat in [0, 2] { party.insure(seat) }
+  })
+}
+
 // List what a lower role may use after `except`, so that a route that's added later is refused too.
 const only_for_admins = """
   /_calls/people/* except /_calls/people/list /_calls/people/invite /_calls/people/withdraw
@@ -45,11 +68,15 @@ const only_for_admins = """
 // prints a line to add here, and a release waits for that.
 fn set_up_users(name: Str) -> Customer {
   (signed_out, admin) = (joined("old-{name}"), signed_in("admin"))
-  party = gather([name, "friend-{name}"])
-  leave_and_be_removed(party)
   expect signed_out.post("/_calls/sign_out", "").status() == 204
   ((clerk, _), (leaver, leaver_id)) =
     (invited("clerk-{name}", :staff), invited("left-{name}", :staff))
+
+  party = gather([name, "friend-{name}"])
+  leave_and_be_removed(party)
+  started = party.another()
+  started.start()
+  started.insure(0)
   Customer {
     people: party.players,
     staff: [copy admin, copy clerk],  // They may see every user's data.

@@ -6,12 +6,19 @@ import ../share/racks { Seat, max_players }
 pub type GameName = Text
   where not it.is_blank() and it.char_count() <= 60, "Enter a name of up to 60 characters."
 
-pub data Player { id: Text, name: Text }
+pub data Player { id: Text, name: Text, is_insured: Bool = false }
+
+pub type Stage = setting_up | insuring | playing
 
 // The players are in the order that they move, and the first is the host. Whoever knows `code` is
 // invited.
-pub data Game { name: GameName, code: Text, players: List<Player>, floor: Floor = Floor {} }
-  where 1 <= players.size <= max_players
+pub data Game {
+  name: GameName,
+  code: Text,
+  players: List<Player>,
+  floor: Floor = Floor {},
+  is_started: Bool = false,
+} where 1 <= players.size <= max_players
 
 pub fn Game.host(self) -> read Player { @players[0] }
 
@@ -20,3 +27,13 @@ pub fn Game.seat_of(self, player_id: Str) -> Seat? {
 }
 
 pub fn Game.is_full(self) -> Bool { @players.size == max_players }
+
+pub fn Game.stage(self) -> Stage {
+  if not @is_started {
+    :setting_up
+  } else if @players.any(player => not player.is_insured) {
+    :insuring
+  } else {
+    :playing
+  }
+}

@@ -1,8 +1,10 @@
 // What a player is shown of their games.
 import server/backend { User }
 import ../share/floor { Floor }
+import ../share/grid { Square }
 import ../share/racks { Seat }
 import ./access
+import ./game { Stage }
 import ./state { State }
 
 pub data ListedGame { key id: Text, name: Text, players: List<Text> }
@@ -13,7 +15,7 @@ export query list(user: User, db: State) -> List<ListedGame> {
   })
 }
 
-pub data ShownPlayer { key id: Text, seat: Seat, name: Text }
+pub data ShownPlayer { key id: Text, seat: Seat, name: Text, is_insured: Bool }
 
 pub data ShownGame {
   key id: Text,
@@ -22,14 +24,27 @@ pub data ShownGame {
   players: List<ShownPlayer>,
   my_seat: Seat,
   floor: Floor,
+  stage: Stage,
+  my_offers: List<Square>,
+  my_policy: Square?,
 }
 
 export query show(user: User, db: State, id: Text) -> ShownGame {
   (game, my_seat) = access.seated(db, user.id, id)
   players = List.filled_by(game.players.size, seat => {
     player = game.players[seat]
-    ShownPlayer { id: player.id, seat, name: player.name }
+    ShownPlayer { id: player.id, seat, name: player.name, is_insured: player.is_insured }
   })
 
-  ShownGame { id, name: game.name, code: game.code, players, my_seat, floor: game.floor }
+  ShownGame {
+    id,
+    name: game.name,
+    code: game.code,
+    players,
+    my_seat,
+    floor: game.floor,
+    stage: game.stage(),
+    my_offers: access.own_offers(db, user.id, id).sorted_by(square => (square.column, square.row)),
+    my_policy: access.own_policy(db, user.id, id),
+  }
 }

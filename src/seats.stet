@@ -30,7 +30,7 @@ fn new_player(db: State, user_id: Str) -> Player {
 pub data Invitation { name: Text, players: List<Text>, is_full: Bool, game_id: Text? }
 
 export query invitation(user: User, db: State, code: Text) -> Invitation {
-  (id, game) = access.invited_to(db, code)
+  (id, game) = access.invited_to(db, user.id, code)
   Invitation {
     name: game.name,
     players: game.players.map(player => player.name),
@@ -41,7 +41,7 @@ export query invitation(user: User, db: State, code: Text) -> Invitation {
 
 // Returns the game's id. Someone who has a seat already just keeps it.
 export mutation join(edit db: State, edit tx: Tx, code: Text) -> Text {
-  var (id, game) = access.invited_to(db, code)
+  var (id, game) = access.invited_to(db, tx.user_id, code)
   if game.seat_of(tx.user_id) is not none { return id }
   if game.is_full() { fail calls.invalid("Every seat in that game is taken.") }
   game.players.push(new_player(db, tx.user_id))
@@ -51,6 +51,7 @@ export mutation join(edit db: State, edit tx: Tx, code: Text) -> Text {
 
 export mutation leave(edit db: State, edit tx: Tx, id: Text) {
   var (game, seat) = access.seated(db, tx.user_id, id)
+  access.check_not_started(game)
   if seat == 0 {
     fail calls.invalid("The host can't leave, but can delete the game.")
   }

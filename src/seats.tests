@@ -1,9 +1,12 @@
 import tasks
 import test_tabs { BrowserTab }
 import server/scenarios { TestClient, anonymous }
+import ../share/floor_plans { Plan }
 import ./account { joined }
 import ./games
 import ./main { play }
+import ./setup
+import ./insurance
 
 with scenarios
 
@@ -11,8 +14,12 @@ with scenarios
 pub data Party { id: Text, players: List<TestClient> }
 
 // The first of these people hosts a game, and the rest join it.
-pub fn gather(names: [Str]) -> Party {
-  players = names.map(name => joined(name))
+pub fn gather(names: [Str]) -> Party { seat_all(names.map(name => joined(name))) }
+
+// A second game for the same people.
+pub fn Party.another(self) -> Party { seat_all(@players) }
+
+fn seat_all(players: [TestClient]) -> Party {
   party = Party { id: players[0].send(Server.seats.host("Friday")), players }
   for friend in party.players[1..] { _ = friend.send(Server.seats.join(party.shown(0).code)) }
   party
@@ -23,6 +30,16 @@ pub fn Party.shown(self, seat: Int) -> games.ShownGame {
 }
 
 pub fn Party.tab(self, seat: Int) -> BrowserTab { @players[seat].open_tab("/games/{@id}") }
+
+pub fn Party.start(self, plan: Plan = :stockroom) {
+  @players[0].send(Server.setup.use_plan(@id, calls.Seen.of(@shown(0).floor), plan))
+  @players[0].send(Server.insurance.start(@id))
+}
+
+// Has this player insure the first rack that they were offered.
+pub fn Party.insure(self, seat: Int) {
+  @players[seat].send(Server.insurance.insure(@id, @shown(seat).my_offers[0]))
+}
 
 fn Party.names(self) -> List<Text> { @shown(0).players.map(player => player.name) }
 

@@ -1,14 +1,22 @@
 // What the server saves, and the rules that it follows. Rows are held in memory, and each change is
 // synced to a log on disk before the reply is sent.
 import server/members
+import server/private_rows
+import server/private_rows { Private }
 import server/saved_state
 import server/store
+import ../share/grid { Square }
 import ./game { Game }
 import ./roles { Role }
+import ./rules
 
 // A form shows the message that follows each `where`.
 pub type UserName = Text
   where not it.is_blank() and it.char_count() <= 100, "Enter a name of up to 100 characters."
+
+// The racks that a player may insure, and the one that they did.
+pub data Offers { squares: List<Square> }
+pub data Policy { square: Square }
 
 pub data GameIndexes {
   code: store.Index<Text>,
@@ -26,6 +34,11 @@ pub type State {
   // By user id. Show these to others, and not email addresses.
   pub names: store.Table<Text, UserName> = store.Table(),
   pub games: store.Table<Text, Game, store.InMemory, GameIndexes> = store.Table(),  // by id
+
+  // The secrets are by game and player, and are owned by that player. They're kept apart from the
+  // games, so that a query can't send one by accident.
+  pub offers: store.Table<(Text, Text), Private<Offers>> = store.Table(),
+  pub policies: store.Table<(Text, Text), Private<Policy>> = store.Table(),
 }
 
 pub State is store.Tables
@@ -52,7 +65,7 @@ pub State is saved_state.Stored {
   // nothing is saved. To add a rule, copy one of these, and test it in state.tests.
   fn rules(before: State, after: State, edit tx: saved_state.Tx) {
     // A new table won't compile until it's listed here. Give it a rule, or write `name: _`.
-    State { names, games } = after
+    State { names, games, offers, policies } = after
 
     only_own_name = names.all_changes(before.names, (member_id, _, _) => member_id == tx.user_id)
     tx.guard_rule(
@@ -60,7 +73,43 @@ pub State is saved_state.Stored {
       only_own_name or tx.role >= Role.staff.rank(),
     )
 
-    hosts_own = games.all_new_values(before.games, game => game.host().id, id => id == tx.user_id)
-    tx.guard_rule("nobody is made a host by someone else", hosts_own)
+    by_host =
+      games.all_changes(before.games, (_, was, now) => { rules.host_sets_up(was, now, tx.user_id) })
+    tx.guard_rule("only the host sets up, starts or deletes a game", by_host)
+
+    start_is_final =
+      games.all_changes(before.games, (_, was, now) => rules.start_is_final(was, now))
+    tx.guard_rule("a game that has started keeps its players and its floor", start_is_final)
+
+    dealt_at_start = offers.all_changes(before.offers, ((id, _), _, _) => {
+      before.games.get(id)?.is_started == false and games.get(id)?.is_started == true
+    })
+
+    tx.guard_rule("offers are dealt at the start, and never change", dealt_at_start)
+
+    is_locked = policies.all_old_rows(before.policies, _ => false)
+    tx.guard_rule("insurance is never changed or withdrawn", is_locked)
+
+    by_holder = policies.all_changes(before.policies, ((_, player_id), _, policy) => {
+      policy?.owner == player_id and player_id == tx.user_id
+    })
+
+    tx.guard_rule("nobody chooses another's insurance", by_holder)
+
+    was_offered = policies.all_changes(before.policies, (key, _, policy) => {
+      reader = private_rows.read_as(key.1)
+      policy?.read(reader) is some(held)
+        and offers.get(key)?.read(reader)?.squares.has(held.square) == true
+    })
+
+    tx.guard_rule("a player insures a rack that they were offered", was_offered)
+
+    all_differ = policies.all_changes(before.policies, ((id, _), _, _) => {
+      held = policies.all().under(id).values()
+      Set.of(held.map(policy => policy.read(private_rows.read_as(policy.owner))?.square)).size
+        == held.size
+    })
+
+    tx.guard_rule("no two players insure the same rack", all_differ)
   }
 }

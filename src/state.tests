@@ -1,24 +1,91 @@
 // These tests break each rule in `State.rules` on purpose. The mutations never do, so nothing else
-// would notice if a rule were weakened or removed. The same works for a rule that you add.
+// would notice if a rule were weakened or removed.
+import ../share/floor { floor_of }
+import ../share/grid { at }
 import ./game { Player }
 
-// Returns whether the rules let `user_id` make this edit, starting from an empty State.
-fn is_allowed(user_id: Str, role: Int = 0, make_edit: fn(edit State)) -> Bool {
-  before = State {}
+// Ann hosts Bo in the games "new" and "dealt". In the second, Ann has insured B1, and Bo has yet to
+// choose. By mistake, he was offered B1 too.
+fn sample_state() -> State {
+  var sample = State {}
+  sample.games.insert("new", sample_game("new"))
+  sample.games.insert("dealt", Game { ..sample_game("dealt"), is_started: true })
+  offer(edit sample, "dealt", "ann", ["B1", "C1"])
+  offer(edit sample, "dealt", "bo", ["B1", "D1"])
+  insure(edit sample, "ann", "B1")
+  sample
+}
+
+fn sample_game(code: Str) -> Game {
+  players = ["ann", "bo"].map(id => Player { id, name: id })
+  Game { name: "Friday", code, players, floor: floor_of(["A1", "B1", "C1", "D1", "E1"]) }
+}
+
+fn offer(edit current: State, id: Str, player_id: Str, squares: [Str]) {
+  current.offers.put((id, player_id), Private(player_id, Offers {
+    squares: squares.map(name => at(name)),
+  }))
+}
+
+fn insure(edit current: State, player_id: Str, square: Str) {
+  current.policies.put(("dealt", player_id), Private(player_id, Policy { square: at(square) }))
+}
+
+// The name of the rule that stops `user_id` from making this edit, or "" if none does.
+fn broken(user_id: Str, role: Int = 0, make_edit: fn(edit State)) -> Text {
+  before = sample_state()
   var after = copy before, tx = saved_state.fake_tx(user_id, Moment.epoch(), role)
   make_edit(edit after)
   saved_state.run_rules(before, after, edit tx)
-  tx.broken_rule is none  // It's an Error, whose text() is the rule's message, or else its name.
+  if tx.broken_rule is some(rule) { "{rule.text()}" } else { "" }
+}
+
+fn broken_in(id: Str, user_id: Str, make_edit: fn(edit Game)) -> Text {
+  broken(user_id, current => { _ = current.games.update(id, game => make_edit(edit game)) })
 }
 
 test "only staff can set someone else's name" {
-  expect is_allowed("ann", current => current.names.put("ann", "Ann"))
-  expect not is_allowed("bo", current => current.names.put("ann", "Ann"))
-  expect is_allowed("bo", Role.staff.rank(), current => current.names.put("ann", "Ann"))
+  expect broken("ann", current => current.names.put("ann", "Ann")) == ""
+  expect broken("bo", current => current.names.put("ann", "Ann")) != ""
+  expect broken("bo", Role.staff.rank(), current => current.names.put("ann", "Ann")) == ""
 }
 
-test "nobody is made a host by someone else" {
-  anns = Game { name: "Friday", code: "A", players: [Player { id: "ann", name: "Ann" }] }
-  expect is_allowed("ann", current => current.games.put("1", anns))
-  expect not is_allowed("bo", current => current.games.put("1", anns))
+test "only the host sets up, starts or deletes a game" {
+  rule = "only the host sets up, starts or deletes a game"
+  (user_id, expected) = each(("ann", ""), ("bo", rule))
+  expect broken(user_id, current => current.games.put("more", sample_game("more"))) == expected
+  expect broken(user_id, current => current.games.remove("new")) == expected
+  expect broken_in("new", user_id, game => { game.floor = floor_of(["F6"]) }) == expected
+  expect broken_in("new", user_id, game => { game.is_started = true }) == expected
+  expect broken_in("new", user_id, game => game.players.reverse()) == rule
+}
+
+test "a game that has started keeps its players and its floor" {
+  rule = "a game that has started keeps its players and its floor"
+  expect broken("ann", current => current.games.remove("dealt")) == rule
+  expect broken_in("dealt", "ann", game => { game.floor.target = at("B1") }) == rule
+  expect broken_in("dealt", "ann", game => { game.is_started = false }) == rule
+  expect broken_in("dealt", "ann", game => { game.players[1].id = "cy" }) == rule
+  expect broken_in("dealt", "ann", game => game.players.truncate(1)) == rule
+}
+
+test "offers are dealt at the start, and never change" {
+  expect broken("ann", current => offer(edit current, each("new", "dealt"), "ann", ["E1"]))
+    == "offers are dealt at the start, and never change"
+}
+
+test "insurance is never changed or withdrawn" {
+  rule = "insurance is never changed or withdrawn"
+  expect broken("ann", current => insure(edit current, "ann", "C1")) == rule
+  expect broken("ann", current => current.policies.remove(("dealt", "ann"))) == rule
+}
+
+test "a player insures for themselves, from their offers, and unlike anyone else" {
+  expect broken("bo", current => insure(edit current, "bo", "D1")) == ""
+  expect broken("ann", current => insure(edit current, "bo", "D1"))
+    == "nobody chooses another's insurance"
+  expect broken("bo", current => insure(edit current, "bo", "E1"))
+    == "a player insures a rack that they were offered"
+  expect broken("bo", current => insure(edit current, "bo", "B1"))
+    == "no two players insure the same rack"
 }

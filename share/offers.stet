@@ -1,0 +1,36 @@
+// Everyone insures a different rack, and nobody may learn another's. Refusing a rack because it's
+// taken would give that away, so the racks are dealt out first, and each player picks from their
+// own.
+import ./floor { Floor }
+import ./grid { Square }
+import ./moves { PlayerCount }
+
+// With fewer, there would be nothing to choose.
+const min_offers = 2
+
+// The forklift's rack is left out, since it's certain to fall.
+pub fn insurable(floor: Floor) -> List<Square> {
+  floor.spots.map(spot => spot.square).filter(square => square != floor.target)
+}
+
+// Gives each player an equal run of the deck. What's left over is offered to nobody.
+pub fn deal(deck: [Square], players: PlayerCount) -> List<List<Square>> {
+  share = deck.size / players
+  List.filled_by(players, seat => deck[seat * share..(seat + 1) * share])
+}
+
+// What the host still has to do before the game can start, if anything.
+pub fn reason_not_to_start(floor: Floor, players: PlayerCount) -> Text? {
+  needed = players * min_offers + 1
+  if floor.spots.is_empty() {
+    "Set out some racks, or pick a ready-made floor."
+  } else if floor.target is none {
+    "Pick the rack that the forklift will bump."
+  } else if players < 2 {
+    "It takes at least two players."
+  } else if floor.spots.size < needed {
+    "{players} players need at least {needed} racks, so that each has some to choose from."
+  } else {
+    none
+  }
+}

@@ -1,0 +1,46 @@
+// Starting a game, which deals each player their offers, and insuring one of those.
+import calls
+import sha256
+import server/backend { Tx }
+import server/private_rows { Private }
+import ../share/grid { Square }
+import ../share/offers
+import ./access
+import ./state { Offers, Policy, State }
+
+export mutation start(edit db: State, edit tx: Tx, id: Text) {
+  var game = access.to_set_up(db, tx.user_id, id)
+  if offers.reason_not_to_start(game.floor, game.players.size) is some(reason) {
+    fail calls.invalid(reason)
+  }
+
+  deck = shuffled(offers.insurable(game.floor), secret: tx.new_id())
+  for seat, hand in offers.deal(deck, game.players.size) {
+    player_id = game.players[seat].id
+    db.offers.put((id, player_id), Private(player_id, Offers { squares: hand }))
+  }
+
+  game.is_started = true
+  db.games.put(id, game)
+}
+
+// Nobody can work out the order without `secret`, which is never shown or saved.
+fn shuffled(squares: [Square], secret: Str) -> List<Square> {
+  squares.sorted_by(square => sha256.sha256("{secret} {square.name()}"))
+}
+
+export mutation insure(edit db: State, edit tx: Tx, id: Text, square: Square) {
+  var (game, seat) = access.seated(db, tx.user_id, id)
+  if not game.is_started { fail calls.invalid("The game hasn't started yet.") }
+  if db.policies.has((id, tx.user_id)) {
+    fail calls.invalid("You've already insured a rack, and that can't be changed.")
+  }
+
+  if not access.own_offers(db, tx.user_id, id).has(square) {
+    fail calls.invalid("{square.name()} isn't one of the racks that you were offered.")
+  }
+
+  db.policies.insert((id, tx.user_id), Private(tx.user_id, Policy { square }))
+  game.players[seat].is_insured = true
+  db.games.put(id, game)
+}
