@@ -59,3 +59,14 @@ pub fn own_offers(db: State, user_id: Str, id: Str) -> List<Square> {
 pub fn own_policy(db: State, user_id: Str, id: Str) -> Square? {
   own(user_id, try db.policies.get((id, user_id)))?.square
 }
+
+// What each seat insured. It's none until the crash.
+pub fn revealed_policies(db: State, id: Str) -> List<Square>? {
+  claim if result is not none { db.games.row(id)?.stage() == :crashed }
+
+  game = try db.games.get(id)
+  if game.stage() is not :crashed { return none }
+  game.players.map(player => {
+    own_policy(db, player.id, id) else panic("nobody moves until everyone has insured")
+  })
+}

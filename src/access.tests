@@ -1,6 +1,7 @@
 import server/access_test { Customer }
 import server/scenarios { anonymous }
 import server/two_worlds
+import ../share/grid { at }
 import ./account { joined, signed_in }
 import ./main { play }
 import ./people { invited }
@@ -55,6 +56,9 @@ test "not even the host or an admin can tell which rack a player has insured" wi
     }
 
     for seat in [0, 2] { party.insure(seat) }
+
+    // The scene ends one move before the crash.
+    for _ in 0..29 { party.play(:stack(at("C3"))) }
   })
 }
 
@@ -76,7 +80,8 @@ fn set_up_users(name: Str) -> Customer {
   leave_and_be_removed(party)
   started = party.another()
   started.start()
-  started.insure(0)
+  for seat in 0..2 { started.insure(seat) }
+  started.play(:stack(at("C3")))
   Customer {
     people: party.players,
     staff: [copy admin, copy clerk],  // They may see every user's data.

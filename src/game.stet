@@ -1,6 +1,7 @@
 // A game as it's saved. It holds nothing that has to be hidden from its players.
 import ../share/floor { Floor }
-import ../share/racks { Seat, max_players }
+import ../share/moves { Move, racks_after, rounds, seat_at }
+import ../share/racks { Rack, Seat, max_players }
 
 // A form shows the message that follows a `where`.
 pub type GameName = Text
@@ -8,7 +9,7 @@ pub type GameName = Text
 
 pub data Player { id: Text, name: Text, is_insured: Bool = false }
 
-pub type Stage = setting_up | insuring | playing
+pub type Stage = setting_up | insuring | playing | crashed
 
 // The players are in the order that they move, and the first is the host. Whoever knows `code` is
 // invited.
@@ -18,6 +19,7 @@ pub data Game {
   players: List<Player>,
   floor: Floor = Floor {},
   is_started: Bool = false,
+  moves: List<Move> = [],
 } where 1 <= players.size <= max_players
 
 pub fn Game.host(self) -> read Player { @players[0] }
@@ -33,7 +35,13 @@ pub fn Game.stage(self) -> Stage {
     :setting_up
   } else if @players.any(player => not player.is_insured) {
     :insuring
-  } else {
+  } else if @moves.size < @players.size * rounds {
     :playing
+  } else {
+    :crashed
   }
 }
+
+pub fn Game.seat_to_move(self) -> Seat { seat_at(@moves.size, @players.size) }
+
+pub fn Game.racks(self) -> List<Rack> { racks_after(@floor, @moves, @players.size) }

@@ -2,9 +2,12 @@
 import server/backend { User }
 import ../share/floor { Floor }
 import ../share/grid { Square }
+import ../share/moves { Move }
 import ../share/racks { Seat }
 import ./access
 import ./game { Stage }
+import ./results
+import ./results { Outcome }
 import ./state { State }
 
 pub data ListedGame { key id: Text, name: Text, players: List<Text> }
@@ -27,6 +30,8 @@ pub data ShownGame {
   stage: Stage,
   my_offers: List<Square>,
   my_policy: Square?,
+  moves: List<Move>,
+  outcomes: List<Outcome>,  // This is empty until the crash.
 }
 
 export query show(user: User, db: State, id: Text) -> ShownGame {
@@ -46,5 +51,7 @@ export query show(user: User, db: State, id: Text) -> ShownGame {
     stage: game.stage(),
     my_offers: access.own_offers(db, user.id, id).sorted_by(square => (square.column, square.row)),
     my_policy: access.own_policy(db, user.id, id),
+    moves: game.moves,
+    outcomes: results.outcomes(db, id, game),
   }
 }

@@ -1,5 +1,6 @@
 // The ways in which a saved game may change. `State.rules` applies these to every change. Each
 // takes the game as it was and as it would be, and either is none if there's no such game.
+import ../share/moves
 import ./game { Game }
 
 pub fn host_sets_up(was: Game?, now: Game?, user_id: Str) -> Bool {
@@ -17,4 +18,17 @@ pub fn start_is_final(was: Game?, now: Game?) -> Bool {
 
 fn has_same_players(before: Game, after: Game) -> Bool {
   after.players.map(player => player.id) == before.players.map(player => player.id)
+}
+
+// A change either leaves the moves alone, or adds a legal one for the player whose turn it is.
+pub fn moves_in_turn(was: Game?, now: Game?, user_id: Str) -> Bool {
+  after = now else return true
+  before = was else return after.moves.is_empty()
+  if after.moves == before.moves { return true }
+  count = before.moves.size
+  after.moves.size == count + 1
+    and after.moves[..count] == before.moves
+    and before.stage() is :playing
+    and before.players[count % before.players.size].id == user_id
+    and moves.is_legal(before.racks(), after.moves[count])
 }

@@ -2,11 +2,13 @@ import tasks
 import test_tabs { BrowserTab }
 import server/scenarios { TestClient, anonymous }
 import ../share/floor_plans { Plan }
+import ../share/moves { Move }
 import ./account { joined }
 import ./games
 import ./main { play }
 import ./setup
 import ./insurance
+import ./turns
 
 with scenarios
 
@@ -39,6 +41,12 @@ pub fn Party.start(self, plan: Plan = :stockroom) {
 // Has this player insure the first rack that they were offered.
 pub fn Party.insure(self, seat: Int) {
   @players[seat].send(Server.insurance.insure(@id, @shown(seat).my_offers[0]))
+}
+
+// Plays the next turn, as whoever's it is.
+pub fn Party.play(self, move: Move) {
+  turn = @shown(0).moves.size
+  @players[turn % @players.size].send(Server.turns.take_turn(@id, turn, move))
 }
 
 fn Party.names(self) -> List<Text> { @shown(0).players.map(player => player.name) }

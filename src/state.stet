@@ -81,6 +81,10 @@ pub State is saved_state.Stored {
       games.all_changes(before.games, (_, was, now) => rules.start_is_final(was, now))
     tx.guard_rule("a game that has started keeps its players and its floor", start_is_final)
 
+    in_turn =
+      games.all_changes(before.games, (_, was, now) => rules.moves_in_turn(was, now, tx.user_id))
+    tx.guard_rule("moves are made in turn, and never taken back", in_turn)
+
     dealt_at_start = offers.all_changes(before.offers, ((id, _), _, _) => {
       before.games.get(id)?.is_started == false and games.get(id)?.is_started == true
     })

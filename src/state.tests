@@ -2,10 +2,11 @@
 // would notice if a rule were weakened or removed.
 import ../share/floor { floor_of }
 import ../share/grid { at }
+import ../share/moves { Move }
 import ./game { Player }
 
 // Ann hosts Bo in the games "new" and "dealt". In the second, Ann has insured B1, and Bo has yet to
-// choose. By mistake, he was offered B1 too.
+// choose. By mistake, he was offered B1 too. It's his turn in "going", and "over" has ended.
 fn sample_state() -> State {
   var sample = State {}
   sample.games.insert("new", sample_game("new"))
@@ -13,7 +14,16 @@ fn sample_state() -> State {
   offer(edit sample, "dealt", "ann", ["B1", "C1"])
   offer(edit sample, "dealt", "bo", ["B1", "D1"])
   insure(edit sample, "ann", "B1")
+  sample.games.insert("going", game_after(3))
+  sample.games.insert("over", game_after(20))
   sample
+}
+
+fn game_after(turns: Size) -> Game {
+  var game = Game { ..sample_game("after {turns}"), is_started: true }
+  for edit player in game.players { player.is_insured = true }
+  game.moves = List.filled(turns, Move.stack(at("A1")))
+  game
 }
 
 fn sample_game(code: Str) -> Game {
@@ -88,4 +98,16 @@ test "a player insures for themselves, from their offers, and unlike anyone else
     == "a player insures a rack that they were offered"
   expect broken("bo", current => insure(edit current, "bo", "B1"))
     == "no two players insure the same rack"
+}
+
+test "moves are made in turn, and never taken back" {
+  rule = "moves are made in turn, and never taken back"
+  stack = Move.stack(at("B1"))
+  expect broken_in("going", "bo", game => game.moves.push(stack)) == ""
+  expect broken_in("going", each("ann", "cy", ""), game => game.moves.push(stack)) == rule
+  expect broken_in("going", "bo", game => game.moves.extend([stack, stack])) == rule
+  expect broken_in("going", "bo", game => game.moves.push(:stack(at("F6")))) == rule
+  expect broken_in("going", "bo", game => game.moves.insert(0, stack)) == rule
+  expect broken_in("going", "ann", game => game.moves.truncate(2)) == rule
+  expect broken_in(each("new", "dealt", "over"), "ann", game => game.moves.push(stack)) == rule
 }

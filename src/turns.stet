@@ -1,0 +1,42 @@
+// Taking a turn.
+import calls
+import server/backend { Tx }
+import ../share/moves
+import ../share/moves { Move }
+import ../share/racks { Seat }
+import ./access
+import ./game { Game }
+import ./state { State }
+
+// `turn` is how many moves the player had seen. Without it, a move from a screen that's a round
+// behind would be made on racks that they haven't looked at.
+export mutation take_turn(edit db: State, edit tx: Tx, id: Text, turn: Int, move: Move) {
+  var (game, seat) = access.seated(db, tx.user_id, id)
+  check_turn(game, seat, turn)
+  check_move(game, move)
+  game.moves.push(move)
+  db.games.put(id, game)
+}
+
+fn check_turn(game: Game, seat: Seat, turn: Int) {
+  match game.stage() {
+    :setting_up => fail calls.invalid("The game hasn't started yet.")
+    :insuring => fail calls.invalid("Nobody can move until everyone has insured a rack.")
+    :crashed => fail calls.invalid("The forklift has been, and the game is over.")
+    :playing => {}
+  }
+
+  if game.seat_to_move() != seat {
+    fail calls.invalid("It's {game.players[game.seat_to_move()].name}'s turn.")
+  }
+
+  if turn != game.moves.size {
+    fail calls.invalid("The game had moved on from what you saw. Have another look.")
+  }
+}
+
+fn check_move(game: Game, move: Move) {
+  name = move.square().name()
+  if not game.floor.has_rack(move.square()) { fail calls.invalid("There's no rack on {name}.") }
+  if not moves.is_legal(game.racks(), move) { fail calls.invalid("{name} already leans that way.") }
+}
