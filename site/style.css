@@ -11,11 +11,20 @@
   --steel-edge: light-dark(#1d2a3a, #6d87a6);
   --doomed: light-dark(#d3261e, #ff6b63);
   --picked: light-dark(#1c63c4, #7db8ff);
+  --insured: #0d8577;
+  --veil: light-dark(#e4dfd566, #35322e80);
   --beam: #ff8a2b;
   --beam-edge: #7a3504;
   --hazard: #fbc62b;
   --ink: #26221d;
 }
+
+.seat-0 { --seat: #f0564f }
+.seat-1 { --seat: #4ba3f5 }
+.seat-2 { --seat: #fbcb3b }
+.seat-3 { --seat: #49c27a }
+.seat-4 { --seat: #b884f3 }
+.seat-5 { --seat: #f7f3ea }
 
 .account { display: flex; align-items: center; gap: .5rem; color: inherit; text-decoration: none }
 
@@ -28,6 +37,7 @@ h1, .name { overflow-wrap: anywhere }
 .stage > aside { display: grid; grid-template-columns: minmax(0, 1fr); gap: .75rem; padding-top: 1.3rem }
 .stage .card { --gap: .625rem; padding: .875rem 1rem }
 .stage h2 { font-size: 1.05rem }
+.commit { width: 100%; min-height: 2.625rem; font-weight: 600 }
 .tools { display: flex; align-items: center; gap: 1rem }
 .tools > div:last-child { display: grid; flex: 1; gap: .5rem }
 @media (max-width: 52rem) {

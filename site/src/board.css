@@ -6,6 +6,7 @@
 .floor { position: relative; container-type: inline-size; border: 5px solid #615b53; border-radius: 8px }
 .squares { position: absolute; inset: 0; display: grid; grid-template: repeat(6, 1fr) / repeat(6, 1fr) }
 .squares button { position: relative; min-width: 0; min-height: 0; height: auto; padding: 0; border-radius: 6px; background: none }
+.squares .faded { border-radius: 0; background: var(--veil) }
 @media (hover: hover) { .squares button:hover { background: #ffffff2b } }
 .squares button[aria-pressed=true] { box-shadow: inset 0 0 0 .6cqw var(--picked) }
 
@@ -25,3 +26,5 @@
 .tag :global(svg) { width: max(3.1cqw, 12px); height: max(3.1cqw, 12px) }
 .count { right: 2%; bottom: 2%; background: #fff }
 .forklift { top: -2%; left: -2%; scale: 1.3; background: var(--hazard) }
+.offer { top: 50%; left: 50%; translate: -50% -50%; scale: 1.6; background: var(--insured); color: #fff }
+.cover { bottom: -1%; left: -1%; scale: 1.25; outline: 2px solid #fff; background: var(--seat) }

@@ -4,12 +4,20 @@ import icons { Icon }
 import ../../share/collapse { Fall, has_fallen }
 import ../../share/grid
 import ../../share/grid { Direction, Square }
-import ../../share/racks { Rack, rack_on }
+import ../../share/racks { Rack, Seat, rack_on }
 import ./crate
 import ./warehouse { Warehouse }
 
+pub data Insured { key seat: Seat, square: Square }
+
 // What a board shows.
-pub data Scene { racks: List<Rack>, target: Square?, forecast: List<Fall> = [] }
+pub data Scene {
+  racks: List<Rack>,
+  target: Square?,
+  forecast: List<Fall> = [],
+  offered: List<Square> = [],
+  insured: List<Insured> = [],
+}
 
 pub view Board(scene: Scene, selected: Square? = none, on.pick: Square) {
   var cursor = Square { column: 0, row: 0 }
@@ -42,6 +50,7 @@ pub view Board(scene: Scene, selected: Square? = none, on.pick: Square) {
           <button
             id="at-{square.column}-{square.row}"
             class="plain"
+            class.faded={not scene.offered.is_empty() and not scene.offered.has(square)}
             tabindex={if square == @cursor { 0 } else { -1 }}
             aria-label={describe(scene, square)}
             aria-pressed={square == selected}
@@ -69,6 +78,12 @@ view Tags(scene: Scene, square: Square) {
   if square == scene.target {
     <span class="tag forklift"><Icon name={icons.forklift}/></span>
   }
+  if scene.offered.has(square) {
+    <span class="tag offer"><Icon name={icons.umbrella}/></span>
+  }
+  for mark in scene.insured if mark.square == square {
+    <span class="tag cover seat-{mark.seat}"><Icon name={icons.umbrella}/></span>
+  }
   if rack_on(scene.racks, square) is some(rack) and not rack.crates.is_empty() {
     <span class="tag count">"{rack.crates.size}"</span>
   }
@@ -79,6 +94,11 @@ fn describe(scene: Scene, square: Square) -> Text {
   rack = rack_on(scene.racks, square) else return "{square.name()}: no rack"
   var facts: List<Text> = ["{square.name()}: {contents(rack)}", "leans {rack.lean.name}"]
   if square == scene.target { facts.push("the forklift's") }
+  if scene.offered.has(square) { facts.push("offered to you") }
+  for mark in scene.insured {
+    if mark.square == square { facts.push("insured by {crate.color_name(mark.seat)}") }
+  }
+
   if has_fallen(scene.forecast, square) { facts.push("would fall") }
   facts.join(", ")
 }

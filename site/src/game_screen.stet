@@ -1,14 +1,16 @@
 // One game, at whatever stage it has reached.
 import ../../src/games
+import ./insure_stage { InsureStage }
 import ./layout { Shell }
 import ./setup_stage { SetupStage }
 
 view GameScreen(id: Text) at "/games/{id}" in Shell {
   live game = await Server.games.show(id)
 
-  <title>"{@game.name} · Mind the Racks"</title>
   <main class="game">
-    <h1>{@game.name}</h1>
-    <SetupStage game={@game}/>
+    match @game.stage {
+      :setting_up => <SetupStage game={@game}/>
+      else => <InsureStage game={@game}/>
+    }
   </main>
 }

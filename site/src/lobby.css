@@ -10,3 +10,4 @@
 }
 .invite p { display: grid; margin: 0 }
 .invite code { padding: 0; background: none; font-size: 1.25rem; font-weight: 700; letter-spacing: .12em }
+.hint { margin-top: -.375rem; text-align: center }

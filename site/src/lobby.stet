@@ -4,10 +4,12 @@ import icons { Icon }
 import router
 import widgets/dialog
 import widgets/toasts
+import ../../share/offers
 import ../../share/racks { max_players }
 import ../../src/games { ShownGame, ShownPlayer }
+import ../../src/insurance
 import ../../src/seats
-import ./crate { Crate }
+import ./seat_label { SeatLabel }
 
 pub view Lobby(game: ShownGame) {
   <section class="card stack" aria-label="Players">
@@ -17,17 +19,15 @@ pub view Lobby(game: ShownGame) {
     </ul>
     if game.players.size < max_players { <Invite code={game.code}/> }
   </section>
+  if game.my_seat == 0 { <StartButton game={game}/> }
   <LeaveButton game={game}/>
 }
 
 view LobbyRow(game: ShownGame, player: ShownPlayer) {
   <li>
-    <Crate seat={player.seat}/>
-    <span class="name">{player.name}</span>
+    <SeatLabel game={game} player={player}/>
     if player.seat == 0 { <span class="badge">"Host"</span> }
-    if player.seat == game.my_seat {
-      <span class="badge">"You"</span>
-    } else if game.my_seat == 0 {
+    if game.my_seat == 0 and player.seat != 0 {
       <button
         class="ghost icon small end"
         aria-label="Remove {player.name}"
@@ -59,6 +59,19 @@ view Invite(code: Text) {
     <p><small class="muted">"Friends join with this code"</small> <code>{code}</code></p>
     <button class="small" on.click={await copy_link()}><Icon name={icons.link}/>"Copy link"</button>
   </div>
+}
+
+view StartButton(game: ShownGame) {
+  live reason = offers.reason_not_to_start(game.floor, game.players.size)
+
+  <button
+    class="primary commit"
+    disabled={@reason is not none}
+    on.click={await Server.insurance.start(game.id)}
+  >
+    "Start the game"
+  </button>
+  if @reason is some(reason) { <small class="hint muted">{reason}</small> }
 }
 
 view LeaveButton(game: ShownGame) {

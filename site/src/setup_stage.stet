@@ -8,6 +8,7 @@ import ../../share/grid { Square }
 import ../../share/moves { racks_after }
 import ../../src/games { ShownGame }
 import ../../src/setup
+import ./banner { Banner }
 import ./board { Board, Scene }
 import ./compass { Compass }
 import ./lobby { Lobby }
@@ -24,6 +25,11 @@ pub view SetupStage(game: ShownGame) {
     if not game.floor.has_rack(square) { await Server.setup.place_rack(game.id, square, :east) }
   }
 
+  if game.my_seat == 0 {
+    <Banner game={game} headline="Set out the racks" is_up_to_me/>
+  } else {
+    <Banner game={game} headline="{game.players[0].name} is setting out the racks"/>
+  }
   <div class="stage">
     <Board scene={@scene} selected={@spot?.square} on.pick={await pick(value)}/>
     <aside>

@@ -9,3 +9,8 @@ pub fn racks_shown(tab: BrowserTab) -> List<Text> {
   labels = grid.squares().map(place => tab.name_of(square(place.name())))
   labels.filter(label => not label.ends_with("no rack"))
 }
+
+// The squares whose labels mention this, such as "would fall", in the order that they're read.
+pub fn racks_that(tab: BrowserTab, fact: Str) -> List<Text> {
+  racks_shown(tab).filter(label => label.contains(fact)).map(label => label[..2])
+}

@@ -1,0 +1,82 @@
+// Each player picks one of the racks that they've been offered.
+import icons { Icon }
+import ../../share/grid { Square }
+import ../../share/moves { racks_after }
+import ../../src/games { ShownGame }
+import ../../src/insurance
+import ./banner { Banner }
+import ./board { Board, Scene }
+import ./secret
+import ./secret { OwnPolicy }
+import ./seat_label { SeatLabel }
+
+pub view InsureStage(game: ShownGame) {
+  var chosen: Square? = none
+  live is_choosing = game.my_policy is none
+  live scene = Scene {
+    racks: racks_after(game.floor, [], 1),
+    target: game.floor.target,
+    offered: if @is_choosing { game.my_offers } else { [] },
+    insured: secret.marks(game),
+  }
+
+  <Banner
+    game={game}
+    headline={if @is_choosing { "Insure a rack" } else { "Waiting for the others to insure" }}
+    is_up_to_me={@is_choosing}
+  />
+  <div class="stage">
+    <Board
+      scene={@scene}
+      selected={if @is_choosing { @chosen } else { none }}
+      on.pick={if game.my_offers.has(value) { @chosen = value }}
+    />
+    <aside>
+      if @is_choosing {
+        <Offers game={game} chosen={edit @chosen}/>
+      } else {
+        <OwnPolicy game={game}/>
+      }
+      <section class="card stack" aria-label="Players">
+        <h2>"Players"</h2>
+        <ul class="players">
+          for player in game.players {
+            <li>
+              <SeatLabel game={game} player={player}/>
+              <span class="status end" class.success={player.is_insured}>
+                if player.is_insured { "Insured" } else { "Choosing" }
+              </span>
+            </li>
+          }
+        </ul>
+      </section>
+    </aside>
+  </div>
+}
+
+view Offers(game: ShownGame, edit chosen: Square?) {
+  <section class="card stack" aria-label="Your offers">
+    <h2>"Your offers"</h2>
+    <p class="muted">
+      "These racks are offered to you alone. If the one that you insure falls, you score every crate on it, whoever's it is."
+    </p>
+    <div class="offers">
+      for square in game.my_offers key square {
+        <button aria-pressed={square == @chosen} on.click={@chosen = square}>
+          {square.name()}
+        </button>
+      }
+    </div>
+    <button
+      class="primary commit"
+      disabled={@chosen is none}
+      on.click={if @chosen is some(square) { await Server.insurance.insure(game.id, square) }}
+    >
+      <Icon name={icons.lock}/>
+      if @chosen is some(square) { "Insure {square.name()}" } else { "Pick a rack" }
+    </button>
+    <small class="muted">
+      "You can't change it afterward, and nobody sees it until the crash."
+    </small>
+  </section>
+}

@@ -1,0 +1,9 @@
+// A player's color and name, as every list of players begins its rows.
+import ../../src/games { ShownGame, ShownPlayer }
+import ./crate { Crate }
+
+pub view SeatLabel(game: ShownGame, player: ShownPlayer) {
+  <Crate seat={player.seat}/>
+  <span class="name">{player.name}</span>
+  if player.seat == game.my_seat { <span class="badge">"You"</span> }
+}
