@@ -7,6 +7,7 @@
 .squares { position: absolute; inset: 0; display: grid; grid-template: repeat(6, 1fr) / repeat(6, 1fr) }
 .squares button { position: relative; min-width: 0; min-height: 0; height: auto; padding: 0; border-radius: 6px; background: none }
 .squares .faded { border-radius: 0; background: var(--veil) }
+.squares .recent { box-shadow: inset 0 0 0 .4cqw var(--muted-foreground) }
 @media (hover: hover) { .squares button:hover { background: #ffffff2b } }
 .squares button[aria-pressed=true] { box-shadow: inset 0 0 0 .6cqw var(--picked) }
 

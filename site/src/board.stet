@@ -17,6 +17,8 @@ pub data Scene {
   forecast: List<Fall> = [],
   offered: List<Square> = [],
   insured: List<Insured> = [],
+  drafted_crate: Square? = none,  // This rack's top crate hasn't been stacked yet.
+  last_moved: Square? = none,
 }
 
 pub view Board(scene: Scene, selected: Square? = none, on.pick: Square) {
@@ -35,6 +37,7 @@ pub view Board(scene: Scene, selected: Square? = none, on.pick: Square) {
         target={scene.target}
         forecast={scene.forecast}
         selected={selected}
+        drafted_crate={scene.drafted_crate}
       />
       <div
         class="squares"
@@ -51,6 +54,7 @@ pub view Board(scene: Scene, selected: Square? = none, on.pick: Square) {
             id="at-{square.column}-{square.row}"
             class="plain"
             class.faded={not scene.offered.is_empty() and not scene.offered.has(square)}
+            class.recent={square == scene.last_moved}
             tabindex={if square == @cursor { 0 } else { -1 }}
             aria-label={describe(scene, square)}
             aria-pressed={square == selected}

@@ -1,6 +1,7 @@
 .compass { display: grid; flex: none; grid-template: ". n ." 2.5rem "w c e" 2.5rem ". s ." 2.5rem / 2.5rem 2.5rem 2.5rem; place-items: center }
-.compass button { width: 2.5rem; height: 2.5rem; min-height: 0 }
-.compass small { grid-area: c; color: var(--muted-foreground); font-size: .75rem; font-weight: 600 }
+.compass :global(button) { width: 2.375rem; height: 2.375rem; min-height: 0 }
+.compass :global([aria-pressed=true]) { box-shadow: 0 0 0 2px var(--picked) }
+.middle { display: grid; grid-area: c }
 .north { grid-area: n }
 .east { grid-area: e }
 .south { grid-area: s }

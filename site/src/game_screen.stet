@@ -2,6 +2,7 @@
 import ../../src/games
 import ./insure_stage { InsureStage }
 import ./layout { Shell }
+import ./play_stage { PlayStage }
 import ./setup_stage { SetupStage }
 
 view GameScreen(id: Text) at "/games/{id}" in Shell {
@@ -10,7 +11,8 @@ view GameScreen(id: Text) at "/games/{id}" in Shell {
   <main class="game">
     match @game.stage {
       :setting_up => <SetupStage game={@game}/>
-      else => <InsureStage game={@game}/>
+      :insuring => <InsureStage game={@game}/>
+      else => <PlayStage game={@game}/>
     }
   </main>
 }

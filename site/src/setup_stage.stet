@@ -53,9 +53,10 @@ view RackTools(game: ShownGame, spot: Spot) {
   <div class="tools">
     <Compass
       current={spot.lean}
-      is_disabled={false}
       on.turn={await Server.setup.place_rack(game.id, spot.square, value)}
-    />
+    >
+      <small class="muted">"Lean"</small>
+    </Compass>
     <div>
       <button
         disabled={game.floor.target == spot.square}

@@ -12,9 +12,12 @@
 .slats { stroke: #fff; stroke-opacity: .13; stroke-width: 9 }
 .beam { fill: var(--beam); stroke: var(--beam-edge); stroke-width: 2; stroke-linejoin: round }
 .doomed .deck { fill: #5e2424; stroke: var(--doomed) }
+.drafted { opacity: .6 }
 
 @media (prefers-reduced-motion: no-preference) {
   .turning { transition: rotate .35s }
   .load { transition: translate .3s, scale .3s; animation: drop .35s ease-out }
+  .drafted > :global(g) { animation: hover .7s ease-in-out infinite alternate }
 }
 @keyframes drop { from { scale: 3.5; opacity: 0 } }
+@keyframes hover { to { scale: .8 } }

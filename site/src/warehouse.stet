@@ -11,6 +11,7 @@ pub view Warehouse(
   target: Square?,
   forecast: [Fall] = [],
   selected: Square? = none,
+  drafted_crate: Square? = none,
 ) {
   <svg class="warehouse" viewBox="0 0 600 600" aria-hidden="true">
     <rect class="concrete" width="600" height="600"/>
@@ -25,7 +26,9 @@ pub view Warehouse(
     for rack in racks key rack.square {
       <Frame rack={rack} is_doomed={has_fallen(forecast, rack.square)}/>
     }
-    for rack in racks key rack.square { <Load rack={rack}/> }
+    for rack in racks key rack.square {
+      <Load rack={rack} is_top_drafted={rack.square == drafted_crate}/>
+    }
   </svg>
 }
 
@@ -69,11 +72,16 @@ view Frame(rack: Rack, is_doomed: Bool) {
   </On>
 }
 
-view Load(rack: Rack) {
+view Load(rack: Rack, is_top_drafted: Bool) {
   <g transform="translate({middle(rack.square.column)} {middle(rack.square.row)})">
     for i, owner in rack.crates key i {
       (x, y, scale) = on_shelf(i, rack.crates.size)
-      <g class="load" style.translate="{x}px {y}px" style.scale={scale}>
+      <g
+        class="load"
+        class.drafted={is_top_drafted and i == rack.crates.size - 1}
+        style.translate="{x}px {y}px"
+        style.scale={scale}
+      >
         <CrateShape seat={owner}/>
       </g>
     }
