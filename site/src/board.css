@@ -26,6 +26,7 @@
 }
 .tag :global(svg) { width: max(3.1cqw, 12px); height: max(3.1cqw, 12px) }
 .count { right: 2%; bottom: 2%; background: #fff }
+.lost { background: #c4231b; color: #fff }
 .forklift { top: -2%; left: -2%; scale: 1.3; background: var(--hazard) }
 .offer { top: 50%; left: 50%; translate: -50% -50%; scale: 1.6; background: var(--insured); color: #fff }
 .cover { bottom: -1%; left: -1%; scale: 1.25; outline: 2px solid #fff; background: var(--seat) }

@@ -15,6 +15,8 @@ pub data Scene {
   racks: List<Rack>,
   target: Square?,
   forecast: List<Fall> = [],
+  fallen: List<Fall> = [],
+  is_forklift_coming: Bool = false,
   offered: List<Square> = [],
   insured: List<Insured> = [],
   drafted_crate: Square? = none,  // This rack's top crate hasn't been stacked yet.
@@ -36,6 +38,8 @@ pub view Board(scene: Scene, selected: Square? = none, on.pick: Square) {
         racks={scene.racks}
         target={scene.target}
         forecast={scene.forecast}
+        fallen={scene.fallen}
+        is_forklift_coming={scene.is_forklift_coming}
         selected={selected}
         drafted_crate={scene.drafted_crate}
       />
@@ -89,7 +93,9 @@ view Tags(scene: Scene, square: Square) {
     <span class="tag cover seat-{mark.seat}"><Icon name={icons.umbrella}/></span>
   }
   if rack_on(scene.racks, square) is some(rack) and not rack.crates.is_empty() {
-    <span class="tag count">"{rack.crates.size}"</span>
+    <span class="tag count" class.lost={has_fallen(scene.fallen, square)}>
+      "{rack.crates.size}"
+    </span>
   }
 }
 
@@ -104,6 +110,7 @@ fn describe(scene: Scene, square: Square) -> Text {
   }
 
   if has_fallen(scene.forecast, square) { facts.push("would fall") }
+  if has_fallen(scene.fallen, square) { facts.push("fell") }
   facts.join(", ")
 }
 

@@ -1,5 +1,6 @@
 // One game, at whatever stage it has reached.
 import ../../src/games
+import ./crash_stage { CrashStage }
 import ./insure_stage { InsureStage }
 import ./layout { Shell }
 import ./play_stage { PlayStage }
@@ -7,12 +8,14 @@ import ./setup_stage { SetupStage }
 
 view GameScreen(id: Text) at "/games/{id}" in Shell {
   live game = await Server.games.show(id)
+  var came_before_crash = @game.stage is not :crashed
 
   <main class="game">
     match @game.stage {
       :setting_up => <SetupStage game={@game}/>
       :insuring => <InsureStage game={@game}/>
-      else => <PlayStage game={@game}/>
+      :playing => <PlayStage game={@game}/>
+      :crashed => <CrashStage key={@game.id} game={@game} is_fresh={@came_before_crash}/>
     }
   </main>
 }

@@ -12,12 +12,24 @@
 .slats { stroke: #fff; stroke-opacity: .13; stroke-width: 9 }
 .beam { fill: var(--beam); stroke: var(--beam-edge); stroke-width: 2; stroke-linejoin: round }
 .doomed .deck { fill: #5e2424; stroke: var(--doomed) }
+.wreck { stroke-linecap: round; transform-origin: 0 32px; rotate: 2deg }
+.rail { stroke: var(--steel-edge); stroke-width: 7 }
+.rung { stroke: var(--beam); stroke-width: 7 }
+
+.forks, .tires { stroke: var(--ink); stroke-width: 7; stroke-linecap: round }
+.body { fill: var(--hazard); stroke: var(--ink); stroke-width: 3 }
+.cab { fill: var(--ink) }
+
 .drafted { opacity: .6 }
 
 @media (prefers-reduced-motion: no-preference) {
   .turning { transition: rotate .35s }
-  .load { transition: translate .3s, scale .3s; animation: drop .35s ease-out }
+  .load { transition: translate .6s cubic-bezier(.5, 0, .4, 1.25), scale .3s, rotate .7s; animation: drop .35s ease-out }
+  .wreck { animation: topple .5s cubic-bezier(.6, 0, .8, 1.2) }
+  .truck { animation: drive 1.9s ease-in }
   .drafted > :global(g) { animation: hover .7s ease-in-out infinite alternate }
 }
 @keyframes drop { from { scale: 3.5; opacity: 0 } }
 @keyframes hover { to { scale: .8 } }
+@keyframes topple { from { scale: 1 .2 } }
+@keyframes drive { from { translate: 0 220px; opacity: 0 } 30% { opacity: 1 } }

@@ -5,11 +5,14 @@ import ../../share/grid { Direction, Square }
 import ../../share/racks { Rack, rack_on }
 import ./crate { CrateShape }
 
-// `forecast` has the racks that would fall, and `selected` is one whose reach is shown.
+// `forecast` has the racks that would fall, and `fallen` those that have. `selected` is one whose
+// reach is shown.
 pub view Warehouse(
   racks: [Rack],
   target: Square?,
   forecast: [Fall] = [],
+  fallen: [Fall] = [],
+  is_forklift_coming: Bool = false,
   selected: Square? = none,
   drafted_crate: Square? = none,
 ) {
@@ -23,11 +26,19 @@ pub view Warehouse(
     if selected is some(square) and rack_on(racks, square) is some(rack) {
       <FallPath rack={rack} class="selected"/>
     }
-    for rack in racks key rack.square {
+    for rack in racks if not has_fallen(fallen, rack.square) key rack.square {
       <Frame rack={rack} is_doomed={has_fallen(forecast, rack.square)}/>
     }
+    for fall in fallen key fall.rack.square { <Wreck rack={fall.rack}/> }
+    if is_forklift_coming and target is some(square) and rack_on(racks, square) is some(rack) {
+      <Forklift rack={rack}/>
+    }
     for rack in racks key rack.square {
-      <Load rack={rack} is_top_drafted={rack.square == drafted_crate}/>
+      <Load
+        rack={rack}
+        is_spilled={has_fallen(fallen, rack.square)}
+        is_top_drafted={rack.square == drafted_crate}
+      />
     }
   </svg>
 }
@@ -72,15 +83,42 @@ view Frame(rack: Rack, is_doomed: Bool) {
   </On>
 }
 
-view Load(rack: Rack, is_top_drafted: Bool) {
+// A rack on its side, which is as long as it was tall.
+view Wreck(rack: Rack) {
+  live top = -rack.reach() * 100 - 30
+
+  <On square={rack.square} lean={rack.lean}>
+    <g class="wreck" data-reach={rack.reach()}>
+      for rung in 0..=rack.reach() * 2 + 1 {
+        <path class="rung" d="M-27 {25 - rung * 50}h54"/>
+      }
+      <path class="rail" d="M-28 32V{@top}M28 32V{@top}"/>
+    </g>
+  </On>
+}
+
+// It drives up behind the rack, forks first.
+view Forklift(rack: Rack) {
+  <On square={rack.square} lean={rack.lean}>
+    <g class="truck">
+      <path class="forks" d="M-13 48V20M13 48V20M-24 48H24"/>
+      <path class="tires" d="M-26 58v12M26 58v12M-26 92v10M26 92v10"/>
+      <rect class="body" x="-23" y="52" width="46" height="60" rx="9"/>
+      <rect class="cab" x="-15" y="62" width="30" height="28" rx="4"/>
+    </g>
+  </On>
+}
+
+view Load(rack: Rack, is_spilled: Bool, is_top_drafted: Bool) {
   <g transform="translate({middle(rack.square.column)} {middle(rack.square.row)})">
     for i, owner in rack.crates key i {
-      (x, y, scale) = on_shelf(i, rack.crates.size)
+      (x, y, scale) = if is_spilled { on_floor(i, rack) } else { on_shelf(i, rack.crates.size) }
       <g
         class="load"
         class.drafted={is_top_drafted and i == rack.crates.size - 1}
         style.translate="{x}px {y}px"
         style.scale={scale}
+        style.rotate="{if is_spilled { 25 + i * 67 % 180 } else { 0 }}deg"
       >
         <CrateShape seat={owner}/>
       </g>
@@ -94,4 +132,12 @@ fn on_shelf(i: Int, count: Int) -> (F64, F64, F64) {
   while per_row * per_row < count { per_row += 1 }
   size = 54.0 / F64(per_row)
   (size * (F64(i % per_row) + 0.5) - 27.0, 27.0 - size * (F64(i / per_row) + 0.5), size / 20.0)
+}
+
+// Spilled crates are strewn along the fall, and the higher that one was, the farther it goes.
+fn on_floor(i: Int, rack: Rack) -> (F64, F64, F64) {
+  along = (rack.reach() * 100 + 40) * (i + 1) / rack.crates.size - 25
+  aside = (i * 37 + rack.square.column * 13 + rack.square.row * 29) % 57 - 28
+  (across, down) = (rack.lean.across, rack.lean.down)
+  (F64(along * across + aside * down), F64(along * down + aside * across), 1.15)
 }

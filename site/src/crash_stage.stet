@@ -1,0 +1,107 @@
+// The forklift comes, the collapse is traced, and then everyone's insurance is revealed.
+import icons { Icon }
+import ../../share/collapse
+import ../../share/collapse { Fall }
+import ../../share/moves { racks_after }
+import ../../src/games { ShownGame }
+import ./banner { Banner }
+import ./board { Board, Insured, Scene }
+import ./playback { playback }
+import ./score_table { ScoreTable }
+import ./words
+
+// Someone who was there for the last move watches the crash before they're told who won.
+pub view CrashStage(game: ShownGame, is_fresh: Bool) {
+  live racks = racks_after(game.floor, game.moves, game.players.size)
+  live falls: List<Fall> = if game.floor.target is some(bumped) {
+    collapse.trace(@racks, bumped)
+  } else {
+    []
+  }
+
+  live film = playback(@falls.size, starts_playing: is_fresh)
+  var is_revealed = not is_fresh
+
+  task reveal_at_end {
+    run while @film.is_over
+
+    @is_revealed = true
+  }
+
+  live scene = Scene {
+    racks: @racks,
+    target: game.floor.target,
+    fallen: @falls[..@film.fallen],
+    is_forklift_coming: @film.is_playing,
+    insured: if @is_revealed { everyones_insurance(game) } else { [] },
+  }
+
+  <Banner game={game} headline={if @is_revealed { verdict(game) } else { "Mind the racks!" }}/>
+  <div class="stage">
+    <Board scene={@scene} on.pick={}/>
+    <aside>
+      if @is_revealed { <ScoreTable game={game} falls={@falls}/> }
+      <Trace falls={@falls} rack_count={@racks.size} film={@film}/>
+    </aside>
+  </div>
+}
+
+fn everyones_insurance(game: ShownGame) -> List<Insured> {
+  game.outcomes.map(outcome => Insured { seat: outcome.seat, square: outcome.insured })
+}
+
+fn verdict(game: ShownGame) -> Text {
+  winners = game.outcomes.filter(outcome => outcome.place == 1)
+  names = winners.map(winner => game.players[winner.seat].name)
+  points = winners[0].score.total().with_noun("point", "points")
+  if winners.size > 1 {
+    "{words.list(names)} share the win with {points}"
+  } else if winners[0].seat == game.my_seat {
+    "You win with {points}!"
+  } else {
+    "{names[0]} wins with {points}"
+  }
+}
+
+view Trace(falls: [Fall], rack_count: Int, film: playback) {
+  <section class="card stack" aria-label="The collapse">
+    <h2>"The collapse " <small class="muted">"{film.fallen} of {rack_count} racks down"</small></h2>
+    <div class="controls">
+      <input
+        type="range"
+        aria-label="Racks down"
+        min="0"
+        max={falls.size}
+        value={film.fallen}
+        on.input={film.stop_at(value)}
+      />
+      <button
+        class="small"
+        on.click={if film.is_playing { film.stop_at(falls.size) } else { film.replay() }}
+      >
+        <Icon name={if film.is_playing { icons.skip_forward } else { icons.rotate_ccw }}/>
+        if film.is_playing { "Skip" } else { "Replay" }
+      </button>
+    </div>
+    <ol class="trace" tabindex="0" aria-live="polite" follow={film.fallen}>
+      for fall in falls[..film.fallen] key fall.rack.square { <li>{sentence(fall)}</li> }
+    </ol>
+  </section>
+}
+
+fn sentence(fall: Fall) -> Text {
+  cause = if fall.toppled_by is some(other) {
+    "{other.name()} topples"
+  } else {
+    "The forklift bumps"
+  }
+
+  rack = fall.rack
+  load = if rack.crates.is_empty() {
+    "empty"
+  } else {
+    "with {rack.crates.size.with_noun("crate", "crates")}"
+  }
+
+  "{cause} {rack.square.name()}, which falls {rack.lean.name} {load}."
+}

@@ -1,0 +1,7 @@
+.card.scores { padding: .25rem .5rem }
+.scores :global(:is(th, td)) { padding-inline: .375rem; vertical-align: middle }
+.scores :global(tbody tr:last-child > *) { border-bottom: 0 }
+.who { display: flex; align-items: center; gap: .5rem; white-space: normal }
+.who div { display: grid; line-height: 1.25 }
+.total { display: inline-block; padding: .125rem .5rem; border-radius: 99px; font-size: 1.1rem }
+.won { background: var(--hazard); color: var(--ink) }

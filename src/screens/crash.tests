@@ -1,0 +1,67 @@
+import test_tabs { css }
+import server/scenarios { becomes_true, wait }
+import ../../share/grid { at }
+import ../main { play }
+import ../turns { on_a_cross, play_to_the_brink, under_way }
+import ./reading { racks_that, square }
+
+with scenarios, test_tabs
+
+test "after the last move, the racks fall one by one, and only then is the winner named" {
+  play(() => {
+    (party, anns, bos) = on_a_cross()
+    play_to_the_brink(party, anns, bos)
+    (ann, bo) = (party.tab(0), party.tab(1))
+    bo.click(square(bos.name()))
+    bo.click("Stack on {bos.name()}")
+    expect bo.is_visible("Mind the racks!") and racks_that(bo, "fell").is_empty()
+    wait(2200ms)
+    expect racks_that(bo, "fell") == ["C3"] and bo.count(css("table")) == 0
+    expect racks_that(bo, "insured").is_empty()
+
+    expect becomes_true(5s, () => bo.is_visible("ann wins with 11 points"))
+    expect becomes_true(2s, () => ann.is_visible("You win with 11 points!"))
+    expect racks_that(bo, "fell").sorted() == ["C3", anns.name()].sorted()
+    expect racks_that(bo, "insured by red") == [anns.name()]
+    expect racks_that(ann, "insured by blue") == [bos.name()]
+    expect bo.texts(css(".scores .name")) == ["ann", "bo"]
+    expect bo.texts(css(".scores small")) == ["{anns.name()} fell", "{bos.name()} stood"]
+    expect bo.texts(css(".scores td")).filter(cell => cell.to_int() is not none)
+      == ["3", "8", "11", "6", "0", "6"]
+  })
+}
+
+test "someone who comes later sees the scores, and can step through the collapse or replay it" {
+  play(() => {
+    party = under_way(["ann", "bo"])
+    for name in ["C3", "C3", "E3", "E3"] { party.play(:stack(at(name))) }
+    for _ in 0..16 { party.play(:stack(at("E5"))) }
+    ann = party.tab(0)
+    expect ann.texts(css(".trace li")) == [
+      "The forklift bumps C3, which falls east with 2 crates.",
+      "C3 topples E3, which falls south with 2 crates.",
+      "E3 topples E5, which falls west with 16 crates.",
+      "E5 topples B5, which falls north empty.",
+      "E5 topples C5, which falls west empty.",
+    ]
+    expect ann.is_visible("The collapse 5 of 9 racks down")
+
+    ann.type("Racks down", "2")
+    expect racks_that(ann, "fell") == ["C3", "E3"] and ann.count(css(".wreck")) == 2
+    ann.click("Replay")
+    expect racks_that(ann, "fell").is_empty()
+    ann.click("Skip")
+    expect racks_that(ann, "fell") == ["C3", "E3", "B5", "C5", "E5"]
+  })
+}
+
+test "players who tie share the win" {
+  play(() => {
+    party = under_way(["ann", "bo", "cy"])
+    for _ in 0..10 {
+      for name in ["B2", "E2", "B5"] { party.play(:stack(at(name))) }
+    }
+
+    expect party.tab(2).is_visible("ann, bo and cy share the win with 10 points")
+  })
+}
