@@ -1,5 +1,6 @@
 // A game as it's saved. It holds nothing that has to be hidden from its players.
 import ../share/floor { Floor }
+import ../share/grid { Square }
 import ../share/moves { Move, racks_after, rounds, seat_at }
 import ../share/racks { Rack, Seat, max_players }
 
@@ -45,3 +46,7 @@ pub fn Game.stage(self) -> Stage {
 pub fn Game.seat_to_move(self) -> Seat { seat_at(@moves.size, @players.size) }
 
 pub fn Game.racks(self) -> List<Rack> { racks_after(@floor, @moves, @players.size) }
+
+pub fn Game.bumped(self) -> Square {
+  @floor.target else panic("a game can't start without a rack to bump")
+}

@@ -13,9 +13,8 @@ pub data Outcome { key seat: Seat, insured: Square, score: Score, place: Int }
 // Returns one for each seat, or none at all before the crash.
 pub fn outcomes(db: State, id: Str, game: Game) -> List<Outcome> {
   insured = access.revealed_policies(db, id) else return []
-  bumped = game.floor.target else panic("a game can't start without a rack to bump")
   racks = game.racks()
-  falls = collapse.trace(racks, bumped)
+  falls = collapse.trace(racks, game.bumped())
   scores = List.filled_by(insured.size, seat => scoring.score(racks, falls, seat, insured[seat]))
   List.filled_by(scores.size, seat => Outcome {
     seat,
