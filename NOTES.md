@@ -61,3 +61,4 @@ The crash:
 - Players who tie for the highest score share the win.
 - Any player can pass on the invitation. Removing a person changes its code, so the old one stops working.
 - Nobody can be in more than 30 unfinished games.
+- A robot insures one of its offers at random, and never knows anyone else's insurance.

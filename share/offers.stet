@@ -27,7 +27,7 @@ pub fn reason_not_to_start(floor: Floor, players: PlayerCount) -> Text? {
   } else if floor.target is none {
     "Pick the rack that the forklift will bump."
   } else if players < 2 {
-    "It takes at least two players."
+    "Invite a friend, or add a robot."
   } else if floor.spots.size < needed {
     "{players} players need at least {needed} racks, so that each has some to choose from."
   } else {

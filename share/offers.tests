@@ -9,7 +9,7 @@ test "the racks are dealt evenly, and the forklift's is never offered" {
 test "a game needs racks, a target, two players, and two offers for each" {
   five = floor_of(["A1", "B1", "C1", "D1", "E1"])
   expect reason_not_to_start(five, 2) is none
-  expect reason_not_to_start(five, 1) == "It takes at least two players."
+  expect reason_not_to_start(five, 1) == "Invite a friend, or add a robot."
   expect reason_not_to_start(five.without_rack(at("E1")), 2)
     == "2 players need at least 5 racks, so that each has some to choose from."
   expect reason_not_to_start(five.without_rack(at("A1")), 2)

@@ -1,12 +1,13 @@
 // Who may see and do what. Queries and mutations get their rows from these functions, and don't
 // test the user themselves.
 import calls
+import server/backend { Tx, User }
 import server/private_rows
 import server/private_rows { Private }
 import ../share/grid { Square }
 import ../share/racks { Seat }
 import ./codes
-import ./game { Game }
+import ./game { Game, Player }
 import ./state { State }
 
 // The games that the user is in, by id, with the newest first.
@@ -41,24 +42,51 @@ pub fn invited_to(db: State, user_id: Str, code: Str) -> (Text, Game) {
 }
 
 // ## Secrets
+// These are the only ways to look inside an offer or a policy, as a claim in main.stet says. Those
+// that take a Tx are for changes, and a query can't call them.
 
 // Returns none if the row is someone else's.
-pub fn own<T>(user_id: Str, stored: Private<T>) -> read T? {
+pub fn own<T>(user: User, stored: Private<T>) -> read T? {
   from stored
 
-  claim if result is not none { stored.owner == user_id }
+  claim if result is not none { stored.owner == user.id }
 
-  stored.read(private_rows.read_as(user_id))
+  stored.read(private_rows.read_as(user.id))
 }
 
-pub fn own_offers(db: State, user_id: Str, id: Str) -> List<Square> {
-  stored = db.offers.get((id, user_id)) else return []
-  own(user_id, stored)?.squares else []
+pub fn own_offers(db: State, user: User, id: Str) -> List<Square> {
+  stored = db.offers.get((id, user.id)) else return []
+  own(user, stored)?.squares else []
 }
 
-pub fn own_policy(db: State, user_id: Str, id: Str) -> Square? {
-  own(user_id, try db.policies.get((id, user_id)))?.square
+pub fn own_policy(db: State, user: User, id: Str) -> Square? {
+  own(user, try db.policies.get((id, user.id)))?.square
 }
+
+// A seat's offers, for whoever is insuring it. That's its player, or a robot.
+pub fn offers_to_pick_from(db: State, tx: Tx, id: Str, seat: Seat) -> List<Square> {
+  claim if not result.is_empty() {
+    db.games.row(id) is some(game)
+      and seat < game.players.size
+      and game.players[seat].is_played_by(tx.user_id)
+  }
+
+  player = player_at(db, id, seat) else return []
+  if not player.is_played_by(tx.user_id) { return [] }
+  stored = db.offers.get((id, player.id)) else return []
+  stored.read(private_rows.read_as(player.id))?.squares else []
+}
+
+// A robot plays toward its own insurance. It's none for a person's seat.
+pub fn robots_policy(db: State, _tx: Tx, id: Str, seat: Seat) -> Square? {
+  claim if result is not none { db.games.row(id)?.players.get(seat)?.control == :robot }
+
+  player = try player_at(db, id, seat)
+  if player.control is not :robot { return none }
+  db.policies.get((id, player.id))?.read(private_rows.read_as(player.id))?.square
+}
+
+fn player_at(db: State, id: Str, seat: Seat) -> Player? { db.games.get(id)?.players.get(seat) }
 
 // What each seat insured. It's none until the crash.
 pub fn revealed_policies(db: State, id: Str) -> List<Square>? {
@@ -67,6 +95,7 @@ pub fn revealed_policies(db: State, id: Str) -> List<Square>? {
   game = try db.games.get(id)
   if game.stage() is not :crashed { return none }
   game.players.map(player => {
-    own_policy(db, player.id, id) else panic("nobody moves until everyone has insured")
+    stored = db.policies.get((id, player.id))
+    stored?.read(private_rows.read_as(player.id))?.square else panic("everyone has insured")
   })
 }

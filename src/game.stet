@@ -8,7 +8,14 @@ import ../share/racks { Rack, Seat, max_players }
 pub type GameName = Text
   where not it.is_blank() and it.char_count() <= 60, "Enter a name of up to 60 characters."
 
-pub data Player { id: Text, name: Text, is_insured: Bool = false }
+// Who makes a seat's moves.
+pub type Control = person | robot
+
+// A person's id is that of their account.
+pub data Player { id: Text, name: Text, control: Control = :person, is_insured: Bool = false }
+
+// Robots wait this long, so that people can see one move at a time.
+const robot_pause = 1500ms
 
 pub type Stage = setting_up | insuring | playing | crashed
 
@@ -21,6 +28,7 @@ pub data Game {
   floor: Floor = Floor {},
   is_started: Bool = false,
   moves: List<Move> = [],
+  waiting_since: Moment = Moment.epoch(),  // when the insuring, or this turn, began
 } where 1 <= players.size <= max_players
 
 pub fn Game.host(self) -> read Player { @players[0] }
@@ -50,3 +58,33 @@ pub fn Game.racks(self) -> List<Rack> { racks_after(@floor, @moves, @players.siz
 pub fn Game.bumped(self) -> Square {
   @floor.target else panic("a game can't start without a rack to bump")
 }
+
+// Whether the game can't go on until this seat has insured or moved.
+pub fn Game.awaits(self, seat: Int) -> Bool {
+  match @stage() {
+    :insuring => @players.get(seat)?.is_insured == false
+    :playing => seat == @seat_to_move()
+    :setting_up | :crashed => false
+  }
+}
+
+pub fn Game.awaits_robot(self, seat: Int) -> Bool {
+  @awaits(seat) and @players[seat].control is not :person
+}
+
+// When a robot should next act, if the game is waiting for one.
+pub fn Game.robot_due(self) -> Moment? {
+  for seat in 0..@players.size {
+    if @awaits_robot(seat) { return @waiting_since + robot_pause }
+  }
+
+  none
+}
+
+pub fn Game.add_move(edit self, move: Move, now: Moment) {
+  @moves.push(move)
+  @waiting_since = now
+}
+
+// Whether a change that's made for `user_id` may insure or move for this player.
+pub fn Player.is_played_by(self, user_id: Str) -> Bool { @id == user_id or @control is not :person }

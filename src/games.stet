@@ -5,7 +5,7 @@ import ../share/grid { Square }
 import ../share/moves { Move }
 import ../share/racks { Seat }
 import ./access
-import ./game { Stage }
+import ./game { Control, Stage }
 import ./results
 import ./results { Outcome }
 import ./state { State }
@@ -18,7 +18,7 @@ export query list(user: User, db: State) -> List<ListedGame> {
   })
 }
 
-pub data ShownPlayer { key id: Text, seat: Seat, name: Text, is_insured: Bool }
+pub data ShownPlayer { key id: Text, seat: Seat, name: Text, control: Control, is_insured: Bool }
 
 pub data ShownGame {
   key id: Text,
@@ -38,7 +38,13 @@ export query show(user: User, db: State, id: Text) -> ShownGame {
   (game, my_seat) = access.seated(db, user.id, id)
   players = List.filled_by(game.players.size, seat => {
     player = game.players[seat]
-    ShownPlayer { id: player.id, seat, name: player.name, is_insured: player.is_insured }
+    ShownPlayer {
+      id: player.id,
+      seat,
+      name: player.name,
+      control: player.control,
+      is_insured: player.is_insured,
+    }
   })
 
   ShownGame {
@@ -49,8 +55,8 @@ export query show(user: User, db: State, id: Text) -> ShownGame {
     my_seat,
     floor: game.floor,
     stage: game.stage(),
-    my_offers: access.own_offers(db, user.id, id).sorted_by(square => (square.column, square.row)),
-    my_policy: access.own_policy(db, user.id, id),
+    my_offers: access.own_offers(db, user, id).sorted_by(square => (square.column, square.row)),
+    my_policy: access.own_policy(db, user, id),
     moves: game.moves,
     outcomes: results.outcomes(db, id, game),
   }

@@ -5,6 +5,7 @@ import server/backend { Tx }
 import server/private_rows { Private }
 import ../share/grid { Square }
 import ../share/offers
+import ../share/racks { Seat }
 import ./access
 import ./state { Offers, Policy, State }
 
@@ -21,6 +22,7 @@ export mutation start(edit db: State, edit tx: Tx, id: Text) {
   }
 
   game.is_started = true
+  game.waiting_since = tx.now
   db.games.put(id, game)
 }
 
@@ -30,17 +32,24 @@ fn shuffled(squares: [Square], secret: Str) -> List<Square> {
 }
 
 export mutation insure(edit db: State, edit tx: Tx, id: Text, square: Square) {
-  var (game, seat) = access.seated(db, tx.user_id, id)
+  (game, seat) = access.seated(db, tx.user_id, id)
   if not game.is_started { fail calls.invalid("The game hasn't started yet.") }
   if db.policies.has((id, tx.user_id)) {
     fail calls.invalid("You've already insured a rack, and that can't be changed.")
   }
 
-  if not access.own_offers(db, tx.user_id, id).has(square) {
+  if not access.offers_to_pick_from(db, tx, id, seat).has(square) {
     fail calls.invalid("{square.name()} isn't one of the racks that you were offered.")
   }
 
-  db.policies.insert((id, tx.user_id), Private(tx.user_id, Policy { square }))
+  lock_in(edit db, tx.now, id, seat, square)
+}
+
+pub fn lock_in(edit db: State, now: Moment, id: Str, seat: Seat, square: Square) {
+  var game = db.games.get(id) else panic("the caller has just read it")
+  player_id = copy game.players[seat].id
+  db.policies.insert((id, player_id), Private(player_id, Policy { square }))
   game.players[seat].is_insured = true
+  if game.stage() is :playing { game.waiting_since = now }
   db.games.put(id, game)
 }

@@ -18,7 +18,13 @@ import ./routes
 import ./state { database }
 
 // Only these can look inside a saved offer or policy.
-claim never uses private_rows.read_as except [access.own, state.State.rules]
+claim never uses private_rows.read_as except [
+  access.own,
+  access.offers_to_pick_from,
+  access.robots_policy,
+  access.revealed_policies,
+  state.State.rules,
+]
 
 fn main() {
   system.private_file_modes()  // so that this machine's other users can't read what it saves

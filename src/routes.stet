@@ -7,6 +7,7 @@ import ./games
 import ./insurance
 import ./people
 import ./reset
+import ./robots
 import ./seats
 import ./setup
 import ./state { database }
@@ -26,10 +27,12 @@ pub fn add(edit router: backend.Router) {
   insurance.add_routes(edit router)
   people.add_routes(edit router)
   reset.add_routes(edit router)
+  robots.add_routes(edit router)
   seats.add_routes(edit router)
   setup.add_routes(edit router)
   turns.add_routes(edit router)
   backend.add_sign_out(edit router, database)
+  router.background(() => robots.run())
   router.background(() => account_mail.send_codes(database))
   router.background(() => account_mail.send_links(database))
 }

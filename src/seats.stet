@@ -60,7 +60,7 @@ export mutation leave(edit db: State, edit tx: Tx, id: Text) {
   db.games.put(id, game)
 }
 
-// The code changes too, or they could walk straight back in.
+// If it's a person, the code changes too, or they could walk straight back in.
 export mutation remove(edit db: State, edit tx: Tx, id: Text, player_id: Text) {
   var game = access.to_set_up(db, tx.user_id, id)
   seat = game.seat_of(player_id) else fail calls.invalid("They've already left.")
@@ -68,8 +68,7 @@ export mutation remove(edit db: State, edit tx: Tx, id: Text, player_id: Text) {
     fail calls.invalid("The host can't leave, but can delete the game.")
   }
 
-  _ = game.players.remove(seat)
-  game.code = codes.from_secret(tx.new_id())
+  if game.players.remove(seat).control is not :robot { game.code = codes.from_secret(tx.new_id()) }
   db.games.put(id, game)
 }
 

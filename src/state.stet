@@ -21,12 +21,16 @@ pub data Policy { square: Square }
 pub data GameIndexes {
   code: store.Index<Text>,
   open: store.Index<Text>,  // by player
+  robot_due: store.Due,
 }
 
 pub GameIndexes is store.Indexes<Text, Game> {
   fn add_keys(edit self, _id: Text, game: Game) {
     @code.add_unique(game.code)
-    for player in game.players { @open.add(player.id) }
+    @robot_due.add(game.robot_due())
+    for player in game.players {
+      if player.control is not :robot { @open.add(player.id) }
+    }
   }
 }
 
@@ -94,8 +98,10 @@ pub State is saved_state.Stored {
     is_locked = policies.all_old_rows(before.policies, _ => false)
     tx.guard_rule("insurance is never changed or withdrawn", is_locked)
 
-    by_holder = policies.all_changes(before.policies, ((_, player_id), _, policy) => {
-      policy?.owner == player_id and player_id == tx.user_id
+    by_holder = policies.all_changes(before.policies, ((id, player_id), _, policy) => {
+      game = before.games.get(id) else return false
+      policy?.owner == player_id
+        and game.players.any(player => player.id == player_id and player.is_played_by(tx.user_id))
     })
 
     tx.guard_rule("nobody chooses another's insurance", by_holder)

@@ -14,7 +14,7 @@ export mutation take_turn(edit db: State, edit tx: Tx, id: Text, turn: Int, move
   var (game, seat) = access.seated(db, tx.user_id, id)
   check_turn(game, seat, turn)
   check_move(game, move)
-  game.moves.push(move)
+  game.add_move(move, tx.now)
   db.games.put(id, game)
 }
 

@@ -8,6 +8,7 @@ import ../../share/offers
 import ../../share/racks { max_players }
 import ../../src/games { ShownGame, ShownPlayer }
 import ../../src/insurance
+import ../../src/robots
 import ../../src/seats
 import ./seat_label { SeatLabel }
 
@@ -17,7 +18,15 @@ pub view Lobby(game: ShownGame) {
     <ul class="players" tabindex="-1">
       for player in game.players { <LobbyRow game={game} player={player}/> }
     </ul>
-    if game.players.size < max_players { <Invite code={game.code}/> }
+    if game.players.size < max_players {
+      if game.my_seat == 0 {
+        <button class="small" on.click={await Server.robots.add(game.id)}>
+          <Icon name={icons.bot}/>
+          "Add a robot"
+        </button>
+      }
+      <Invite code={game.code}/>
+    }
   </section>
   if game.my_seat == 0 { <StartButton game={game}/> }
   <LeaveButton game={game}/>
@@ -41,7 +50,8 @@ view LobbyRow(game: ShownGame, player: ShownPlayer) {
 
 fn remove(game_id: Text, player: ShownPlayer) {
   detail = "The game gets a new code, so the invitations that you've sent will stop working."
-  if await dialog.confirm("Remove {player.name}?", detail, accept: "Remove") {
+  if player.control is :robot
+      or await dialog.confirm("Remove {player.name}?", detail, accept: "Remove") {
     await Server.seats.remove(game_id, player.id)
   }
 }

@@ -1,4 +1,5 @@
 // A player's color and name, as every list of players begins its rows.
+import icons { Icon }
 import ../../src/games { ShownGame, ShownPlayer }
 import ./crate { Crate }
 
@@ -6,4 +7,5 @@ pub view SeatLabel(game: ShownGame, player: ShownPlayer) {
   <Crate seat={player.seat}/>
   <span class="name">{player.name}</span>
   if player.seat == game.my_seat { <span class="badge">"You"</span> }
+  if player.control is :robot { <span class="badge"><Icon name={icons.bot}/>"Robot"</span> }
 }

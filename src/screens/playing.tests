@@ -2,6 +2,7 @@ import test_tabs { css }
 import server/scenarios { becomes_true, wait }
 import ../../share/grid { at }
 import ../main { play }
+import ../seats { gather }
 import ../turns { on_a_cross, play_to_the_brink, under_way }
 import ./reading { racks_shown, racks_that, square }
 
@@ -86,5 +87,23 @@ test "a move that's overtaken by one from the player's other device is refused, 
     for name in ["C3", "C3"] { party.play(:stack(at(name))) }
     expect becomes_true(5s, () => laptop.has_text(css("body"), "The game had moved on"))
     expect party.shown(0).moves.size == 2
+  })
+}
+
+test "someone who is alone adds a robot, and plays against it" {
+  play(() => {
+    ann = gather(["ann"]).tab(0)
+    for label in ["Stockroom", "Add a robot", "Add a robot", "Remove Stax", "Start the game"] {
+      ann.click(label)
+      wait(1s)
+    }
+
+    offer = ann.texts(css(".offers button"))[0]
+    for label in [offer, "Insure {offer}"] { ann.click(label) }
+    expect becomes_true(5s, () => ann.is_visible("Your turn"))
+    ann.click(square("B2"))
+    ann.click("Stack on B2")
+    expect ann.is_visible("Tipsy's turn")
+    expect becomes_true(5s, () => ann.is_visible("Round 2 of 10"))
   })
 }

@@ -1,0 +1,47 @@
+// Robots, which fill seats so that one or two people can have a full game.
+import calls
+import random
+import sha256
+import server/backend { Tx }
+import server/jobs
+import ../share/racks { Seat }
+import ./access
+import ./game { Game, Player }
+import ./insurance
+import ./state { State, database }
+import ./strategy
+
+const names: [Str] = ["Stax", "Tipsy", "Clank", "Dolly", "Wobble"]
+
+export mutation add(edit db: State, edit tx: Tx, id: Text) {
+  var game = access.to_set_up(db, tx.user_id, id)
+  if game.is_full() { fail calls.invalid("Every seat in this game is taken.") }
+  name = names.first_where(name => game.players.all(player => player.name != name)) else "Robot"
+  game.players.push(Player { id: "robot-{tx.new_id()}", name, control: :robot })
+  db.games.put(id, game)
+}
+
+// Takes the robots' turns until the server stops.
+pub fn run() {
+  jobs.when_due(database, db => db.games.times(it => it.robot_due), act)
+}
+
+fn act(edit db: State, edit tx: Tx, id: Str) {
+  var game = db.games.get(id) else panic("a row that's due is there")
+  if game.stage() is :insuring {
+    for seat in 0..game.players.size {
+      if game.awaits_robot(seat) { insure(edit db, edit tx, id, seat) }
+    }
+  } else if game.awaits_robot(game.seat_to_move()) {
+    var luck = random.new(sha256.sha256(tx.new_id()).load_le64(0))
+    insured = access.robots_policy(db, tx, id, game.seat_to_move())
+    game.add_move(strategy.choose_move(game, insured, edit luck), tx.now)
+    db.games.put(id, game)
+  }
+}
+
+// The offers are saved in their shuffled order, so the first is a random choice.
+fn insure(edit db: State, edit tx: Tx, id: Str, seat: Seat) {
+  square = access.offers_to_pick_from(db, tx, id, seat).first() else panic("everyone has offers")
+  insurance.lock_in(edit db, tx.now, id, seat, square)
+}
