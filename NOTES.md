@@ -62,3 +62,8 @@ The crash:
 - Any player can pass on the invitation. Removing a person changes its code, so the old one stops working.
 - Nobody can be in more than 30 unfinished games.
 - A robot insures one of its offers at random, and never knows anyone else's insurance.
+- The host gives each turn, and the insuring, a limit of 2 minutes or a day. Nothing happens by itself
+  when that's up, but any other player may then have a robot stand in. A player may also ask for one
+  at any time, which is the way to leave a game that has started.
+- A stand-in isn't told what its player has insured. If they hadn't yet, it picks one of their offers
+  at random. They still score, and can take the seat back whenever they like.

@@ -29,6 +29,16 @@ pub fn to_set_up(db: State, user_id: Str, id: Str) -> Game {
   game
 }
 
+// A game in which the user is making their own moves.
+pub fn to_play(db: State, user_id: Str, id: Str) -> (Game, Seat) {
+  (game, seat) = seated(db, user_id, id)
+  if game.players[seat].control is not :person {
+    fail calls.invalid("A robot is playing for you. Take your seat back first.")
+  }
+
+  (game, seat)
+}
+
 pub fn check_not_started(game: Game) {
   if game.is_started { fail calls.invalid("That game has already started.") }
 }
@@ -77,7 +87,8 @@ pub fn offers_to_pick_from(db: State, tx: Tx, id: Str, seat: Seat) -> List<Squar
   stored.read(private_rows.read_as(player.id))?.squares else []
 }
 
-// A robot plays toward its own insurance. It's none for a person's seat.
+// A robot plays toward its own insurance. A stand-in isn't told the person's, since its moves
+// would give that away.
 pub fn robots_policy(db: State, _tx: Tx, id: Str, seat: Seat) -> Square? {
   claim if result is not none { db.games.row(id)?.players.get(seat)?.control == :robot }
 

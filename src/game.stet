@@ -2,14 +2,15 @@
 import ../share/floor { Floor }
 import ../share/grid { Square }
 import ../share/moves { Move, racks_after, rounds, seat_at }
+import ../share/pace { Pace }
 import ../share/racks { Rack, Seat, max_players }
 
 // A form shows the message that follows a `where`.
 pub type GameName = Text
   where not it.is_blank() and it.char_count() <= 60, "Enter a name of up to 60 characters."
 
-// Who makes a seat's moves.
-pub type Control = person | robot
+// Who makes a seat's moves. A stand-in is a robot that's keeping a person's seat for them.
+pub type Control = person | stand_in | robot
 
 // A person's id is that of their account.
 pub data Player { id: Text, name: Text, control: Control = :person, is_insured: Bool = false }
@@ -24,6 +25,7 @@ pub type Stage = setting_up | insuring | playing | crashed
 pub data Game {
   name: GameName,
   code: Text,
+  pace: Pace = :brisk,
   players: List<Player>,
   floor: Floor = Floor {},
   is_started: Bool = false,
@@ -70,6 +72,10 @@ pub fn Game.awaits(self, seat: Int) -> Bool {
 
 pub fn Game.awaits_robot(self, seat: Int) -> Bool {
   @awaits(seat) and @players[seat].control is not :person
+}
+
+pub fn Game.is_overdue(self, seat: Int, now: Moment) -> Bool {
+  @awaits(seat) and @players[seat].control is :person and now >= @waiting_since + @pace.limit
 }
 
 // When a robot should next act, if the game is waiting for one.

@@ -3,6 +3,7 @@ import server/backend { User }
 import ../share/floor { Floor }
 import ../share/grid { Square }
 import ../share/moves { Move }
+import ../share/pace { Pace }
 import ../share/racks { Seat }
 import ./access
 import ./game { Control, Stage }
@@ -24,6 +25,7 @@ pub data ShownGame {
   key id: Text,
   name: Text,
   code: Text,
+  pace: Pace,
   players: List<ShownPlayer>,
   my_seat: Seat,
   floor: Floor,
@@ -51,6 +53,7 @@ export query show(user: User, db: State, id: Text) -> ShownGame {
     id,
     name: game.name,
     code: game.code,
+    pace: game.pace,
     players,
     my_seat,
     floor: game.floor,

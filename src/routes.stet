@@ -10,6 +10,7 @@ import ./reset
 import ./robots
 import ./seats
 import ./setup
+import ./stand_ins
 import ./state { database }
 import ./turns
 
@@ -30,6 +31,7 @@ pub fn add(edit router: backend.Router) {
   robots.add_routes(edit router)
   seats.add_routes(edit router)
   setup.add_routes(edit router)
+  stand_ins.add_routes(edit router)
   turns.add_routes(edit router)
   backend.add_sign_out(edit router, database)
   router.background(() => robots.run())

@@ -32,3 +32,23 @@ pub fn moves_in_turn(was: Game?, now: Game?, user_id: Str) -> Bool {
     and before.players[count % before.players.size].is_played_by(user_id)
     and moves.is_legal(before.racks(), after.moves[count])
 }
+
+// A robot stays a robot. A person's seat goes to a stand-in if they ask, or if another player does
+// once they're out of time, and only they can take it back.
+pub fn seats_stay_theirs(was: Game?, now: Game?, user_id: Str, time: Moment) -> Bool {
+  if was is not some(before) or not before.is_started { return true }
+  after = now else return true
+  for seat, player in before.players {
+    is_allowed = match (player.control, after.players.get(seat)?.control else player.control) {
+      (:person, :stand_in) => player.id == user_id
+        or (before.seat_of(user_id) is not none and before.is_overdue(seat, time))
+      (:stand_in, :person) => player.id == user_id
+      (old_control, new_control) => old_control == new_control
+    }
+
+    if not is_allowed { return false }
+  }
+
+  after.pace == before.pace
+    and (after.waiting_since == before.waiting_since or after.waiting_since == time)
+}

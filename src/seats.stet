@@ -1,6 +1,7 @@
 // Who is in a game: hosting one, joining by invitation, and leaving before it starts.
 import calls
 import server/backend { Tx, User }
+import ../share/pace { Pace }
 import ./access
 import ./account
 import ./codes
@@ -11,10 +12,10 @@ import ./state { State }
 const max_open_games = 30
 
 // Returns the new game's id.
-export mutation host(edit db: State, edit tx: Tx, name: GameName) -> Text {
+export mutation host(edit db: State, edit tx: Tx, name: GameName, pace: Pace = :brisk) -> Text {
   id = tx.new_id()
   players: List<Player> = [new_player(db, tx.user_id)]
-  db.games.insert(id, Game { name, code: codes.from_secret(tx.new_id()), players })
+  db.games.insert(id, Game { name, code: codes.from_secret(tx.new_id()), pace, players })
   id
 }
 
@@ -27,12 +28,13 @@ fn new_player(db: State, user_id: Str) -> Player {
 }
 
 // `game_id` is only given to someone who has a seat.
-pub data Invitation { name: Text, players: List<Text>, is_full: Bool, game_id: Text? }
+pub data Invitation { name: Text, pace: Pace, players: List<Text>, is_full: Bool, game_id: Text? }
 
 export query invitation(user: User, db: State, code: Text) -> Invitation {
   (id, game) = access.invited_to(db, user.id, code)
   Invitation {
     name: game.name,
+    pace: game.pace,
     players: game.players.map(player => player.name),
     is_full: game.is_full(),
     game_id: if game.seat_of(user.id) is not none { id } else { none },

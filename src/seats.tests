@@ -69,8 +69,13 @@ test "a stranger can't see a game, and an invitation shows only who is in it" {
 
     asking = Server.seats.invitation(party.shown(0).code)
     expect anonymous().send(asking) fails e and e.kind is :signed_out
-    expect mal.send(asking)
-      == Invitation { name: "Friday", players: ["ann", "bo"], is_full: false, game_id: none }
+    expect mal.send(asking) == Invitation {
+      name: "Friday",
+      pace: :brisk,
+      players: ["ann", "bo"],
+      is_full: false,
+      game_id: none,
+    }
   })
 }
 

@@ -89,6 +89,12 @@ pub State is saved_state.Stored {
       games.all_changes(before.games, (_, was, now) => rules.moves_in_turn(was, now, tx.user_id))
     tx.guard_rule("moves are made in turn, and never taken back", in_turn)
 
+    keep_seats = games.all_changes(
+      before.games,
+      (_, was, now) => rules.seats_stay_theirs(was, now, tx.user_id, tx.now),
+    )
+    tx.guard_rule("nobody loses their seat before their time is up", keep_seats)
+
     dealt_at_start = offers.all_changes(before.offers, ((id, _), _, _) => {
       before.games.get(id)?.is_started == false and games.get(id)?.is_started == true
     })

@@ -42,16 +42,18 @@ fn insure(edit current: State, player_id: Str, square: Str) {
 }
 
 // The name of the rule that stops `user_id` from making this edit, or "" if none does.
-fn broken(user_id: Str, role: Int = 0, make_edit: fn(edit State)) -> Text {
+fn broken(user_id: Str, role: Int = 0, at_time: Duration = 0s, make_edit: fn(edit State)) -> Text {
   before = sample_state()
-  var after = copy before, tx = saved_state.fake_tx(user_id, Moment.epoch(), role)
+  var after = copy before, tx = saved_state.fake_tx(user_id, Moment.epoch() + at_time, role)
   make_edit(edit after)
   saved_state.run_rules(before, after, edit tx)
   if tx.broken_rule is some(rule) { "{rule.text()}" } else { "" }
 }
 
-fn broken_in(id: Str, user_id: Str, make_edit: fn(edit Game)) -> Text {
-  broken(user_id, current => { _ = current.games.update(id, game => make_edit(edit game)) })
+fn broken_in(id: Str, user_id: Str, at_time: Duration = 0s, make_edit: fn(edit Game)) -> Text {
+  broken(user_id, at_time: at_time, current => {
+    _ = current.games.update(id, game => make_edit(edit game))
+  })
 }
 
 test "only staff can set someone else's name" {
@@ -110,4 +112,16 @@ test "moves are made in turn, and never taken back" {
   expect broken_in("going", "bo", game => game.moves.insert(0, stack)) == rule
   expect broken_in("going", "ann", game => game.moves.truncate(2)) == rule
   expect broken_in(each("new", "dealt", "over"), "ann", game => game.moves.push(stack)) == rule
+}
+
+test "nobody loses their seat before their time is up" {
+  rule = "nobody loses their seat before their time is up"
+  expect broken_in("going", "bo", game => { game.players[1].control = :stand_in }) == ""
+  expect broken_in("going", "ann", 2m, game => { game.players[1].control = :stand_in }) == ""
+  expect broken_in("going", "ann", 119s, game => { game.players[1].control = :stand_in }) == rule
+  expect broken_in("going", "cy", 2m, game => { game.players[1].control = :stand_in }) == rule
+  expect broken_in("going", "bo", 2m, game => { game.players[0].control = :stand_in }) == rule
+  expect broken_in("going", "ann", 2m, game => { game.players[1].control = :robot }) == rule
+  expect broken_in("going", "ann", game => { game.waiting_since -= 2m }) == rule
+  expect broken_in("going", "ann", game => { game.pace = :relaxed }) == rule
 }

@@ -11,7 +11,7 @@ import ./state { State }
 // `turn` is how many moves the player had seen. Without it, a move from a screen that's a round
 // behind would be made on racks that they haven't looked at.
 export mutation take_turn(edit db: State, edit tx: Tx, id: Text, turn: Int, move: Move) {
-  var (game, seat) = access.seated(db, tx.user_id, id)
+  var (game, seat) = access.to_play(db, tx.user_id, id)
   check_turn(game, seat, turn)
   check_move(game, move)
   game.add_move(move, tx.now)

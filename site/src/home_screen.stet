@@ -1,5 +1,6 @@
 // The first screen has a player's games, and the two ways into another.
 import router
+import ../../share/pace { Pace }
 import ../../src/games { ListedGame }
 import ../../src/seats
 import ./layout { Field, Shell }
@@ -42,6 +43,13 @@ view HostForm() {
   >
     <h2>"Host a game"</h2>
     <Field label="Name of the game" name="name" value="Night shift" required autocomplete="off"/>
+    <label>
+      "Time for a turn"
+      <select name="pace" value="brisk">
+        for pace in Pace.all { <option value={pace.name}>"Up to {pace.label}"</option> }
+      </select>
+      <small>"After that, the others can ask a robot to stand in."</small>
+    </label>
     <button class="primary">"Set out the racks"</button>
   </form>
 }

@@ -4,6 +4,7 @@ import ../../share/grid { Square }
 import ../../share/moves { racks_after }
 import ../../src/games { ShownGame }
 import ../../src/insurance
+import ./absences { Absences, StepAwayButton }
 import ./banner { Banner }
 import ./board { Board, Scene }
 import ./secret
@@ -12,7 +13,7 @@ import ./seat_label { SeatLabel }
 
 pub view InsureStage(game: ShownGame) {
   var chosen: Square? = none
-  live is_choosing = game.my_policy is none
+  live is_choosing = game.my_policy is none and game.players[game.my_seat].control is :person
   live scene = Scene {
     racks: racks_after(game.floor, [], 1),
     target: game.floor.target,
@@ -32,9 +33,10 @@ pub view InsureStage(game: ShownGame) {
       on.pick={if game.my_offers.has(value) { @chosen = value }}
     />
     <aside>
+      <Absences game={game}/>
       if @is_choosing {
         <Offers game={game} chosen={edit @chosen}/>
-      } else {
+      } else if game.my_policy is not none {
         <OwnPolicy game={game}/>
       }
       <section class="card stack" aria-label="Players">
@@ -50,6 +52,7 @@ pub view InsureStage(game: ShownGame) {
           }
         </ul>
       </section>
+      <StepAwayButton game={game}/>
     </aside>
   </div>
 }

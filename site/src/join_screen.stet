@@ -14,6 +14,7 @@ view JoinScreen(code: Text) at "/join/{code}" in Shell {
       <hgroup>
         <p class="eyebrow">"You're invited to"</p>
         <h1>{@invitation.name}</h1>
+        <p>"Ten rounds, with up to {@invitation.pace.label} for each turn."</p>
       </hgroup>
       <ul class="players">
         for seat, name in @invitation.players key seat {

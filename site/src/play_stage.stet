@@ -6,6 +6,7 @@ import ../../share/moves { Move }
 import ../../share/racks { Rack, rack_on }
 import ../../src/games { ShownGame }
 import ../../src/turns
+import ./absences { Absences, StepAwayButton }
 import ./banner { Banner }
 import ./board { Board, Scene }
 import ./move_card { MoveCard }
@@ -19,7 +20,7 @@ pub view PlayStage(game: ShownGame) {
   var turning: Direction? = none
 
   live mover = game.players[moves.seat_at(game.moves.size, game.players.size)]
-  live is_my_turn = @mover.seat == game.my_seat
+  live is_my_turn = @mover.seat == game.my_seat and @mover.control is :person
   live rack: Rack? = if @selected is some(square) { rack_on(@now.racks, square) } else { none }
   live draft: Move? = if @is_my_turn and @rack is some(rack) {
     draft_on(rack, @turning)
@@ -48,6 +49,7 @@ pub view PlayStage(game: ShownGame) {
   <div class="stage">
     <Board scene={@preview} selected={@rack?.square} on.pick={pick(value)}/>
     <aside>
+      <Absences game={game}/>
       <MoveCard
         seat={game.my_seat}
         is_my_turn={@is_my_turn}
@@ -59,6 +61,7 @@ pub view PlayStage(game: ShownGame) {
       <OwnPolicy game={game}/>
       <Standings game={game} now={@now} preview={@preview}/>
       <MoveLog game={game}/>
+      <StepAwayButton game={game}/>
     </aside>
   </div>
 }

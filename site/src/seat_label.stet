@@ -7,5 +7,9 @@ pub view SeatLabel(game: ShownGame, player: ShownPlayer) {
   <Crate seat={player.seat}/>
   <span class="name">{player.name}</span>
   if player.seat == game.my_seat { <span class="badge">"You"</span> }
-  if player.control is :robot { <span class="badge"><Icon name={icons.bot}/>"Robot"</span> }
+  if player.control is not :person {
+    <span class="badge">
+      <Icon name={icons.bot}/>if player.control is :robot { "Robot" } else { "Away" }
+    </span>
+  }
 }

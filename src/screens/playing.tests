@@ -107,3 +107,23 @@ test "someone who is alone adds a robot, and plays against it" {
     expect becomes_true(5s, () => ann.is_visible("Round 2 of 10"))
   })
 }
+
+test "a player who is late gets a stand-in, and takes their seat back" {
+  play(() => {
+    party = under_way(["ann", "bo"])
+    bo = party.tab(1)
+    wait(110s)
+    expect not bo.is_visible("Stand in for ann")
+    expect becomes_true(20s, () => bo.is_visible("ann has taken more than 2 minutes."))
+    wait(1s)
+    bo.click("Stand in for ann")
+    expect becomes_true(5s, () => bo.is_visible("Your turn")) and bo.is_visible("Away")
+
+    ann = party.tab(0)
+    ann.click("Take my seat back")
+    expect not ann.is_visible("Away")
+    ann.click("Let a robot play for me")
+    ann.click("Step away")
+    expect ann.is_visible("A robot is playing for you.")
+  })
+}

@@ -1,0 +1,46 @@
+// One absent player mustn't hold up the rest, so a robot can stand in until they're back.
+import calls
+import server/backend { Now, Tx, User }
+import ../share/racks { Seat }
+import ./access
+import ./game { Game }
+import ./state { State }
+
+// The other people whose time has run out. The server says, since a page's clock may be wrong.
+export query overdue(user: User, db: State, now: Now, id: Text) -> List<Seat> {
+  (game, my_seat) = access.seated(db, user.id, id)
+  seats = List.filled_by(game.players.size, seat => Seat(seat))
+  seats.filter(seat => seat != my_seat and game.is_overdue(seat, now))
+}
+
+// A player may hand over their own seat at any time.
+export mutation hand_over(edit db: State, edit tx: Tx, id: Text, seat: Seat) {
+  var (game, my_seat) = access.seated(db, tx.user_id, id)
+  check_under_way(game)
+  player = game.players.get(seat) else fail calls.invalid("Nobody has that seat.")
+  if player.control is not :person { return }
+  if seat != my_seat and not game.is_overdue(seat, tx.now) {
+    fail calls.invalid("{player.name} isn't out of time, so they keep their seat.")
+  }
+
+  game.players[seat].control = :stand_in
+  db.games.put(id, game)
+}
+
+export mutation take_back(edit db: State, edit tx: Tx, id: Text) {
+  var (game, seat) = access.seated(db, tx.user_id, id)
+  check_under_way(game)
+  if game.players[seat].control is not :stand_in { return }
+  game.players[seat].control = :person
+
+  // Otherwise they'd be out of time already, and could lose the seat again at once.
+  if game.awaits(seat) { game.waiting_since = tx.now }
+  db.games.put(id, game)
+}
+
+fn check_under_way(game: Game) {
+  if game.stage() is :setting_up { fail calls.invalid("The game hasn't started yet.") }
+  if game.stage() is :crashed {
+    fail calls.invalid("The forklift has been, and the game is over.")
+  }
+}

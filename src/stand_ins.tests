@@ -1,0 +1,86 @@
+import server/scenarios { becomes_true, wait }
+import ../share/grid { at }
+import ./account { joined }
+import ./main { play }
+import ./seats { Party, gather }
+import ./turns { under_way }
+
+with scenarios
+
+fn Party.stand_in(self, asker: Int, seat: Seat) {
+  @players[asker].send(Server.stand_ins.hand_over(@id, seat))
+}
+
+fn Party.overdue(self, asker: Int) -> List<Seat> {
+  @players[asker].send(Server.stand_ins.overdue(@id))
+}
+
+test "only the player who is holding up the game can be replaced, and only after the limit" {
+  play(() => {
+    party = under_way(["ann", "bo", "cy"])
+    wait(110s)
+    expect party.stand_in(1, 0) fails e and e.message.starts_with("ann isn't out of time")
+    wait(10s)
+    expect party.overdue(1) == [0] and party.overdue(0).is_empty()
+    expect party.stand_in(1, 2) fails e and e.message.starts_with("cy isn't out of time")
+    expect party.stand_in(1, 5) fails e and e.message == "Nobody has that seat."
+    expect joined("mal").send(Server.stand_ins.hand_over(party.id, 0)) fails e
+      and e.kind is :not_found
+
+    // Ann moves just in time, so Bo's screen is out of date, and his own clock starts.
+    party.play(:stack(at("C3")))
+    expect party.stand_in(1, 0) fails e and e.message.starts_with("ann isn't out of time")
+    expect party.overdue(2).is_empty()
+  })
+}
+
+test "a relaxed game waits for a day" {
+  play(() => {
+    players = gather(["ann", "bo"]).players
+    party = Party { id: players[0].send(Server.seats.host("Slow", :relaxed)), players }
+    _ = party.players[1].send(Server.seats.join(party.shown(0).code))
+    party.start()
+    wait(23h)
+    expect party.overdue(0).is_empty()
+    wait(1h)
+    expect party.overdue(0) == [1]
+  })
+}
+
+test "a stand-in insures for someone who never did, and the first turn gets its full time" {
+  play(() => {
+    party = gather(["ann", "bo"])
+    expect party.stand_in(1, 1) fails e and e.message == "The game hasn't started yet."
+    party.start()
+    party.insure(0)
+    wait(2m)
+    party.stand_in(0, 1)
+    expect becomes_true(5s, () => party.shown(0).stage is :playing)
+    expect party.shown(1).my_policy is some(square) and party.shown(1).my_offers.has(square)
+    expect party.overdue(1).is_empty()
+  })
+}
+
+test "a player has to take their seat back to move, and then has the full time" {
+  play(() => {
+    party = under_way(["ann", "bo"])
+    party.stand_in(0, 0)
+    expect party.play(:stack(at("C3"))) fails e and e.message.contains("Take your seat back first")
+    party.players[0].send(Server.stand_ins.take_back(party.id))
+    wait(110s)
+    expect party.shown(0).moves.is_empty() and party.overdue(1).is_empty()
+
+    // Asking again, for a seat that they have, doesn't buy any more.
+    party.players[0].send(Server.stand_ins.take_back(party.id))
+    wait(10s)
+    expect party.overdue(1) == [0]
+  })
+}
+
+test "a game that everyone has left plays itself out" {
+  play(() => {
+    party = under_way(["ann", "bo"])
+    for seat in 0..2 { party.stand_in(seat, seat) }
+    expect becomes_true(2m, () => party.shown(0).stage is :crashed)
+  })
+}
