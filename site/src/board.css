@@ -8,7 +8,7 @@
 .squares button { position: relative; min-width: 0; min-height: 0; height: auto; padding: 0; border-radius: 6px; background: none }
 .squares .faded { border-radius: 0; background: var(--veil) }
 .squares .recent { box-shadow: inset 0 0 0 .4cqw var(--muted-foreground) }
-@media (hover: hover) { .squares button:hover { background: #ffffff2b } }
+@media (hover: hover) { .squares button:hover { box-shadow: inset 0 0 0 .35cqw var(--picked) } }
 .squares button[aria-pressed=true] { box-shadow: inset 0 0 0 .6cqw var(--picked) }
 
 .tag {
@@ -25,7 +25,7 @@
   line-height: 1;
 }
 .tag :global(svg) { width: max(3.1cqw, 12px); height: max(3.1cqw, 12px) }
-.count { right: 2%; bottom: 2%; background: #fff }
+.count { top: 2%; right: 2%; background: #fff }
 .lost { background: #c4231b; color: #fff }
 .forklift { top: -2%; left: -2%; scale: 1.3; background: var(--hazard) }
 .offer { top: 50%; left: 50%; translate: -50% -50%; scale: 1.6; background: var(--insured); color: #fff }

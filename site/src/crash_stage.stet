@@ -6,6 +6,7 @@ import ../../share/moves { racks_after }
 import ../../src/games { ShownGame }
 import ./banner { Banner }
 import ./board { Board, Insured, Scene }
+import ./move_log { MoveLog }
 import ./playback { playback }
 import ./score_table { ScoreTable }
 import ./words
@@ -42,6 +43,7 @@ pub view CrashStage(game: ShownGame, is_fresh: Bool) {
     <aside>
       if @is_revealed { <ScoreTable game={game} falls={@falls}/> }
       <Trace falls={@falls} rack_count={@racks.size} film={@film}/>
+      <MoveLog game={game}/>
     </aside>
   </div>
 }

@@ -61,7 +61,7 @@ view Offers(game: ShownGame, edit chosen: Square?) {
   <section class="card stack" aria-label="Your offers">
     <h2>"Your offers"</h2>
     <p class="muted">
-      "These racks are offered to you alone. If the one that you insure falls, you score every crate on it, whoever's it is."
+      "These racks are offered to you alone. If the one that you insure falls, you score every crate on it, of any color."
     </p>
     <div class="offers">
       for square in game.my_offers key square {

@@ -16,7 +16,7 @@ fn rows(game: ShownGame, falls: [Fall]) -> List<Row> {
       seat: outcome.seat,
       place: outcome.place,
       name: game.players[outcome.seat].name,
-      policy: "{outcome.insured.name()} {fate}",
+      policy: "Insured {outcome.insured.name()}, which {fate}",
       standing: outcome.score.standing,
       payout: outcome.score.payout,
       total: outcome.score.total(),
@@ -28,7 +28,7 @@ pub view ScoreTable(game: ShownGame, falls: [Fall]) {
   live columns = [
     data_table.column("name", "Player", sortable: false),
     data_table.column("standing", "Safe", sortable: false, numeric: true),
-    data_table.column("payout", "Insured", sortable: false, numeric: true),
+    data_table.column("payout", "Payout", sortable: false, numeric: true),
     data_table.column("total", "Total", sortable: false, numeric: true),
   ]
   live table = data_table.table(rows(game, falls), row => "{row.seat}", @columns)

@@ -1,4 +1,5 @@
 // What each player would score if the forklift came now, as far as this player can know.
+import ../../share/moves
 import ../../share/racks { Seat }
 import ../../share/scoring
 import ../../share/scoring { Score }
@@ -15,7 +16,7 @@ pub view Standings(game: ShownGame, now: Scene, preview: Scene) {
       for player in game.players {
         before = known_score(game, now, player.seat)
         after = known_score(game, preview, player.seat)
-        <li>
+        <li aria-current={player.seat == moves.seat_at(game.moves.size, game.players.size)}>
           <SeatLabel game={game} player={player}/>
           <span class="points end">
             <Figure before={before.standing} after={after.standing}/>
@@ -29,7 +30,7 @@ pub view Standings(game: ShownGame, now: Scene, preview: Scene) {
         </li>
       }
     </ul>
-    <small class="muted">"The red racks would fall. Other players' insurance isn't counted."</small>
+    <small class="muted">"Racks edged in red would fall. Only your own insurance is counted."</small>
   </section>
 }
 

@@ -12,6 +12,7 @@
 .slats { stroke: #fff; stroke-opacity: .13; stroke-width: 9 }
 .beam { fill: var(--beam); stroke: var(--beam-edge); stroke-width: 2; stroke-linejoin: round }
 .doomed .deck { fill: #5e2424; stroke: var(--doomed) }
+.footprint { fill: var(--doomed); fill-opacity: .16; stroke: var(--doomed); stroke-width: 2.5; stroke-dasharray: 7 6 }
 .wreck { stroke-linecap: round; transform-origin: 0 32px; rotate: 2deg }
 .rail { stroke: var(--steel-edge); stroke-width: 7 }
 .rung { stroke: var(--beam); stroke-width: 7 }

@@ -83,11 +83,12 @@ view Frame(rack: Rack, is_doomed: Bool) {
   </On>
 }
 
-// A rack on its side, which is as long as it was tall.
+// A rack on its side, which is as long as it was tall, and a mark where it stood.
 view Wreck(rack: Rack) {
   live top = -rack.reach() * 100 - 30
 
   <On square={rack.square} lean={rack.lean}>
+    <rect class="footprint" x="-36" y="-36" width="72" height="72" rx="6"/>
     <g class="wreck" data-reach={rack.reach()}>
       for rung in 0..=rack.reach() * 2 + 1 {
         <path class="rung" d="M-27 {25 - rung * 50}h54"/>

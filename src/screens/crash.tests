@@ -25,7 +25,8 @@ test "after the last move, the racks fall one by one, and only then is the winne
     expect racks_that(bo, "insured by red") == [anns.name()]
     expect racks_that(ann, "insured by blue") == [bos.name()]
     expect bo.texts(css(".scores .name")) == ["ann", "bo"]
-    expect bo.texts(css(".scores small")) == ["{anns.name()} fell", "{bos.name()} stood"]
+    expect bo.texts(css(".scores small"))
+      == ["Insured {anns.name()}, which fell", "Insured {bos.name()}, which stood"]
     expect bo.texts(css(".scores td")).filter(cell => cell.to_int() is not none)
       == ["3", "8", "11", "6", "0", "6"]
   })

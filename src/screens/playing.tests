@@ -28,6 +28,7 @@ test "players stack and turn, and each sees the other's move and whose turn it i
     expect racks_that(ann, "would fall") == ["C2", "C3"]
     expect ann.texts(css(".log span")) == ["bo turned C3 north", "ann stacked on C3"]
     expect ann.texts(css(".log small")) == ["Round 1", "Round 1"]
+    expect ann.texts(css("[aria-current=true] .name")) == ["ann"]
   })
 }
 
