@@ -4,15 +4,21 @@ import calls
 import server/backend { Tx, User }
 import server/private_rows
 import server/private_rows { Private }
+import server/store
 import ../share/grid { Square }
 import ../share/racks { Seat }
 import ./codes
 import ./game { Game, Player }
 import ./state { State }
 
-// The games that the user is in, by id, with the newest first.
-pub fn open_games(db: State, user_id: Str) -> List<(Text, Game)> {
-  db.games.all_with_key(it => it.open, user_id).reversed().to_list()
+// The user's unfinished games, by id, with the newest first.
+pub fn open_games(db: State, user: User) -> List<(Text, Game)> {
+  db.games.all_with_key(it => it.open, user.id).reversed().to_list()
+}
+
+pub fn finished_games(db: State, user: User, cursor: Str, limit: Int) -> store.Page<(Text, Game)> {
+  newest_first = db.games.all_with_key(it => it.finished, user.id).reversed()
+  newest_first.page(cursor, limit, (id, game) => some((copy id, copy game)))
 }
 
 // A game and the user's seat in it. Anyone else gets the same answer as if there were no such game.

@@ -18,6 +18,8 @@ test "each route keeps users apart" with scenarios {
     :shared("/_calls/reset/*"),
     :shared_input("/_calls/seats/invitation", "code"),  // An invitation is for whoever has it.
     :shared_input("/_calls/seats/join", "code"),
+    :shared_input("/*", "column"),  // Every game has the same squares.
+    :shared_input("/*", "row"),
   ])
 }
 

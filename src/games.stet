@@ -1,4 +1,4 @@
-// What a player is shown of their games.
+// What a player is shown of one game.
 import server/backend { User }
 import ../share/floor { Floor }
 import ../share/grid { Square }
@@ -10,14 +10,6 @@ import ./game { Control, Stage }
 import ./results
 import ./results { Outcome }
 import ./state { State }
-
-pub data ListedGame { key id: Text, name: Text, players: List<Text> }
-
-export query list(user: User, db: State) -> List<ListedGame> {
-  access.open_games(db, user.id).map(((id, game)) => {
-    ListedGame { id, name: game.name, players: game.players.map(player => player.name) }
-  })
-}
 
 pub data ShownPlayer { key id: Text, seat: Seat, name: Text, control: Control, is_insured: Bool }
 

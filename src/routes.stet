@@ -3,6 +3,7 @@ import server/backend
 import server/http
 import ./account
 import ./account_mail
+import ./game_lists
 import ./games
 import ./insurance
 import ./people
@@ -24,6 +25,7 @@ pub fn config() -> http.Config {
 // A file's add_routes serves its queries and mutations.
 pub fn add(edit router: backend.Router) {
   account.add_routes(edit router)
+  game_lists.add_routes(edit router)
   games.add_routes(edit router)
   insurance.add_routes(edit router)
   people.add_routes(edit router)

@@ -9,6 +9,7 @@ import ./main { play }
 import ./setup
 import ./insurance
 import ./turns
+import ./game_lists
 
 with scenarios
 
@@ -64,7 +65,7 @@ test "a stranger can't see a game, and an invitation shows only who is in it" {
   play(() => {
     (party, mal) = (gather(["ann", "bo"]), joined("mal"))
     expect mal.send(Server.games.show(party.id)) fails e and e.kind is :not_found
-    expect mal.send(Server.games.list()).is_empty()
+    expect mal.send(Server.game_lists.unfinished()).is_empty()
     expect mal.send(Server.seats.join("AAAAAAAA")) fails e and e.message.starts_with("No game has")
 
     asking = Server.seats.invitation(party.shown(0).code)
@@ -121,7 +122,7 @@ test "only the host removes a player or deletes the game" {
     expect bo.send(Server.seats.remove(party.id, cys_id)) fails e and e.kind is :forbidden
     expect bo.send(Server.seats.delete_game(party.id)) fails e and e.kind is :forbidden
     party.players[0].send(Server.seats.delete_game(party.id))
-    expect bo.send(Server.games.list()).is_empty()
+    expect bo.send(Server.game_lists.unfinished()).is_empty()
   })
 }
 

@@ -20,7 +20,8 @@ pub data Policy { square: Square }
 
 pub data GameIndexes {
   code: store.Index<Text>,
-  open: store.Index<Text>,  // by player
+  open: store.Index<Text>,      // by player
+  finished: store.Index<Text>,  // by player
   robot_due: store.Due,
 }
 
@@ -29,7 +30,8 @@ pub GameIndexes is store.Indexes<Text, Game> {
     @code.add_unique(game.code)
     @robot_due.add(game.robot_due())
     for player in game.players {
-      if player.control is not :robot { @open.add(player.id) }
+      if player.control is :robot { continue }
+      if game.stage() is :crashed { @finished.add(player.id) } else { @open.add(player.id) }
     }
   }
 }

@@ -1,36 +1,38 @@
 // The first screen has a player's games, and the two ways into another.
 import router
 import ../../share/pace { Pace }
-import ../../src/games { ListedGame }
+import ../../src/game_lists
 import ../../src/seats
+import ./game_list { GameList }
 import ./layout { Field, Shell }
 
-view HomeScreen() at "/" in Shell {
-  live listed = await Server.games.list()
+view HomeScreen(before: Text? = none) at "/" in Shell {
+  live unfinished = await Server.game_lists.unfinished()
+  live finished = await Server.game_lists.finished(before)
 
   <title>"Your games · Mind the Racks"</title>
   <main class="flow">
     <h1>"Your games"</h1>
     <div class="home">
-      <div class="stack">
-        if @listed.is_empty() {
+      <div class="lists">
+        if @unfinished.is_empty() {
           <p class="empty">"You have no games going. Host one, or join a friend's."</p>
         }
-        <ul class="games">
-          for game in @listed { <GameRow game={game}/> }
-        </ul>
+        <GameList games={@unfinished} aria-label="Unfinished games"/>
+        if not @finished.games.is_empty() {
+          <h2>"Finished"</h2>
+          <GameList games={@finished.games} aria-label="Finished games"/>
+        }
+        <nav class="row">
+          if before is not none { <a href="/">"Newest games"</a> }
+          if @finished.next is some(next) {
+            <a class="end" href="/?before={next}">"Older games"</a>
+          }
+        </nav>
       </div>
-      <aside class="stack"><HostForm/><CodeForm/></aside>
+      <aside class="lists"><HostForm/><CodeForm/></aside>
     </div>
   </main>
-}
-
-view GameRow(game: ListedGame) {
-  <li>
-    <a class="card" href="/games/{game.id}" aria-label={game.name}>
-      <div><strong>{game.name}</strong><small class="muted">{game.players.join(", ")}</small></div>
-    </a>
-  </li>
 }
 
 view HostForm() {

@@ -30,7 +30,9 @@ pub view Standings(game: ShownGame, now: Scene, preview: Scene) {
         </li>
       }
     </ul>
-    <small class="muted">"Racks edged in red would fall. Only your own insurance is counted."</small>
+    <small class="muted">
+      "Racks edged in red would fall. Only your own insurance is counted."
+    </small>
   </section>
 }
 

@@ -1,0 +1,51 @@
+// The lists of a player's games.
+import server/backend { User }
+import ../share/grid { Square }
+import ../share/racks { Rack }
+import ./access
+import ./game { Game, Stage }
+import ./results
+import ./state { State }
+
+const page_size = 10
+
+pub data ListedGame {
+  key id: Text,
+  name: Text,
+  players: List<Text>,
+  racks: List<Rack>,
+  target: Square?,
+  stage: Stage,
+  round: Int,
+  is_waiting_for_me: Bool,
+  my_outcome: results.Outcome?,
+}
+
+// `next` is what to pass as `before` for the following page, if there is one.
+pub data GamePage { games: List<ListedGame>, next: Text? }
+
+// Those that are waiting for the user come first, and otherwise the newest do.
+export query unfinished(user: User, db: State) -> List<ListedGame> {
+  games = access.open_games(db, user).map(((id, game)) => listed(db, user, id, game))
+  games.sorted_by(game => not game.is_waiting_for_me)
+}
+
+export query finished(user: User, db: State, before: Text?) -> GamePage {
+  page = access.finished_games(db, user, before else "", page_size)
+  GamePage { games: page.items.map(((id, game)) => listed(db, user, id, game)), next: page.next }
+}
+
+fn listed(db: State, user: User, id: Str, game: Game) -> ListedGame {
+  seat = game.seat_of(user.id) else panic("the indexes only find a player's own games")
+  ListedGame {
+    id,
+    name: game.name,
+    players: game.players.map(player => player.name),
+    racks: game.racks(),
+    target: game.floor.target,
+    stage: game.stage(),
+    round: game.moves.size / game.players.size + 1,
+    is_waiting_for_me: game.awaits(seat) and not game.awaits_robot(seat),
+    my_outcome: results.outcomes(db, id, game).get(seat),
+  }
+}
