@@ -67,3 +67,5 @@ The crash:
   at any time, which is the way to leave a game that has started.
 - A stand-in isn't told what its player has insured. If they hadn't yet, it picks one of their offers
   at random. They still score, and can take the seat back whenever they like.
+- After the crash, the first player to ask for a rematch hosts it, with the same floor, time limit and
+  robots. The others are invited, and aren't seated until they ask too.

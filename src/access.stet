@@ -57,6 +57,13 @@ pub fn invited_to(db: State, user_id: Str, code: Str) -> (Text, Game) {
   (id, game)
 }
 
+// The game that follows this one, if the user is in it or could join. It's found by its invitation,
+// so it's no way back in for someone who has been removed.
+pub fn rematch_of(db: State, user_id: Str, game: Game) -> Game? {
+  (_, next) = try db.games.find(it => it.code, try game.rematch_code)
+  if next.seat_of(user_id) is not none or not next.is_started { next } else { none }
+}
+
 // ## Secrets
 // These are the only ways to look inside an offer or a policy, as a claim in main.stet says. Those
 // that take a Tx are for changes, and a query can't call them.

@@ -7,6 +7,7 @@ import ./main { play }
 import ./people { invited }
 import ./seats { Party, gather }
 import ./insurance
+import ./rematch
 
 // This fails if a user can see or change what's another's, or use what's only for staff. It finds
 // each export by itself, so keep it when you replace the example. If the app is meant to share
@@ -84,6 +85,9 @@ fn set_up_users(name: Str) -> Customer {
   started.start()
   for seat in 0..2 { started.insure(seat) }
   started.play(:stack(at("C3")))
+  finished = party.another()
+  finished.play_through()
+  _ = party.players[0].send(Server.rematch.play_again(finished.id))
   Customer {
     people: party.players,
     staff: [copy admin, copy clerk],  // They may see every user's data.

@@ -31,6 +31,7 @@ pub data Game {
   is_started: Bool = false,
   moves: List<Move> = [],
   waiting_since: Moment = Moment.epoch(),  // when the insuring, or this turn, began
+  rematch_code: Text? = none,
 } where 1 <= players.size <= max_players
 
 pub fn Game.host(self) -> read Player { @players[0] }

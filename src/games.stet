@@ -26,6 +26,7 @@ pub data ShownGame {
   my_policy: Square?,
   moves: List<Move>,
   outcomes: List<Outcome>,  // This is empty until the crash.
+  rematch_host: Text?,
 }
 
 export query show(user: User, db: State, id: Text) -> ShownGame {
@@ -54,5 +55,6 @@ export query show(user: User, db: State, id: Text) -> ShownGame {
     my_policy: access.own_policy(db, user, id),
     moves: game.moves,
     outcomes: results.outcomes(db, id, game),
+    rematch_host: access.rematch_of(db, user.id, game)?.host().name,
   }
 }

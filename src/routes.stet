@@ -7,6 +7,7 @@ import ./game_lists
 import ./games
 import ./insurance
 import ./people
+import ./rematch
 import ./reset
 import ./robots
 import ./seats
@@ -29,6 +30,7 @@ pub fn add(edit router: backend.Router) {
   games.add_routes(edit router)
   insurance.add_routes(edit router)
   people.add_routes(edit router)
+  rematch.add_routes(edit router)
   reset.add_routes(edit router)
   robots.add_routes(edit router)
   seats.add_routes(edit router)

@@ -14,9 +14,13 @@ const max_open_games = 30
 // Returns the new game's id.
 export mutation host(edit db: State, edit tx: Tx, name: GameName, pace: Pace = :brisk) -> Text {
   id = tx.new_id()
-  players: List<Player> = [new_player(db, tx.user_id)]
-  db.games.insert(id, Game { name, code: codes.from_secret(tx.new_id()), pace, players })
+  db.games.insert(id, new_game(db, edit tx, name, pace))
   id
+}
+
+// A game with a bare floor, in which the user is alone.
+pub fn new_game(db: State, edit tx: Tx, name: GameName, pace: Pace) -> Game {
+  Game { name, code: codes.from_secret(tx.new_id()), pace, players: [new_player(db, tx.user_id)] }
 }
 
 fn new_player(db: State, user_id: Str) -> Player {
@@ -43,6 +47,10 @@ export query invitation(user: User, db: State, code: Text) -> Invitation {
 
 // Returns the game's id. Someone who has a seat already just keeps it.
 export mutation join(edit db: State, edit tx: Tx, code: Text) -> Text {
+  sit_down(edit db, tx, code)
+}
+
+pub fn sit_down(edit db: State, tx: Tx, code: Str) -> Text {
   var (id, game) = access.invited_to(db, tx.user_id, code)
   if game.seat_of(tx.user_id) is not none { return id }
   if game.is_full() { fail calls.invalid("Every seat in that game is taken.") }

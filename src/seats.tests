@@ -2,6 +2,7 @@ import tasks
 import test_tabs { BrowserTab }
 import server/scenarios { TestClient, anonymous }
 import ../share/floor_plans { Plan }
+import ../share/grid { at }
 import ../share/moves { Move }
 import ./account { joined }
 import ./games
@@ -48,6 +49,15 @@ pub fn Party.insure(self, seat: Int) {
 pub fn Party.play(self, move: Move) {
   turn = @shown(0).moves.size
   @players[turn % @players.size].send(Server.turns.take_turn(@id, turn, move))
+}
+
+// Plays the whole game, with every crate going on B2.
+pub fn Party.play_through(self) {
+  @start()
+  for seat in 0..@players.size { @insure(seat) }
+  for turn in 0..@players.size * 10 {
+    @players[turn % @players.size].send(Server.turns.take_turn(@id, turn, :stack(at("B2"))))
+  }
 }
 
 fn Party.names(self) -> List<Text> { @shown(0).players.map(player => player.name) }

@@ -1,9 +1,11 @@
 // The forklift comes, the collapse is traced, and then everyone's insurance is revealed.
 import icons { Icon }
+import router
 import ../../share/collapse
 import ../../share/collapse { Fall }
 import ../../share/moves { racks_after }
 import ../../src/games { ShownGame }
+import ../../src/rematch
 import ./banner { Banner }
 import ./board { Board, Insured, Scene }
 import ./move_log { MoveLog }
@@ -41,7 +43,10 @@ pub view CrashStage(game: ShownGame, is_fresh: Bool) {
   <div class="stage">
     <Board scene={@scene} on.pick={}/>
     <aside>
-      if @is_revealed { <ScoreTable game={game} falls={@falls}/> }
+      if @is_revealed {
+        <ScoreTable game={game} falls={@falls}/>
+        <RematchButton game={game}/>
+      }
       <Trace falls={@falls} rack_count={@racks.size} film={@film}/>
       <MoveLog game={game}/>
     </aside>
@@ -63,6 +68,18 @@ fn verdict(game: ShownGame) -> Text {
   } else {
     "{names[0]} wins with {points}"
   }
+}
+
+view RematchButton(game: ShownGame) {
+  <button
+    class="primary commit"
+    on.click={
+      id = await Server.rematch.play_again(game.id)
+      router.push("/games/{id}")
+    }
+  >
+    if game.rematch_host is some(name) { "Go to {name}'s rematch" } else { "Play again" }
+  </button>
 }
 
 view Trace(falls: [Fall], rack_count: Int, film: playback) {

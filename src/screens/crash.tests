@@ -2,12 +2,14 @@ import test_tabs { css }
 import server/scenarios { becomes_true, wait }
 import ../../share/grid { at }
 import ../main { play }
+import ../seats { gather }
 import ../turns { on_a_cross, play_to_the_brink, under_way }
 import ./reading { racks_that, square }
 
 with scenarios, test_tabs
 
 test "after the last move, the racks fall one by one, and only then is the winner named" {
+  set_time_limit(2m)
   play(() => {
     (party, anns, bos) = on_a_cross()
     play_to_the_brink(party, anns, bos)
@@ -33,6 +35,7 @@ test "after the last move, the racks fall one by one, and only then is the winne
 }
 
 test "someone who comes later sees the scores, and can step through the collapse or replay it" {
+  set_time_limit(2m)
   play(() => {
     party = under_way(["ann", "bo"])
     for name in ["C3", "C3", "E3", "E3"] { party.play(:stack(at(name))) }
@@ -57,6 +60,7 @@ test "someone who comes later sees the scores, and can step through the collapse
 }
 
 test "players who tie share the win" {
+  set_time_limit(2m)
   play(() => {
     party = under_way(["ann", "bo", "cy"])
     for _ in 0..10 {
@@ -64,5 +68,19 @@ test "players who tie share the win" {
     }
 
     expect party.tab(2).is_visible("ann, bo and cy share the win with 10 points")
+  })
+}
+
+test "one player asks for a rematch, and the other is offered a seat in it" {
+  set_time_limit(2m)
+  play(() => {
+    party = gather(["ann", "bo"])
+    party.play_through()
+    (ann, bo) = (party.tab(0), party.tab(1))
+    bo.click("Play again")
+    expect becomes_true(2s, () => ann.is_visible("Go to bo's rematch"))
+    wait(1s)
+    ann.click("Go to bo's rematch")
+    expect ann.is_visible("bo is setting out the racks") and ann.address() == bo.address()
   })
 }

@@ -1,0 +1,55 @@
+import tasks
+import server/scenarios { becomes_true }
+import ./account { joined }
+import ./main { play }
+import ./robots
+import ./seats { Party, gather }
+import ./stand_ins
+
+with scenarios
+
+fn Party.again(self, seat: Int) -> Party {
+  Party { id: @players[seat].send(Server.rematch.play_again(@id)), players: @players }
+}
+
+test "a rematch has the same floor and robots, and nothing else of the last game" {
+  play(() => {
+    party = gather(["ann", "bo"])
+    party.players[0].send(Server.robots.add(party.id))
+    party.start()
+    expect party.again(0) fails e and e.message == "This game isn't over yet."
+    for seat in 0..2 {
+      party.players[seat].send(Server.stand_ins.hand_over(party.id, seat))
+    }
+
+    expect becomes_true(2m, () => party.shown(0).stage is :crashed)
+    expect joined("mal").send(Server.rematch.play_again(party.id)) fails e and e.kind is :not_found
+
+    next = party.again(1).shown(1)
+    expect next.players.map(player => (player.name, player.control, player.is_insured))
+      == [("bo", :person, false), ("Stax", :robot, false)]
+    expect next.floor == party.shown(0).floor and next.moves.is_empty() and next.my_policy is none
+  })
+}
+
+test "players who ask at once end up in the same rematch" {
+  play(() => {
+    party = gather(["ann", "bo", "cy"])
+    party.play_through()
+    simulate(only: [], () => {
+      rematches = tasks.map_index(3, seat => party.again(seat))
+      expect Set.of(rematches.map(next => next.id)).size == 1
+      expect rematches[0].shown(0).players.size == 3
+    })
+  })
+}
+
+test "someone who is removed from a rematch can't get back in through the old game" {
+  play(() => {
+    party = gather(["ann", "bo"])
+    party.play_through()
+    (next, _) = (party.again(0), party.again(1))
+    party.players[0].send(Server.seats.remove(next.id, next.shown(0).players[1].id))
+    expect party.shown(1).rematch_host is none and party.again(1).id != next.id
+  })
+}
