@@ -13,6 +13,7 @@
   --picked: light-dark(#1c63c4, #7db8ff);
   --insured: #0d8577;
   --veil: light-dark(#e4dfd566, #35322e80);
+  --wall: #615b53;
   --beam: #ff8a2b;
   --beam-edge: #7a3504;
   --hazard: #fbc62b;
@@ -49,6 +50,8 @@ h1, .name { overflow-wrap: anywhere }
 .players { display: grid; gap: .125rem; margin: 0; padding: 0; list-style: none }
 .players > li { display: flex; align-items: center; gap: .5rem; min-height: 2.25rem }
 .players .name { font-weight: 600 }
+
+.rules { --step-width: 20rem; width: 30rem }
 
 .sign-in { width: 100%; max-width: 24rem; margin-inline: auto }
 .signed-out { visibility: hidden }

@@ -3,7 +3,7 @@
 .letters { grid-column: 2; grid-template-columns: repeat(6, 1fr) }
 
 /* The tags are sized in cqw, so that they keep in step with the picture. */
-.floor { position: relative; container-type: inline-size; border: 5px solid #615b53; border-radius: 8px }
+.floor { position: relative; container-type: inline-size; border: 5px solid var(--wall); border-radius: 8px }
 .squares { position: absolute; inset: 0; display: grid; grid-template: repeat(6, 1fr) / repeat(6, 1fr) }
 .squares button { position: relative; min-width: 0; min-height: 0; height: auto; padding: 0; border-radius: 6px; background: none }
 .squares .faded { border-radius: 0; background: var(--veil) }

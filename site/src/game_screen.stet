@@ -1,4 +1,5 @@
 // One game, at whatever stage it has reached.
+import tab
 import ../../src/games
 import ./crash_stage { CrashStage }
 import ./insure_stage { InsureStage }
@@ -9,6 +10,16 @@ import ./setup_stage { SetupStage }
 view GameScreen(id: Text) at "/games/{id}" in Shell {
   live game = await Server.games.show(id)
   var came_before_crash = @game.stage is not :crashed
+
+  // Changes aren't followed in a hidden tab, but its title should still say "Your turn".
+  task watch_while_hidden {
+    run while not tab.visible and @game.stage is not :crashed
+
+    loop {
+      await sleep(15s)
+      Server.refresh()
+    }
+  }
 
   <main class="game">
     match @game.stage {

@@ -4,6 +4,7 @@ import icons { Icon }
 import widgets/dialog
 import widgets/toasts
 import ../../src/account
+import ./how_to_play { HowToPlay }
 import ./sign_in { SignInAgain }
 
 // Goes around every screen.
@@ -21,6 +22,7 @@ pub view Layout(children: view()) {
 // Goes around the screens that need an account.
 pub view Shell(children: view()) in Layout {
   live name = await Server.account.my_name()
+  var shows_rules = false
 
   task follow { await Server.follow_changes() }
 
@@ -28,6 +30,10 @@ pub view Shell(children: view()) in Layout {
     <header>
       <a class="brand" href="/"><Icon name={icons.forklift}/>"Mind the Racks"</a>
       <div class="row end">
+        <button class="ghost small" aria-label="How to play" on.click={@shows_rules = true}>
+          <Icon name={icons.circle_help}/>
+          <span class="wide-only">"How to play"</span>
+        </button>
         <a class="account" href="/account" aria-label="Your account">
           <Avatar name={@name}/>
           <span class="wide-only">{@name}</span>
@@ -38,6 +44,15 @@ pub view Shell(children: view()) in Layout {
     </header>
     children()
   </div>
+  if @shows_rules {
+    <dialog.Dialog class="rules" aria-label="The rules" on.close={@shows_rules = false}>
+      <div class="stack">
+        <h2>"How to play"</h2>
+        <HowToPlay/>
+        <button on.click={@shows_rules = false}>"Got it"</button>
+      </div>
+    </dialog.Dialog>
+  }
   <dialog.ConfirmDialog/>
   <toasts.ToastList/>
 }

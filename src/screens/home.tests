@@ -1,4 +1,4 @@
-import test_tabs { css }
+import test_tabs { css, open_tab }
 import server/scenarios { wait }
 import ../../share/grid { at }
 import ../main { play }
@@ -51,5 +51,21 @@ test "finished games come ten to a page" {
     expect ann.count(rows) == 10
     ann.click("Older games")
     expect ann.count(rows) == 1 and not ann.is_visible("Older games")
+  })
+}
+
+test "a visitor can set off the sample crash, and a player can reread the rules" {
+  play(() => {
+    visitor = open_tab("/")
+    expect visitor.is_visible("Stack or turn") and visitor.count(css(".wreck")) == 0
+    visitor.click("Send in the forklift")
+    wait(10s)
+    expect visitor.count(css(".wreck")) == 6
+
+    ann = gather(["ann"]).tab(0)
+    ann.click("How to play")
+    expect ann.is_visible("Stack or turn")
+    ann.click("Got it")
+    expect not ann.is_visible("Stack or turn")
   })
 }

@@ -128,3 +128,13 @@ test "a player who is late gets a stand-in, and takes their seat back" {
     expect ann.is_visible("A robot is playing for you.")
   })
 }
+
+test "a hidden tab's title says when it's the player's turn" {
+  play(() => {
+    party = under_way(["ann", "bo"])
+    bo = party.tab(1)
+    bo.hide()
+    party.play(:stack(at("C3")))
+    expect becomes_true(20s, () => bo.title() == "Your turn · Friday")
+  })
+}
