@@ -38,7 +38,7 @@ h1, .name { overflow-wrap: anywhere }
 .stage > aside { display: grid; grid-template-columns: minmax(0, 1fr); gap: .75rem; padding-top: 1.3rem }
 .stage .card { --gap: .625rem; padding: .875rem 1rem }
 .stage h2 { font-size: 1.05rem }
-.commit { width: 100%; min-height: 2.625rem; font-weight: 600 }
+.commit { width: 100%; min-height: 2.625rem; height: auto; font-weight: 600; white-space: normal; overflow-wrap: anywhere }
 .tools { display: flex; align-items: center; gap: 1rem }
 .tools > div:last-child { display: grid; flex: 1; gap: .5rem }
 @media (max-width: 52rem) {

@@ -117,10 +117,10 @@ fn sentence(fall: Fall) -> Text {
 
   rack = fall.rack
   load = if rack.crates.is_empty() {
-    "empty"
+    "no crates"
   } else {
-    "with {rack.crates.size.with_noun("crate", "crates")}"
+    rack.crates.size.with_noun("crate", "crates")
   }
 
-  "{cause} {rack.square.name()}, which falls {rack.lean.name} {load}."
+  "{cause} {rack.square.name()}, which falls {rack.lean.name} with {load}."
 }

@@ -4,3 +4,8 @@
 .picture { flex: none; width: 4.5rem }
 .about { display: grid; flex: 1; gap: .125rem; min-width: 0; overflow-wrap: anywhere }
 .badge { flex: none }
+
+@media (max-width: 30rem) {
+  .games a { display: grid; grid-template-columns: auto minmax(0, 1fr); gap: .25rem .875rem; justify-items: start }
+  .picture { grid-row: span 2 }
+}

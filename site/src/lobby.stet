@@ -28,7 +28,11 @@ pub view Lobby(game: ShownGame) {
       <Invite code={game.code}/>
     }
   </section>
-  if game.my_seat == 0 { <StartButton game={game}/> }
+  if game.my_seat == 0 {
+    <StartButton game={game}/>
+  } else {
+    <p class="start muted">"The game begins when the host starts it."</p>
+  }
   <LeaveButton game={game}/>
 }
 
@@ -74,14 +78,16 @@ view Invite(code: Text) {
 view StartButton(game: ShownGame) {
   live reason = offers.reason_not_to_start(game.floor, game.players.size)
 
-  <button
-    class="primary commit"
-    disabled={@reason is not none}
-    on.click={await Server.insurance.start(game.id)}
-  >
-    "Start the game"
-  </button>
-  if @reason is some(reason) { <small class="hint muted">{reason}</small> }
+  <div class="start">
+    <button
+      class="primary commit"
+      disabled={@reason is not none}
+      on.click={await Server.insurance.start(game.id)}
+    >
+      "Start the game"
+    </button>
+    if @reason is some(reason) { <small class="muted">{reason}</small> }
+  </div>
 }
 
 view LeaveButton(game: ShownGame) {

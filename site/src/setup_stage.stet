@@ -63,7 +63,7 @@ view RackTools(game: ShownGame, spot: Spot) {
         on.click={await Server.setup.aim_forklift(game.id, spot.square)}
       >
         <Icon name={icons.forklift}/>
-        "Bump {spot.square.name()}"
+        "Forklift bumps {spot.square.name()}"
       </button>
       <button on.click={await Server.setup.remove_rack(game.id, spot.square)}>
         <Icon name={icons.trash_2}/>

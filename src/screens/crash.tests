@@ -45,8 +45,8 @@ test "someone who comes later sees the scores, and can step through the collapse
       "The forklift bumps C3, which falls east with 2 crates.",
       "C3 topples E3, which falls south with 2 crates.",
       "E3 topples E5, which falls west with 16 crates.",
-      "E5 topples B5, which falls north empty.",
-      "E5 topples C5, which falls west empty.",
+      "E5 topples B5, which falls north with no crates.",
+      "E5 topples C5, which falls west with no crates.",
     ]
     expect ann.is_visible("The collapse 5 of 9 racks down")
 

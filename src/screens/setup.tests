@@ -12,7 +12,7 @@ test "the host sets out racks, and a friend watches but can't touch them" {
     (ann, bo) = (party.tab(0), party.tab(1))
     ann.click(square("B2"))
     ann.click("Lean south")
-    ann.click("Bump B2")
+    ann.click("Forklift bumps B2")
     ann.click(square("E2"))
     ann.click(square("A6"))
     ann.click(square("E2"))
