@@ -6,11 +6,33 @@ import ./racks { Rack, rack_on }
 pub data Fall { rack: Rack, toppled_by: Square? }
 
 pub fn has_fallen(falls: [Fall], square: Square) -> Bool {
+  claim result == any fall in falls { fall.rack.square == square }
+
   falls.any(fall => fall.rack.square == square)
 }
 
 // Returns the racks that fall when the one on `bumped` does, in the order that they go.
 pub fn trace(racks: [Rack], bumped: Square) -> List<Fall> {
+  // The bumped rack falls first, and only racks that are on the floor fall.
+  claim result.is_empty() == every rack in racks { rack.square != bumped }
+  claim if result.size > 0 { result[0].rack.square == bumped }
+  claim every fall in result { racks.has(fall.rack) }
+
+  // Every rack that a falling rack reaches falls too.
+  claim every fall in result {
+    every rack in racks {
+      if fall.rack.reaches(rack.square) { has_fallen(result, rack.square) }
+    }
+  }
+
+  // Nothing falls unless a rack that fell before it reached it.
+  claim every i in 1..result.size { is_caused(result, i) }
+
+  // No rack falls twice.
+  claim every i in 0..result.size {
+    every earlier in 0..i { result[earlier].rack.square != result[i].rack.square }
+  }
+
   first = rack_on(racks, bumped) else return []
   var falls: List<Fall> = [Fall { rack: first, toppled_by: none }], landed: Size = 0
   while landed < falls.size {
@@ -25,4 +47,11 @@ pub fn trace(racks: [Rack], bumped: Square) -> List<Fall> {
   }
 
   falls
+}
+
+spec fn is_caused(falls: [Fall], i: Int) -> Bool {
+  0 <= i < falls.size and any earlier in 0..i {
+    falls[i].toppled_by == falls[earlier].rack.square
+      and falls[earlier].rack.reaches(falls[i].rack.square)
+  }
 }

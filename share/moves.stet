@@ -21,6 +21,9 @@ pub fn Move.square(self) -> Square {
 pub fn seat_at(turn: Size, players: PlayerCount) -> Seat { turn % players }
 
 pub fn play(edit racks: [Rack], seat: Seat, move: Move) {
+  claim racks.size == (old racks).size
+  claim every i, was in old racks { is_played_on(was, racks[i], seat, move) }
+
   for edit rack in racks {
     if rack.square != move.square() { continue }
     match move {
@@ -30,7 +33,24 @@ pub fn play(edit racks: [Rack], seat: Seat, move: Move) {
   }
 }
 
+// A move adds one crate of the player's color to its rack, or turns it, and does nothing else.
+spec fn is_played_on(was: Rack, now: Rack, seat: Seat, move: Move) -> Bool {
+  now.square == was.square and match move {
+    :stack(square) if square == was.square =>
+      now.lean == was.lean and now.crates == was.crates + [seat]
+    :turn(square, lean) if square == was.square => now.lean == lean and now.crates == was.crates
+    else => now == was
+  }
+}
+
 pub fn racks_after(floor: Floor, moves: [Move], players: PlayerCount) -> List<Rack> {
+  // Racks stay where they were set out, and no crate is ever lost or comes from nowhere.
+  claim result.size == floor.spots.size
+  claim every i, rack in result {
+    rack.square == floor.spots[i].square
+      and rack.crates.size == moves.count(move => move == Move.stack(rack.square))
+  }
+
   var racks = floor.spots.map(spot => Rack { square: spot.square, lean: spot.lean })
   for turn, move in moves { play(edit racks, seat_at(turn, players), move) }
   racks

@@ -11,6 +11,11 @@ pub data Rack { square: Square, lean: Direction, crates: List<Seat> = [] }
 
 // Whether this rack, as it falls, would topple one that stands on `square`.
 pub fn Rack.reaches(self, square: Square) -> Bool {
+  claim result == any steps in 1..=@crates.size {
+    square.column == @square.column + steps * @lean.across
+      and square.row == @square.row + steps * @lean.down
+  }
+
   @square.steps_to(square, @lean) is some(steps) and steps <= @crates.size
 }
 

@@ -9,6 +9,18 @@ pub fn Score.total(self) -> Int { @standing + @payout }
 
 // `insured` is none for someone whose rack isn't known, which leaves out their payout.
 pub fn score(racks: [Rack], falls: [Fall], seat: Seat, insured: Square?) -> Score {
+  claim result.standing == racks
+    .filter(rack => not has_fallen(falls, rack.square))
+    .sum(rack => rack.crates.count(owner => owner == seat))
+  claim result.payout
+    == racks
+      .filter(rack => rack.square == insured and has_fallen(falls, rack.square))
+      .sum(rack => rack.crates.size)
+
+  // No crate counts twice, and insurance never pays for a rack that's still standing.
+  claim 0 <= result.standing + result.payout <= racks.sum(rack => rack.crates.size)
+  claim if result.payout != 0 { insured is some(square) and has_fallen(falls, square) }
+
   var standing = 0, payout = 0
   for rack in racks {
     if not has_fallen(falls, rack.square) {
@@ -23,5 +35,8 @@ pub fn score(racks: [Rack], falls: [Fall], seat: Seat, insured: Square?) -> Scor
 
 // The winner's place is 1. Players who tie share a place, and the next one is skipped.
 pub fn place(scores: [Score], own: Score) -> Int {
+  claim (result == 1)
+    == every other in scores { other.standing + other.payout <= own.standing + own.payout }
+
   1 + scores.count(other => other.total() > own.total())
 }
