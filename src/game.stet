@@ -79,13 +79,20 @@ pub fn Game.is_overdue(self, seat: Int, now: Moment) -> Bool {
   @awaits(seat) and @players[seat].control is :person and now >= @waiting_since + @pace.limit
 }
 
-// When a robot should next act, if the game is waiting for one.
-pub fn Game.robot_due(self) -> Moment? {
+// The first seat that the game is waiting for a robot to play.
+pub fn Game.awaited_robot(self) -> Seat? {
   for seat in 0..@players.size {
-    if @awaits_robot(seat) { return @waiting_since + robot_pause }
+    if @awaits_robot(seat) { return seat }
   }
 
   none
+}
+
+// Each seat's time differs a little, since several may be waiting to insure, and a job has to move
+// its row's time on.
+pub fn Game.robot_due(self) -> Moment? {
+  seat = try @awaited_robot()
+  @waiting_since + robot_pause + 10ms * seat
 }
 
 pub fn Game.add_move(edit self, move: Move, now: Moment) {

@@ -4,7 +4,6 @@ import random
 import sha256
 import server/backend { Tx }
 import server/jobs
-import ../share/racks { Seat }
 import ./access
 import ./game { Game, Player }
 import ./insurance
@@ -28,20 +27,15 @@ pub fn run() {
 
 fn act(edit db: State, edit tx: Tx, id: Str) {
   var game = db.games.get(id) else panic("a row that's due is there")
+  seat = game.awaited_robot() else panic("a game is only due while it waits for a robot")
   if game.stage() is :insuring {
-    for seat in 0..game.players.size {
-      if game.awaits_robot(seat) { insure(edit db, edit tx, id, seat) }
-    }
-  } else if game.awaits_robot(game.seat_to_move()) {
+    // The offers are saved in their shuffled order, so the first is a random choice.
+    square = access.offers_to_pick_from(db, tx, id, seat).first() else panic("everyone has offers")
+    insurance.lock_in(edit db, tx.now, id, seat, square)
+  } else {
     var luck = random.new(sha256.sha256(tx.new_id()).load_le64(0))
-    insured = access.robots_policy(db, tx, id, game.seat_to_move())
+    insured = access.robots_policy(db, tx, id, seat)
     game.add_move(strategy.choose_move(game, insured, edit luck), tx.now)
     db.games.put(id, game)
   }
-}
-
-// The offers are saved in their shuffled order, so the first is a random choice.
-fn insure(edit db: State, edit tx: Tx, id: Str, seat: Seat) {
-  square = access.offers_to_pick_from(db, tx, id, seat).first() else panic("everyone has offers")
-  insurance.lock_in(edit db, tx.now, id, seat, square)
 }

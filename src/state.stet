@@ -80,31 +80,51 @@ pub State is saved_state.Stored {
     )
 
     by_host =
-      games.all_changes(before.games, (_, was, now) => { rules.host_sets_up(was, now, tx.user_id) })
-    tx.guard_rule("only the host sets up, starts or deletes a game", by_host)
+      games.all_changes(before.games, (_, was, now) => rules.host_sets_up(was, now, tx.user_id))
+    kept_by_host = tx.keeps_rule("only the host sets up, starts or deletes a game", by_host)
+    proved require kept_by_host
 
     start_is_final =
       games.all_changes(before.games, (_, was, now) => rules.start_is_final(was, now))
-    tx.guard_rule("a game that has started keeps its players and its floor", start_is_final)
+    kept_start_is_final =
+      tx.keeps_rule("a game that has started keeps its players and its floor", start_is_final)
+    proved require kept_start_is_final
 
     in_turn =
       games.all_changes(before.games, (_, was, now) => rules.moves_in_turn(was, now, tx.user_id))
-    tx.guard_rule("moves are made in turn, and never taken back", in_turn)
+    kept_in_turn = tx.keeps_rule("moves are made in turn, and never taken back", in_turn)
+    proved require kept_in_turn
 
     keep_seats = games.all_changes(
       before.games,
       (_, was, now) => rules.seats_stay_theirs(was, now, tx.user_id, tx.now),
     )
-    tx.guard_rule("nobody loses their seat before their time is up", keep_seats)
+    kept_keep_seats = tx.keeps_rule("nobody loses their seat before their time is up", keep_seats)
+    proved require kept_keep_seats
+
+    has_policies = games.all_changes(before.games, (id, was, now) => {
+      game = now else return true
+      game.players.all(
+        player => not player.is_insured
+          or was?.players.any(earlier => earlier.id == player.id and earlier.is_insured) == true
+          or policies.has((id, player.id))
+      )
+    })
+
+    kept_has_policies = tx.keeps_rule("nobody counts as insured without a policy", has_policies)
+    proved require kept_has_policies
 
     dealt_at_start = offers.all_changes(before.offers, ((id, _), _, _) => {
       before.games.get(id)?.is_started == false and games.get(id)?.is_started == true
     })
 
-    tx.guard_rule("offers are dealt at the start, and never change", dealt_at_start)
+    kept_dealt_at_start =
+      tx.keeps_rule("offers are dealt at the start, and never change", dealt_at_start)
+    proved require kept_dealt_at_start
 
     is_locked = policies.all_old_rows(before.policies, _ => false)
-    tx.guard_rule("insurance is never changed or withdrawn", is_locked)
+    kept_is_locked = tx.keeps_rule("insurance is never changed or withdrawn", is_locked)
+    proved require kept_is_locked
 
     by_holder = policies.all_changes(before.policies, ((id, player_id), _, policy) => {
       game = before.games.get(id) else return false
@@ -112,7 +132,8 @@ pub State is saved_state.Stored {
         and game.players.any(player => player.id == player_id and player.is_played_by(tx.user_id))
     })
 
-    tx.guard_rule("nobody chooses another's insurance", by_holder)
+    kept_by_holder = tx.keeps_rule("nobody chooses another's insurance", by_holder)
+    proved require kept_by_holder
 
     was_offered = policies.all_changes(before.policies, (key, _, policy) => {
       reader = private_rows.read_as(key.1)
@@ -120,7 +141,8 @@ pub State is saved_state.Stored {
         and offers.get(key)?.read(reader)?.squares.has(held.square) == true
     })
 
-    tx.guard_rule("a player insures a rack that they were offered", was_offered)
+    kept_was_offered = tx.keeps_rule("a player insures a rack that they were offered", was_offered)
+    proved require kept_was_offered
 
     all_differ = policies.all_changes(before.policies, ((id, _), _, _) => {
       held = policies.all().under(id).values()

@@ -125,3 +125,9 @@ test "nobody loses their seat before their time is up" {
   expect broken_in("going", "ann", game => { game.waiting_since -= 2m }) == rule
   expect broken_in("going", "ann", game => { game.pace = :relaxed }) == rule
 }
+
+test "nobody counts as insured without a policy" {
+  expect broken_in("dealt", "ann", game => { game.players[0].is_insured = true }) == ""
+  expect broken_in("dealt", "bo", game => { game.players[1].is_insured = true })
+    == "nobody counts as insured without a policy"
+}

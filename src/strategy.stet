@@ -11,29 +11,28 @@ import ./game { Game }
 
 // The luck keeps a robot from playing the same game twice, or giving its rack away too plainly.
 pub fn choose_move(game: Game, insured: Square?, edit luck: random.Rng) -> Move {
-  racks = game.racks()
-  rated = legal_moves(racks).map(move => {
-    var after = copy racks
-    moves.play(edit after, game.seat_to_move(), move)
-    (worth(game, after, insured) + luck.below(6), move)
-  })
+  claim moves.is_legal(game.racks(), result)
 
-  best = rated.max_by(((rating, _)) => rating) else panic("a game can't start without racks")
-  best.1
+  options = legal_moves(game.racks())
+  ratings = options.map(move => worth(game, move, insured) + luck.below(6))
+  best = ratings.max() else panic("a game can't start without racks")
+  options[ratings.find(best) else panic("that's one of the ratings")]
 }
 
 fn legal_moves(racks: [Rack]) -> List<Move> {
-  racks.flat_map(rack => {
-    turns =
-      Direction.all.filter(lean => lean != rack.lean).map(lean => Move.turn(rack.square, lean))
-    [Move.stack(rack.square)] + turns
+  candidates = racks.flat_map(rack => {
+    [Move.stack(rack.square)] + Direction.all.map(lean => Move.turn(rack.square, lean))
   })
+
+  candidates.filter(move => moves.is_legal(racks, move))
 }
 
-// How good these racks are for the player who is moving, in tenths of a point.
-fn worth(game: Game, racks: [Rack], insured: Square?) -> Int {
-  falls = collapse.trace(racks, game.bumped())
+// How good the move is for the player whose turn it is, in tenths of a point.
+fn worth(game: Game, move: Move, insured: Square?) -> Int {
   seat = game.seat_to_move()
+  var racks = game.racks()
+  moves.play(edit racks, seat, move)
+  falls = collapse.trace(racks, game.bumped())
   own = scoring.score(racks, falls, seat, insured)
   standing = racks.sum(rack => rack.crates.size) - falls.sum(fall => fall.rack.crates.size)
   rivals = 10 * (standing - own.standing) / max(1, game.players.size - 1)
