@@ -10,13 +10,33 @@ const min_offers = 2
 
 // The forklift's rack is left out, since it's certain to fall.
 pub fn insurable(floor: Floor) -> List<Square> {
+  claim every square in result { floor.has_rack(square) and square != floor.target }
+
   floor.spots.map(spot => spot.square).filter(square => square != floor.target)
 }
 
 // Gives each player an equal run of the deck. What's left over is offered to nobody.
 pub fn deal(deck: [Square], players: PlayerCount) -> List<List<Square>> {
+  claim result.size == players
+  claim every hand in result { hand.size == deck.size / players }
+
+  // No rack is offered to two players, if none is in the deck twice.
+  claim if has_no_repeats(deck) {
+    every seat in 0..players {
+      every earlier in 0..seat {
+        every square in result[seat] { not result[earlier].has(square) }
+      }
+    }
+  }
+
   share = deck.size / players
   List.filled_by(players, seat => deck[seat * share..(seat + 1) * share])
+}
+
+spec fn has_no_repeats(deck: [Square]) -> Bool {
+  every i in 0..deck.size {
+    every j in 0..i { deck[i] != deck[j] }
+  }
 }
 
 // What the host still has to do before the game can start, if anything.

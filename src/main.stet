@@ -15,6 +15,7 @@ import server/saved_state
 import ./access
 import ./people
 import ./routes
+import ./secrecy  // so that its proof is checked
 import ./state { database }
 
 // Only these can look inside a saved offer or policy.
