@@ -27,14 +27,12 @@ export mutation hand_over(edit db: State, edit tx: Tx, id: Text, seat: Seat) {
   db.games.put(id, game)
 }
 
+// The clock isn't reset, or a player could stall for ever by stepping away and coming back.
 export mutation take_back(edit db: State, edit tx: Tx, id: Text) {
   var (game, seat) = access.seated(db, tx.user_id, id)
   check_under_way(game)
   if game.players[seat].control is not :stand_in { return }
   game.players[seat].control = :person
-
-  // Otherwise they'd be out of time already, and could lose the seat again at once.
-  if game.awaits(seat) { game.waiting_since = tx.now }
   db.games.put(id, game)
 }
 

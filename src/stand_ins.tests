@@ -61,18 +61,18 @@ test "a stand-in insures for someone who never did, and the first turn gets its 
   })
 }
 
-test "a player has to take their seat back to move, and then has the full time" {
+test "a player has to take their seat back to move, and gains no time by it" {
   play(() => {
     party = under_way(["ann", "bo"])
     party.stand_in(0, 0)
     expect party.play(:stack(at("C3"))) fails e and e.message.contains("Take your seat back first")
+    wait(1s)
     party.players[0].send(Server.stand_ins.take_back(party.id))
     wait(110s)
     expect party.shown(0).moves.is_empty() and party.overdue(1).is_empty()
 
-    // Asking again, for a seat that they have, doesn't buy any more.
     party.players[0].send(Server.stand_ins.take_back(party.id))
-    wait(10s)
+    wait(9s)
     expect party.overdue(1) == [0]
   })
 }
@@ -82,5 +82,7 @@ test "a game that everyone has left plays itself out" {
     party = under_way(["ann", "bo"])
     for seat in 0..2 { party.stand_in(seat, seat) }
     expect becomes_true(2m, () => party.shown(0).stage is :crashed)
+    expect party.players[0].send(Server.stand_ins.take_back(party.id)) fails e
+      and e.message.contains("the game is over")
   })
 }
