@@ -1,17 +1,20 @@
+import calls { Seen }
 import server/access_test { Customer }
-import server/scenarios { anonymous }
+import server/request_search
+import server/scenarios { anonymous, wait }
 import server/two_worlds
-import ../share/grid { at }
+import ../share/grid { Direction, at }
 import ./account { joined, signed_in }
 import ./main { play }
 import ./people { invited }
 import ./seats { Party, gather }
 import ./insurance
 import ./rematch
+import ./stand_ins
+import ./setup
 
 // This fails if a user can see or change what's another's, or use what's only for staff. It finds
-// each export by itself, so keep it when you replace the example. If the app is meant to share
-// something, list that here.
+// each export by itself. What's meant to be shared is listed here.
 test "each route keeps users apart" with scenarios {
   set_time_limit(5m)
   access_test.run(play, set_up_users, [
@@ -24,9 +27,13 @@ test "each route keeps users apart" with scenarios {
   ])
 }
 
-// The test above lets a `:shared` route send anything. This one plays a scene twice, changing only
-// a secret, and fails if any route then sends an outsider something different. Copy it for each
-// thing that your app hides, such as a private title or a bid.
+test "no request breaks a rule or panics" (seed: request_search.Seed) with scenarios {
+  set_time_limit(10m)
+  request_search.run(play, seed, set_up_users)
+}
+
+// The first test lets a `:shared` route send anything. This one plays a scene twice, changing only
+// a secret, and fails if any route then sends an outsider something different.
 test "only staff can tell what a member's email address is" with scenarios {
   set_time_limit(5m)
   two_worlds.run(play, worlds => {
@@ -41,7 +48,7 @@ test "only staff can tell what a member's email address is" with scenarios {
 }
 
 test "not even the host or an admin can tell which rack a player has insured" with scenarios {
-  set_time_limit(5m)
+  set_time_limit(10m)
   two_worlds.run(play, worlds => {
     party = gather(["ann", "bo", "cy"])
     party.start()
@@ -60,8 +67,17 @@ test "not even the host or an admin can tell which rack a player has insured" wi
 
     for seat in [0, 2] { party.insure(seat) }
 
-    // The scene ends one move before the crash.
-    for _ in 0..29 { party.play(:stack(at("C3"))) }
+    // A stand-in makes Bo's first moves, and the scene ends one move before the crash.
+    bo.send(Server.stand_ins.hand_over(party.id, 1))
+    for _ in 0..5 {
+      party.play(:stack(at("C3")))
+      wait(5s)
+      party.play(:stack(at("B2")))
+    }
+
+    bo.send(Server.stand_ins.take_back(party.id))
+    for _ in 15..29 { party.play(:stack(at("C3"))) }
+    expect party.shown(0).moves.size == 29
   })
 }
 
@@ -81,10 +97,13 @@ fn set_up_users(name: Str) -> Customer {
 
   party = gather([name, "friend-{name}"])
   leave_and_be_removed(party)
+  party.players[0].send(Server.setup.use_plan(party.id, Seen.of(party.shown(0).floor), :pinwheel))
+  party.players[0].send(Server.setup.aim_forklift(party.id, at("B2")))
   started = party.another()
   started.start()
   for seat in 0..2 { started.insure(seat) }
   started.play(:stack(at("C3")))
+  for lean in Direction.all { started.play(:turn(at("C3"), lean)) }
   finished = party.another()
   finished.play_through()
   _ = party.players[0].send(Server.rematch.play_again(finished.id))
