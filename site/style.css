@@ -1,6 +1,6 @@
 @import "stet/look";
 
-/* The build works out the page's colors from this one. `stet doc PAGE-PARTS.look` has the other settings, and the classes. */
+/* The build works out the page's colors from this one (`stet doc PAGE-PARTS.look`). */
 @palette { color: #d9560b; gray: warm }
 
 /* The warehouse's own colors. */
@@ -30,15 +30,47 @@
 .account { display: flex; align-items: center; gap: .5rem; color: inherit; text-decoration: none }
 
 h1, .name { overflow-wrap: anywhere }
-.eyebrow { color: var(--muted-foreground); font-size: .75rem; font-weight: 700; letter-spacing: .08em; text-transform: uppercase }
+.eyebrow {
+  color: var(--muted-foreground);
+  font-size: .75rem;
+  font-weight: 700;
+  letter-spacing: .08em;
+  text-transform: uppercase;
+}
 
-/* A game has its board beside a column of cards, and the board is never taller than the window. */
-.game { --board: clamp(24rem, 100dvh - 13rem, 44rem); display: grid; align-content: start; gap: .75rem; width: 100%; max-width: calc(var(--board) + 27rem); margin-inline: auto; padding: 1rem 1.25rem 2rem }
-.stage { display: grid; grid-template-columns: minmax(0, 1fr) 23rem; gap: .75rem 1.5rem; align-items: start }
-.stage > aside { display: grid; grid-template-columns: minmax(0, 1fr); gap: .75rem; padding-top: 1.3rem }
+/* A game has its board beside a column of cards. The board is sized to fit the window. */
+.game {
+  --board: clamp(24rem, 100dvh - 13rem, 44rem);
+  display: grid;
+  align-content: start;
+  gap: .75rem;
+  width: 100%;
+  max-width: calc(var(--board) + 27rem);
+  margin-inline: auto;
+  padding: 1rem 1.25rem 2rem;
+}
+.stage {
+  display: grid;
+  grid-template-columns: minmax(0, 1fr) 23rem;
+  gap: .75rem 1.5rem;
+  align-items: start;
+}
+.stage > aside {
+  display: grid;
+  grid-template-columns: minmax(0, 1fr);
+  gap: .75rem;
+  padding-top: 1.3rem;
+}
 .stage .card { --gap: .625rem; padding: .875rem 1rem }
 .stage h2 { font-size: 1.05rem }
-.commit { width: 100%; min-height: 2.625rem; height: auto; font-weight: 600; white-space: normal; overflow-wrap: anywhere }
+.commit {
+  width: 100%;
+  min-height: 2.625rem;
+  height: auto;
+  font-weight: 600;
+  white-space: normal;
+  overflow-wrap: anywhere;
+}
 .tools { display: flex; align-items: center; gap: 1rem }
 .tools > div:last-child { display: grid; flex: 1; gap: .5rem }
 @media (max-width: 52rem) {

@@ -1,11 +1,40 @@
-.board { display: grid; grid-template: auto auto / auto minmax(0, 1fr); gap: .125rem .375rem; user-select: none }
-.letters, .numbers { display: grid; place-items: center; color: var(--muted-foreground); font-size: .8rem; font-weight: 700 }
+.board {
+  display: grid;
+  grid-template: auto auto / auto minmax(0, 1fr);
+  gap: .125rem .375rem;
+  user-select: none;
+}
+.letters, .numbers {
+  display: grid;
+  place-items: center;
+  color: var(--muted-foreground);
+  font-size: .8rem;
+  font-weight: 700;
+}
 .letters { grid-column: 2; grid-template-columns: repeat(6, 1fr) }
 
 /* The tags are sized in cqw, so that they keep in step with the picture. */
-.floor { position: relative; container-type: inline-size; border: 5px solid var(--wall); border-radius: 8px }
-.squares { position: absolute; inset: 0; display: grid; grid-template: repeat(6, 1fr) / repeat(6, 1fr) }
-.squares button { position: relative; min-width: 0; min-height: 0; height: auto; padding: 0; border-radius: 6px; background: none }
+.floor {
+  position: relative;
+  container-type: inline-size;
+  border: 5px solid var(--wall);
+  border-radius: 8px;
+}
+.squares {
+  position: absolute;
+  inset: 0;
+  display: grid;
+  grid-template: repeat(6, 1fr) / repeat(6, 1fr);
+}
+.squares button {
+  position: relative;
+  min-width: 0;
+  min-height: 0;
+  height: auto;
+  padding: 0;
+  border-radius: 6px;
+  background: none;
+}
 .squares .faded { border-radius: 0; background: var(--veil) }
 .squares .recent { box-shadow: inset 0 0 0 .4cqw var(--muted-foreground) }
 @media (hover: hover) { .squares button:hover { box-shadow: inset 0 0 0 .35cqw var(--picked) } }
@@ -28,5 +57,12 @@
 .count { top: 2%; right: 2%; background: #fff }
 .lost { background: #c4231b; color: #fff }
 .forklift { top: -2%; left: -2%; scale: 1.3; background: var(--hazard) }
-.offer { top: 50%; left: 50%; translate: -50% -50%; scale: 1.6; background: var(--insured); color: #fff }
+.offer {
+  top: 50%;
+  left: 50%;
+  translate: -50% -50%;
+  scale: 1.6;
+  background: var(--insured);
+  color: #fff;
+}
 .cover { bottom: -1%; left: -1%; scale: 1.25; outline: 2px solid #fff; background: var(--seat) }

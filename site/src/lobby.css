@@ -9,7 +9,22 @@
   border-radius: var(--radius);
 }
 .invite p { display: grid; margin: 0 }
-.invite code { padding: 0; background: none; font-size: 1.25rem; font-weight: 700; letter-spacing: .12em }
+.invite code {
+  padding: 0;
+  background: none;
+  font-size: 1.25rem;
+  font-weight: 700;
+  letter-spacing: .12em;
+}
 
 /* A full table of players would push this out of the window. */
-.start { position: sticky; bottom: 0; display: grid; gap: .25rem; margin: -.5rem 0; padding: .5rem 0; background: var(--background); text-align: center }
+.start {
+  position: sticky;
+  bottom: 0;
+  display: grid;
+  gap: .25rem;
+  margin: -.5rem 0;
+  padding: .5rem 0;
+  background: var(--background);
+  text-align: center;
+}
