@@ -1,5 +1,5 @@
 // Taking turns. Only the moves are saved, and the racks are worked out from them.
-import ./floor { Floor }
+import ./floor { Floor, Spot }
 import ./grid { Direction, Square }
 import ./racks { Rack, Seat, max_players }
 
@@ -44,16 +44,48 @@ spec fn is_played_on(was: Rack, now: Rack, seat: Seat, move: Move) -> Bool {
 }
 
 pub fn racks_after(floor: Floor, moves: [Move], players: PlayerCount) -> List<Rack> {
-  // Racks stay where they were set out, and no crate is ever lost or comes from nowhere.
+  // Racks stay where they were set out, and each has exactly the crates that were stacked on it.
   claim result.size == floor.spots.size
   claim every i, rack in result {
     rack.square == floor.spots[i].square
       and rack.crates.size == moves.count(move => move == Move.stack(rack.square))
   }
 
+  claim every i, rack in result { is_after(rack, floor.spots[i], moves, moves.size, players) }
+
   var racks = floor.spots.map(spot => Rack { square: spot.square, lean: spot.lean })
-  for turn, move in moves { play(edit racks, seat_at(turn, players), move) }
+  for turn, move in moves {
+    invariant racks.size == floor.spots.size
+    invariant every i, rack in racks { is_after(rack, floor.spots[i], moves, turn, players) }
+
+    play(edit racks, seat_at(turn, players), move)
+  }
+
   racks
+}
+
+spec fn is_after(rack: Rack, spot: Spot, moves: [Move], turns: Int, players: PlayerCount) -> Bool {
+  rack.square == spot.square
+    and rack.crates == crates_after(spot, moves, turns, players)
+    and rack.lean == lean_after(spot, moves, turns)
+}
+
+// A rack has a crate for each turn that stacked on it, in the color of whoever's turn that was.
+spec fn crates_after(spot: Spot, moves: [Move], turns: Int, players: PlayerCount) -> [Seat] {
+  if not 0 < turns <= moves.size { return [] }
+  earlier = crates_after(spot, moves, turns - 1, players)
+  if moves[turns - 1] == Move.stack(spot.square) {
+    earlier + [Seat((turns - 1) % players)]
+  } else {
+    earlier
+  }
+}
+
+// It leans the way that it was last turned, or else as it was set out.
+spec fn lean_after(spot: Spot, moves: [Move], turns: Int) -> Direction {
+  if not 0 < turns <= moves.size { return spot.lean }
+  if moves[turns - 1] is :turn(square, lean) and square == spot.square { return lean }
+  lean_after(spot, moves, turns - 1)
 }
 
 // A move needs a rack, and a turn has to change the way that it leans.

@@ -43,6 +43,11 @@ pub fn Game.seat_of(self, player_id: Str) -> Seat? {
 pub fn Game.is_full(self) -> Bool { @players.size == max_players }
 
 pub fn Game.stage(self) -> Stage {
+  // The rules and the mutations both go by this, so only these claims would notice a slip in it.
+  spec is_ready = @is_started and every player in @players { player.is_insured }
+  claim (result is :playing) == (is_ready and @moves.size < 10 * @players.size)
+  claim (result is :crashed) == (is_ready and @moves.size >= 10 * @players.size)
+
   if not @is_started {
     :setting_up
   } else if @players.any(player => not player.is_insured) {
@@ -76,6 +81,16 @@ pub fn Game.awaits_robot(self, seat: Int) -> Bool {
 }
 
 pub fn Game.is_overdue(self, seat: Int, now: Moment) -> Bool {
+  // Nobody is out of time early, or while the game is waiting for someone else.
+  claim if result {
+    now >= @waiting_since + if @pace is :brisk { 2m } else { 24h }
+  }
+
+  claim if result {
+    (@stage() is :playing and seat == @moves.size % @players.size)
+      or (@stage() is :insuring and not @players[seat].is_insured)
+  }
+
   @awaits(seat) and @players[seat].control is :person and now >= @waiting_since + @pace.limit
 }
 
@@ -101,4 +116,8 @@ pub fn Game.add_move(edit self, move: Move, now: Moment) {
 }
 
 // Whether a change that's made for `user_id` may insure or move for this player.
-pub fn Player.is_played_by(self, user_id: Str) -> Bool { @id == user_id or @control is not :person }
+pub fn Player.is_played_by(self, user_id: Str) -> Bool {
+  claim if @control is :person { result == (@id == user_id) }
+
+  @id == user_id or @control is not :person
+}

@@ -1,7 +1,7 @@
 // The ways in which a saved game may change. `State.rules` applies these to every change. Each
 // takes the game as it was and as it would be, and either is none if there's no such game.
 import ../share/moves
-import ./game { Game }
+import ./game { Game, Player }
 
 pub fn host_sets_up(was: Game?, now: Game?, user_id: Str) -> Bool {
   before = was else return now?.host().id == user_id
@@ -51,4 +51,11 @@ pub fn seats_stay_theirs(was: Game?, now: Game?, user_id: Str, time: Moment) -> 
 
   after.pace == before.pace
     and (after.waiting_since == before.waiting_since or after.waiting_since == time)
+}
+
+pub fn newly_insured(was: Game?, now: Game) -> List<Player> {
+  now.players.filter(player => {
+    was_insured = was?.players.any(earlier => earlier.id == player.id and earlier.is_insured)
+    player.is_insured and was_insured != true
+  })
 }

@@ -57,7 +57,7 @@ pub const store_options: saved_state.Options = saved_state.Options {
     token_transport: :cookie,
     names: :confirmed_emails,
     // So that an admin who leaves can be removed by another. Any admin can then demote or disable
-    // the rest, so say that in your README.
+    // the rest.
     top_role: Role.admin.rank(),
   },
 }
@@ -68,7 +68,7 @@ pub State is saved_state.Stored {
   staff_role = Role.staff.rank()  // The lowest rank for an export that takes `Staff`.
 
   // This runs after every change, whichever mutation, job or sign-up made it. If a rule is broken,
-  // nothing is saved. To add a rule, copy one of these, and test it in state.tests.
+  // nothing is saved. Each `proved require` shows that no mutation or job ever breaks that one.
   fn rules(before: State, after: State, edit tx: saved_state.Tx) {
     // A new table won't compile until it's listed here. Give it a rule, or write `name: _`.
     State { names, games, offers, policies } = after
@@ -78,6 +78,8 @@ pub State is saved_state.Stored {
       "only staff can set someone else's name",
       only_own_name or tx.role >= Role.staff.rank(),
     )
+
+    // ## Games
 
     by_host =
       games.all_changes(before.games, (_, was, now) => rules.host_sets_up(was, now, tx.user_id))
@@ -102,13 +104,11 @@ pub State is saved_state.Stored {
     kept_keep_seats = tx.keeps_rule("nobody loses their seat before their time is up", keep_seats)
     proved require kept_keep_seats
 
+    // ## Insurance
+
     has_policies = games.all_changes(before.games, (id, was, now) => {
       game = now else return true
-      game.players.all(
-        player => not player.is_insured
-          or was?.players.any(earlier => earlier.id == player.id and earlier.is_insured) == true
-          or policies.has((id, player.id))
-      )
+      rules.newly_insured(was, game).all(player => policies.has((id, player.id)))
     })
 
     kept_has_policies = tx.keeps_rule("nobody counts as insured without a policy", has_policies)
@@ -144,6 +144,7 @@ pub State is saved_state.Stored {
     kept_was_offered = tx.keeps_rule("a player insures a rack that they were offered", was_offered)
     proved require kept_was_offered
 
+    // This follows from the deal, but is only checked as each policy is saved.
     all_differ = policies.all_changes(before.policies, ((id, _), _, _) => {
       held = policies.all().under(id).values()
       Set.of(held.map(policy => policy.read(private_rows.read_as(policy.owner))?.square)).size

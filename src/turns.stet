@@ -19,6 +19,10 @@ export mutation take_turn(edit db: State, edit tx: Tx, id: Text, turn: Int, move
 }
 
 fn check_turn(game: Game, seat: Seat, turn: Int) {
+  // The rules would all hold if every move were refused, so this says just when one gets through.
+  claim succeeds
+    == (game.stage() is :playing and turn == game.moves.size and seat == turn % game.players.size)
+
   match game.stage() {
     :setting_up => fail calls.invalid("The game hasn't started yet.")
     :insuring => fail calls.invalid("Nobody can move until everyone has insured a rack.")
