@@ -6,7 +6,8 @@
    take it that it does. But refusing a rack because it's taken would give away a secret. So at the
    start the racks are shuffled and dealt, face down, as *offers*. No rack is offered to two
    players, and each insures one of their own offers. The price is that you can't pick any rack on
-   the floor, and that you know nobody else has the racks that you were offered.
+   the floor, and that you know nobody else has the racks that you were offered. In a game of two,
+   you can work out roughly what the other was offered, though not which they chose.
 2. **May the forklift's rack be insured?** We say no. It always falls, so whoever was offered it
    would have a sure thing. It can be stacked and turned like any other.
 3. **Who picks the forklift's rack?** The host does, while setting out the floor. Everyone sees it
@@ -28,7 +29,7 @@ Who may see and do what:
 
 Insurance:
 
-- Nobody finds out what I've insured, or what I was offered, before the crash. Not even the host.
+- Nobody is told what I've insured before the crash, or what I was offered. Not even the host.
 - Once I've insured a rack, nobody can change that. Not even me.
 - I insure one of the racks that I was offered, and no two players insure the same rack.
 - Nobody moves until everyone has insured.
@@ -59,13 +60,19 @@ The crash:
 - A rack holds any number of crates. An empty one can be toppled, and topples nothing.
 - Nothing shields a rack: a fall reaches over other racks, standing or fallen, as far as the wall.
 - Players who tie for the highest score share the win.
-- Any player can pass on the invitation. Removing a person changes its code, so the old one stops working.
+- Any player can pass on the invitation. Removing a person changes its code, so the old one stops
+  working.
 - Nobody can be in more than 30 unfinished games.
 - A robot insures one of its offers at random, and never knows anyone else's insurance.
-- The host gives each turn, and the insuring, a limit of 2 minutes or a day. Nothing happens by itself
-  when that's up, but any other player may then have a robot stand in. A player may also ask for one
-  at any time, which is the way to leave a game that has started.
-- A stand-in isn't told what its player has insured. If they hadn't yet, it picks one of their offers
-  at random. They still score, and can take the seat back whenever they like.
-- After the crash, the first player to ask for a rematch hosts it, with the same floor, time limit and
-  robots. The others are invited, and aren't seated until they ask too.
+- The host gives each turn, and the insuring, a limit of 2 minutes or a day. Nothing happens by
+  itself when that's up, but any other player may then have a robot stand in. A player may also ask
+  for one at any time, which is the way to leave a game that has started.
+- A stand-in isn't told what its player has insured. If they hadn't yet, it picks one of their
+  offers at random. They still score, and can take the seat back whenever they like, which doesn't
+  restart the clock.
+- After the crash, the first player to ask for a rematch hosts it, with the same floor, time limit
+  and robots. The others are invited, and aren't seated until they ask too.
+- During play, the board shows what would fall if the forklift came now. The standings count your
+  own insurance, and nobody else's.
+- Whoever has the game open at the last move watches the collapse before they see the scores.
+- Finished games are kept, and can't be deleted.
