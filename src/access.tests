@@ -98,6 +98,10 @@ fn set_up_users(name: Str) -> Customer {
   party = gather([name, "friend-{name}"])
   leave_and_be_removed(party)
   party.players[0].send(Server.setup.use_plan(party.id, Seen.of(party.shown(0).floor), :pinwheel))
+  for lean in Direction.all {
+    party.players[0].send(Server.setup.place_rack(party.id, at("B2"), lean))
+  }
+
   party.players[0].send(Server.setup.aim_forklift(party.id, at("B2")))
   started = party.another()
   started.start()

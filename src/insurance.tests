@@ -84,10 +84,10 @@ test "a player insures one of their own offers, once, and play waits for everyon
 
 test "of a player's tabs that each insure a rack at once, one wins" {
   play(() => {
+    party = gather(["ann", "bo"])
+    party.start()
+    offered = party.shown(0).my_offers
     simulate(only: [], () => {
-      party = gather(["ann", "bo"])
-      party.start()
-      offered = party.shown(0).my_offers
       statuses = tasks.map_index(offered.size, i => {
         party.players[0].post_call(Server.insurance.insure(party.id, offered[i])).status()
       })

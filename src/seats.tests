@@ -92,10 +92,10 @@ test "a stranger can't see a game, and an invitation shows only who is in it" {
 
 test "four people race for the last two seats, and two get them" {
   play(() => {
+    party = gather(["ann", "bo", "cy", "di"])
+    joining = Server.seats.join(party.shown(0).code)
+    late = ["ed", "flo", "gus", "hal"].map(name => joined(name))
     simulate(only: [], () => {
-      party = gather(["ann", "bo", "cy", "di"])
-      joining = Server.seats.join(party.shown(0).code)
-      late = ["ed", "flo", "gus", "hal"].map(name => joined(name))
       replies = tasks.map_index(late.size, i => late[i].post_call(joining))
       expect replies.count(reply => reply.status() == 200) == 2
       expect replies.count(reply => reply.contains("Every seat in that game is taken.")) == 2

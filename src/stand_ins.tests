@@ -24,8 +24,10 @@ test "only the player who is holding up the game can be replaced, and only after
     expect party.overdue(1) == [0] and party.overdue(0).is_empty()
     expect party.stand_in(1, 2) fails e and e.message.starts_with("cy isn't out of time")
     expect party.stand_in(1, 5) fails e and e.message == "Nobody has that seat."
-    expect joined("mal").send(Server.stand_ins.hand_over(party.id, 0)) fails e
-      and e.kind is :not_found
+
+    mal = joined("mal")
+    expect mal.send(Server.stand_ins.hand_over(party.id, 0)) fails e and e.kind is :not_found
+    expect mal.send(Server.stand_ins.overdue(party.id)) fails e and e.kind is :not_found
 
     // Ann moves just in time, so Bo's screen is out of date, and his own clock starts.
     party.play(:stack(at("C3")))

@@ -59,8 +59,8 @@ test "a move that would do nothing is refused, and the turn isn't lost" {
 
 test "a player who presses in four tabs at once moves once" {
   play(() => {
+    party = under_way(["ann", "bo"])
     simulate(only: [], () => {
-      party = under_way(["ann", "bo"])
       replies = tasks.map_index(4, _ => party.players[0].post_call(stack_c3(party, 0)))
       expect replies.count(reply => reply.status() == 200) == 1 and party.shown(1).moves.size == 1
     })
