@@ -68,7 +68,7 @@ view FallPath(rack: Rack, ...path) {
 
   if rack.reach() > 0 {
     <On square={rack.square} lean={rack.lean}>
-      <path data-reach={rack.reach()} d="M-41 0V{@tip + 24}L0 {@tip}L41 {@tip + 24}V0Z" .../>
+      <path d="M-41 0V{@tip + 24}L0 {@tip}L41 {@tip + 24}V0Z" .../>
     </On>
   }
 }
@@ -89,7 +89,7 @@ view Wreck(rack: Rack) {
 
   <On square={rack.square} lean={rack.lean}>
     <rect class="footprint" x="-36" y="-36" width="72" height="72" rx="6"/>
-    <g class="wreck" data-reach={rack.reach()}>
+    <g class="wreck">
       for rung in 0..=rack.reach() * 2 + 1 {
         <path class="rung" d="M-27 {25 - rung * 50}h54"/>
       }

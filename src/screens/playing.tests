@@ -39,7 +39,6 @@ test "a draft shows what it would topple, and isn't a move until it's made" {
     ann = party.tab(0)
     ann.click("Hide")
     expect ann.texts(css(".points")) == ["1 safe", "2 safe"]
-    expect ann.attribute(css(".forecast"), "data-reach") == "1"
 
     // With a second crate, C3 reaches E3, which comes down on E5 and the wall.
     ann.click(square("C3"))
