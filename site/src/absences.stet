@@ -22,7 +22,7 @@ pub view Absences(game: ShownGame) {
       <p>"{name} has taken more than {game.pace.label}."</p>
       <button class="small" on.click={await Server.stand_ins.hand_over(game.id, seat)}>
         <Icon name={icons.bot}/>
-        "Stand in for {name}"
+        "Have a robot play for {name}"
       </button>
     </div>
   }

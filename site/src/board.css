@@ -56,7 +56,7 @@
 .tag :global(svg) { width: max(3.1cqw, 12px); height: max(3.1cqw, 12px) }
 .count { top: 2%; right: 2%; background: #fff }
 .lost { background: #c4231b; color: #fff }
-.forklift { top: -2%; left: -2%; scale: 1.3; background: var(--hazard) }
+.forklift { top: 3%; left: 3%; scale: 1.2; background: var(--hazard) }
 .offer {
   top: 50%;
   left: 50%;
@@ -65,4 +65,4 @@
   background: var(--insured);
   color: #fff;
 }
-.cover { bottom: -1%; left: -1%; scale: 1.25; outline: 2px solid #fff; background: var(--seat) }
+.cover { bottom: 3%; left: 3%; scale: 1.1; outline: 2px solid #fff; background: var(--seat) }

@@ -26,7 +26,7 @@ pub data Scene {
 pub view Board(scene: Scene, selected: Square? = none, on.pick: Square) {
   var cursor = Square { column: 0, row: 0 }
 
-  <div class="board">
+  <div id="board" class="board">
     <div class="letters" aria-hidden="true">
       for column in 0..grid.side { <span>{grid.column_name(column)}</span> }
     </div>

@@ -83,6 +83,12 @@ view RematchButton(game: ShownGame) {
 }
 
 view Trace(falls: [Fall], rack_count: Int, film: playback) {
+  // On a phone, the board is out of sight from here.
+  fn replay() {
+    Window.scroll_into_view("board")
+    film.replay()
+  }
+
   <section class="card stack" aria-label="The collapse">
     <h2>"The collapse " <small class="muted">"{film.fallen} of {rack_count} racks down"</small></h2>
     <div class="controls">
@@ -96,7 +102,7 @@ view Trace(falls: [Fall], rack_count: Int, film: playback) {
       />
       <button
         class="small"
-        on.click={if film.is_playing { film.stop_at(falls.size) } else { film.replay() }}
+        on.click={if film.is_playing { film.stop_at(falls.size) } else { replay() }}
       >
         <Icon name={if film.is_playing { icons.skip_forward } else { icons.rotate_ccw }}/>
         if film.is_playing { "Skip" } else { "Replay" }

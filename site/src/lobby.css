@@ -28,3 +28,4 @@
   background: var(--background);
   text-align: center;
 }
+.waiting { margin: 0; text-align: center }

@@ -31,7 +31,7 @@ pub view Lobby(game: ShownGame) {
   if game.my_seat == 0 {
     <StartButton game={game}/>
   } else {
-    <p class="start muted">"The game begins when the host starts it."</p>
+    <p class="waiting muted">"The game begins when the host starts it."</p>
   }
   <LeaveButton game={game}/>
 }

@@ -25,7 +25,7 @@
   stroke-width: 2.5;
   stroke-dasharray: 7 6;
 }
-.wreck { stroke-linecap: round; transform-origin: 0 32px; rotate: 2deg }
+.wreck { stroke-linecap: round; transform-origin: 0 32px; rotate: 1deg }
 .rail { stroke: var(--steel-edge); stroke-width: 7 }
 .rung { stroke: var(--beam); stroke-width: 7 }
 

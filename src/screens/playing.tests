@@ -113,10 +113,10 @@ test "a player who is late gets a stand-in, and takes their seat back" {
     party = under_way(["ann", "bo"])
     bo = party.tab(1)
     wait(110s)
-    expect not bo.is_visible("Stand in for ann")
+    expect not bo.is_visible("Have a robot play for ann")
     expect becomes_true(20s, () => bo.is_visible("ann has taken more than 2 minutes."))
     wait(1s)
-    bo.click("Stand in for ann")
+    bo.click("Have a robot play for ann")
     expect becomes_true(5s, () => bo.is_visible("Your turn")) and bo.is_visible("Away")
 
     ann = party.tab(0)
