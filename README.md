@@ -20,11 +20,13 @@ To try it alone, host a game, pick a ready-made floor and add a robot.
   of those whose turns they were, and leans as it was last turned.
 - **A score** is one's crates on standing racks, plus all those on the insured rack if it fell.
   Passing each player's own policy to that sum, and showing the result, are only tested.
-- **No mutation or robot can** change or withdraw a policy, insure a rack that the player wasn't
-  offered, insure or move for a person who is playing their own seat, move out of turn, before
-  everyone has insured or after ten rounds, or take back a move. Nor can one change the players or the
-  floor after the start, set up a game for its host, or give away another's seat before their time
-  is up. That a fair move is then saved is only tested.
+- **Insurance.** A policy is never changed or withdrawn, and is for a rack that its player was
+  offered. Nobody else chooses it, unless a robot has their seat.
+- **Turns.** Nobody moves out of turn, before everyone has insured or after ten rounds, and no move is
+  taken back. Nobody hands another's seat to a robot before their time is up. That a fair move is
+  saved is only tested.
+- **Setting up.** Only the host changes the floor, or starts or deletes the game. After the start, its
+  players and its floor are fixed. That only the host adds robots and removes players is only tested.
 - **A game's screen** is sent the same data whatever the other players were offered or have insured,
   until the crash. That the other routes and the stand-ins give nothing away is only tested, by
   playing a game twice with different policies.
