@@ -90,8 +90,23 @@ spec fn lean_after(spot: Spot, moves: [Move], turns: Int) -> Direction {
 
 // A move needs a rack, and a turn has to change the way that it leans.
 pub fn is_legal(racks: [Rack], move: Move) -> Bool {
+  // The mutation and the store's rule both go by this, so only these claims would notice a slip.
+  claim result == any rack in racks {
+    move == Move.stack(rack.square)
+      or any lean: Direction { lean != rack.lean and move == Move.turn(rack.square, lean) }
+  }
+
   match move {
     :stack(square) => racks.any(rack => rack.square == square)
     :turn(square, lean) => racks.any(rack => rack.square == square and rack.lean != lean)
   }
+}
+
+// A proof that nobody can pass, and that every move which changes a rack is allowed.
+pub fn changes_racks_if_legal(racks: [Rack], seat: Seat, move: Move) -> Bool fails nothing {
+  claim result
+
+  var played: List<Rack> = racks
+  play(edit played, seat, move)
+  is_legal(racks, move) == (played != racks)
 }

@@ -11,6 +11,8 @@ const min_offers = 2
 // The forklift's rack is left out, since it's certain to fall.
 pub fn insurable(floor: Floor) -> List<Square> {
   claim every square in result { floor.has_rack(square) and square != floor.target }
+  claim every spot in floor.spots { spot.square == floor.target or result.has(spot.square) }
+  claim has_no_repeats(result)
 
   floor.spots.map(spot => spot.square).filter(square => square != floor.target)
 }
@@ -19,6 +21,9 @@ pub fn insurable(floor: Floor) -> List<Square> {
 pub fn deal(deck: [Square], players: PlayerCount) -> List<List<Square>> {
   claim result.size == players
   claim every hand in result { hand.size == deck.size / players }
+  claim every hand in result {
+    every square in hand { deck.has(square) }
+  }
 
   // No rack is offered to two players, if none is in the deck twice.
   claim if has_no_repeats(deck) {
@@ -41,6 +46,9 @@ spec fn has_no_repeats(deck: [Square]) -> Bool {
 
 // What the host still has to do before the game can start, if anything.
 pub fn reason_not_to_start(floor: Floor, players: PlayerCount) -> Text? {
+  claim (result is none)
+    == (floor.target is not none and players >= 2 and floor.spots.size - 1 >= 2 * players)
+
   needed = players * min_offers + 1
   if floor.spots.is_empty() {
     "Set out some racks, or pick a ready-made floor."

@@ -5,7 +5,11 @@ import ./racks { Rack, Seat }
 
 pub data Score { standing: Int, payout: Int }
 
-pub fn Score.total(self) -> Int { @standing + @payout }
+pub fn Score.total(self) -> Int {
+  claim result == @standing + @payout
+
+  @standing + @payout
+}
 
 // `insured` is none for someone whose rack isn't known, which leaves out their payout.
 pub fn score(racks: [Rack], falls: [Fall], seat: Seat, insured: Square?) -> Score {
@@ -37,6 +41,16 @@ pub fn score(racks: [Rack], falls: [Fall], seat: Seat, insured: Square?) -> Scor
 pub fn place(scores: [Score], own: Score) -> Int {
   claim (result == 1)
     == every other in scores { other.standing + other.payout <= own.standing + own.payout }
+  claim result
+    == 1 + scores.count(other => other.standing + other.payout > own.standing + own.payout)
 
   1 + scores.count(other => other.total() > own.total())
+}
+
+// Nobody is placed below someone who scored less, or apart from someone who scored the same.
+pub proof fn places_follow_scores(scores: [Score], own: Score, other: Score) {
+  require scores.has(own) and scores.has(other)
+  claim (place(scores, own) < place(scores, other))
+    == (own.standing + own.payout > other.standing + other.payout)
+  claim 1 <= place(scores, own) <= scores.size
 }
