@@ -21,8 +21,17 @@ pub fn finished_games(db: State, user: User, cursor: Str, limit: Int) -> store.P
   newest_first.page(cursor, limit, (id, game) => some((copy id, copy game)))
 }
 
+pub spec fn is_player(db: State, user_id: Str, id: Str) -> Bool {
+  db.games.row(id) is some(game) and any player in game.players { player.id == user_id }
+}
+
 // A game and the user's seat in it. Anyone else gets the same answer as if there were no such game.
 pub fn seated(db: State, user_id: Str, id: Str) -> (Game, Seat) {
+  claim succeeds == is_player(db, user_id, id)
+  claim if succeeds {
+    db.games.row(id) == result.0 and result.0.players[result.1].id == user_id
+  }
+
   if db.games.get(id) is some(game) and game.seat_of(user_id) is some(seat) { return (game, seat) }
   fail calls.not_found("You aren't in that game, or its host has deleted it.")
 }
@@ -67,6 +76,15 @@ pub fn rematch_of(db: State, user_id: Str, game: Game) -> Game? {
 // ## Secrets
 // These are the only ways to look inside an offer or a policy, as a claim in main.stet says. Those
 // that take a Tx are for changes, and a query can't call them.
+
+// What a player was offered, and what they insured. These are only for claims.
+pub spec fn offers_of(db: State, id: Str, player_id: Str) -> [Square] {
+  db.offers.row((id, player_id))?.read(private_rows.read_as(player_id))?.squares else []
+}
+
+pub spec fn policy_of(db: State, id: Str, player_id: Str) -> Square? {
+  db.policies.row((id, player_id))?.read(private_rows.read_as(player_id))?.square
+}
 
 // Returns none if the row is someone else's.
 pub fn own<T>(user: User, stored: Private<T>) -> read T? {
@@ -114,7 +132,11 @@ fn player_at(db: State, id: Str, seat: Seat) -> Player? { db.games.get(id)?.play
 
 // What each seat insured. It's none until the crash.
 pub fn revealed_policies(db: State, id: Str) -> List<Square>? {
-  claim if result is not none { db.games.row(id)?.stage() == :crashed }
+  claim (result is not none) == (db.games.row(id)?.stage() == :crashed)
+  claim if result is some(insured) and db.games.row(id) is some(game) {
+    insured.size == game.players.size
+      and every seat, player in game.players { insured[seat] == policy_of(db, id, player.id) }
+  }
 
   game = try db.games.get(id)
   if game.stage() is not :crashed { return none }

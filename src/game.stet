@@ -37,6 +37,11 @@ pub data Game {
 pub fn Game.host(self) -> read Player { @players[0] }
 
 pub fn Game.seat_of(self, player_id: Str) -> Seat? {
+  claim match result {
+    some(seat) => seat < @players.size and @players[seat].id == player_id
+    none => every player in @players { player.id != player_id }
+  }
+
   Seat(try @players.find_where(player => player.id == player_id))
 }
 

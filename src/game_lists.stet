@@ -26,13 +26,28 @@ pub data GamePage { games: List<ListedGame>, next: Text? }
 
 // Those that are waiting for the user come first, and otherwise the newest do.
 export query unfinished(user: User, db: State) -> List<ListedGame> {
+  claim if succeeds {
+    every shown in result { is_own(shown, db, user) }
+  }
+
   games = access.open_games(db, user).map(((id, game)) => listed(db, user, id, game))
   games.sorted_by(game => not game.is_waiting_for_me)
 }
 
 export query finished(user: User, db: State, before: Text?) -> GamePage {
+  claim if succeeds {
+    every shown in result.games { is_own(shown, db, user) }
+  }
+
   page = access.finished_games(db, user, before else "", page_size)
   GamePage { games: page.items.map(((id, game)) => listed(db, user, id, game)), next: page.next }
+}
+
+// A list only has games that the user is in, each with the user's own result.
+spec fn is_own(shown: ListedGame, db: State, user: User) -> Bool {
+  db.games.row(shown.id) is some(game) and any seat, player in game.players {
+    player.id == user.id and shown.my_outcome == results.outcomes(db, shown.id, game).get(seat)
+  }
 }
 
 fn listed(db: State, user: User, id: Str, game: Game) -> ListedGame {

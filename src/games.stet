@@ -30,6 +30,18 @@ pub data ShownGame {
 }
 
 export query show(user: User, db: State, id: Text) -> ShownGame {
+  // Only its players see a game, and they see it as it's saved, with their own secrets.
+  claim succeeds == access.is_player(db, user.id, id)
+  claim if succeeds and db.games.row(id) is some(game) {
+    result.floor == game.floor
+      and result.moves == game.moves
+      and result.stage == game.stage()
+      and game.players[result.my_seat].id == user.id
+      and result.my_policy == access.policy_of(db, id, user.id)
+      and is_permutation(result.my_offers, access.offers_of(db, id, user.id))
+      and results.are_right(result.outcomes, db, id, game)
+  }
+
   (game, my_seat) = access.seated(db, user.id, id)
   players = List.filled_by(game.players.size, seat => {
     player = game.players[seat]
