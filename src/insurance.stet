@@ -10,6 +10,9 @@ import ./access
 import ./state { Offers, Policy, State }
 
 export mutation start(edit db: State, edit tx: Tx, id: Text) {
+  // The shuffle goes by a new id, and not by anything that a player could know.
+  claim before shuffled(_, secret) { last Tx.new_id returned fresh and secret == fresh }
+
   var game = access.to_set_up(db, tx.user_id, id)
   if offers.reason_not_to_start(game.floor, game.players.size) is some(reason) {
     fail calls.invalid(reason)

@@ -1,7 +1,11 @@
 import tasks
+import server/private_rows
+import server/saved_state
 import server/scenarios
+import ../share/floor { floor_of }
 import ../share/grid { at }
 import ./account { joined }
+import ./game { Control, Game, Player }
 import ./main { play }
 import ./seats { gather }
 import ./setup { floor_changes }
@@ -28,6 +32,50 @@ test "the same floor is dealt differently each time" {
 
     expect Set.of(hands).size > 1
   })
+}
+
+// A store in which Ann has just started "friday", and dealt its four racks. Every fake Tx makes the
+// same ids, so keep one for many deals. Those ids are then all that differs between them.
+pub fn just_dealt(edit tx: Tx, bos_control: Control = :person) -> State {
+  var db = State {}
+  db.games.insert("friday", Game {
+    name: "Friday",
+    code: "ABCD2345",
+    players: [
+      Player { id: "ann", name: "Ann" },
+      Player { id: "bo", name: "Bo", control: bos_control },
+    ],
+    floor: floor_of(["A1", "B1", "C1", "D1", "E1"]),
+  })
+
+  saved_state.act_as(edit tx, "ann")
+  start(edit db, edit tx, "friday")
+  db
+}
+
+// The racks that a player was offered, in the order of their names, such as "B1 D1".
+pub fn hand_of(db: State, player_id: Str) -> Text {
+  stored = db.offers.get(("friday", player_id)) else never
+  hand = stored.read(private_rows.read_as(player_id)) else never
+  hand.squares.map(square => square.name()).sorted().join(" ")
+}
+
+pub fn insured_by(db: State, player_id: Str) -> Square? {
+  db.policies.get(("friday", player_id))?.read(private_rows.read_as(player_id))?.square
+}
+
+// Expects there to be `kinds` different values, none with under half of its even share.
+pub fn expect_even_spread(draws: [Text], kinds: Int) {
+  expect Set.of(draws).size == kinds
+  for kind in Set.of(draws) {
+    expect draws.count(draw => draw == kind) * kinds * 2 >= draws.size
+  }
+}
+
+// The test above would pass if the deal followed from the game's address, its code or the time.
+test "someone who knows all that's saved, and the time, still can't foresee the deal" {
+  var tx = saved_state.fake_tx("ann", Moment.epoch())
+  expect_even_spread(List.filled_by(600, _ => hand_of(just_dealt(edit tx), "ann")), kinds: 6)
 }
 
 test "only the host starts a game, and only when it's ready" {

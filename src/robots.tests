@@ -1,5 +1,8 @@
+import server/saved_state
 import server/scenarios { becomes_true, kill, start, wait }
 import ../share/grid { at }
+import ./game { Control }
+import ./insurance { expect_even_spread, hand_of, insured_by, just_dealt }
 import ./main { play }
 import ./seats { gather }
 
@@ -45,4 +48,20 @@ test "robots insure and take their own turns to the end, even across a restart" 
 
     expect Set.of(party.shown(0).outcomes.map(outcome => outcome.insured)).size == 3
   })
+}
+
+// A rival can often tell what was offered, so the choice has to be a secret of its own.
+test "a robot or a stand-in is as likely to insure one of its offers as another" {
+  control = each(Control.robot, Control.stand_in)
+  var tx = saved_state.fake_tx("ann", Moment.epoch())
+  choices = List.filled_by(1200, _ => {
+    var db = just_dealt(edit tx, control)
+    saved_state.act_as(edit tx, "")
+    act(edit db, edit tx, "friday")
+    insured = insured_by(db, "bo") else never
+    "{insured.name()} out of {hand_of(db, "bo")}"
+  })
+
+  // There are six hands, with two choices in each.
+  expect_even_spread(choices, kinds: 12)
 }
