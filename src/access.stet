@@ -121,11 +121,16 @@ pub fn offers_to_pick_from(db: State, tx: Tx, id: Str, seat: Seat) -> List<Squar
 // A robot plays toward its own insurance. A stand-in isn't told the person's, since its moves
 // would give that away.
 pub fn robots_policy(db: State, _tx: Tx, id: Str, seat: Seat) -> Square? {
-  claim if result is not none { db.games.row(id)?.players.get(seat)?.control == :robot }
+  claim result == robots_policy_of(db, id, seat)
 
   player = try player_at(db, id, seat)
   if player.control is not :robot { return none }
   db.policies.get((id, player.id))?.read(private_rows.read_as(player.id))?.square
+}
+
+pub spec fn robots_policy_of(db: State, id: Str, seat: Int) -> Square? {
+  player = try db.games.row(id)?.players.get(seat)
+  if player.control is :robot { policy_of(db, id, player.id) } else { none }
 }
 
 fn player_at(db: State, id: Str, seat: Seat) -> Player? { db.games.get(id)?.players.get(seat) }

@@ -26,6 +26,12 @@ pub fn run() {
 }
 
 fn act(edit db: State, edit tx: Tx, id: Str) {
+  // A robot plays by its own policy and no other, and a stand-in by none.
+  claim before strategy.choose_move(game, insured, _) {
+    (old db).games.row(id) == game
+      and insured == access.robots_policy_of(old db, id, game.moves.size % game.players.size)
+  }
+
   var game = db.games.get(id) else panic("a row that's due is there")
   seat = game.awaited_robot() else panic("a game is only due while it waits for a robot")
   if game.stage() is :insuring {

@@ -1,10 +1,14 @@
+import server/private_rows { Private }
 import server/saved_state
 import server/scenarios { becomes_true, kill, start, wait }
+import ../share/floor_plans { Plan }
 import ../share/grid { at }
+import ../share/moves { Move }
 import ./game { Control }
 import ./insurance { expect_even_spread, hand_of, insured_by, just_dealt }
 import ./main { play }
 import ./seats { gather }
+import ./state { Policy }
 
 with scenarios
 
@@ -64,4 +68,48 @@ test "a robot or a stand-in is as likely to insure one of its offers as another"
 
   // There are six hands, with two choices in each.
   expect_even_spread(choices, kinds: 12)
+}
+
+// The moves that are made for Bo, while Ann and the robot Cy only ever stack on C3. `policies` has
+// the rack that each of the three has insured. The luck is the same at every call.
+fn bos_moves(control: Control, policies: [Str]) -> List<Move> {
+  players = [("ann", Control.person), ("bo", control), ("cy", Control.robot)].map(
+    ((id, played_by)) => Player { id, name: id, control: played_by, is_insured: true }
+  )
+  var game = Game {
+    name: "Friday",
+    code: "",
+    players,
+    floor: Plan.stockroom.floor(),
+    is_started: true,
+  }
+
+  var db = State {}, tx = saved_state.fake_tx("", Moment.epoch()), made = List<Move>()
+  for seat, player in game.players {
+    db.policies.put(("friday", player.id), Private(player.id, Policy {
+      square: at(policies[seat]),
+    }))
+  }
+
+  for _ in 0..10 {
+    game.moves.push(:stack(at("C3")))
+    db.games.put("friday", game)
+    act(edit db, edit tx, "friday")
+    move = db.games.get("friday")?.moves.last() else never
+    made.push(move)
+    game.moves.extend([move, :stack(at("C3"))])
+  }
+
+  made
+}
+
+test "a robot's moves follow its own insurance, and nobody else's" {
+  usual = bos_moves(:robot, ["B2", "B3", "C5"])
+  expect bos_moves(:robot, [each("B2", "E2", "E5"), "B3", each("C2", "E3", "B5")]) == usual
+  expect bos_moves(:robot, ["B2", "E2", "C5"]) != usual
+}
+
+test "a stand-in's moves follow nobody's insurance" {
+  expect bos_moves(:stand_in, [each("B2", "E5"), each("B3", "E2"), each("C2", "B5")])
+    == bos_moves(:stand_in, ["B2", "B3", "C5"])
 }
