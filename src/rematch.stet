@@ -2,12 +2,23 @@
 import calls
 import server/backend { Tx }
 import ./access
-import ./game { Player }
+import ./game { Game, Player }
 import ./seats
 import ./state { State }
 
 // The first to ask hosts the new game, and the others join it. Returns its id.
 export mutation play_again(edit db: State, edit tx: Tx, id: Text) -> Text {
+  claim if succeeds {
+    access.is_player(old db, tx.user_id, id) and (old db).games.row(id)?.stage() == :crashed
+  }
+
+  claim if succeeds and not (old db).games.has(result) {
+    (old db).games.row(id) is some(last)
+      and db.games.row(result) is some(next)
+      and is_rematch(next, last, tx.user_id)
+      and db.games.row(id)?.rematch_code == next.code
+  }
+
   var (last, _) = access.seated(db, tx.user_id, id)
   if last.stage() is not :crashed { fail calls.invalid("This game isn't over yet.") }
   if access.rematch_of(db, tx.user_id, last) is some(planned) {
@@ -16,13 +27,23 @@ export mutation play_again(edit db: State, edit tx: Tx, id: Text) -> Text {
 
   var next = seats.new_game(db, edit tx, last.name, last.pace)
   next.floor = last.floor
-  for player in last.players {
-    if player.control is :robot { next.players.push(Player { ..player, is_insured: false }) }
-  }
+  robots = last.players.filter(player => player.control is :robot)
+  next.players.append(robots.map(robot => Player { ..robot, is_insured: false }))
 
   next_id = tx.new_id()
   last.rematch_code = next.code
   db.games.put(id, last)
   db.games.insert(next_id, next)
   next_id
+}
+
+// It has the same floor, time limit and robots, and no person but its host is seated yet.
+spec fn is_rematch(next: Game, last: Game, host_id: Str) -> Bool {
+  robots = last.players.filter(player => player.control is :robot)
+  next.name == last.name
+    and next.floor == last.floor
+    and next.pace == last.pace
+    and not next.is_started
+    and next.players[0].id == host_id
+    and next.players[1..] == robots.map(robot => Player { ..robot, is_insured: false })
 }

@@ -1,5 +1,6 @@
 import tasks
 import server/scenarios { becomes_true }
+import ../share/pace { Pace }
 import ./account { joined }
 import ./main { play }
 import ./robots
@@ -12,9 +13,10 @@ fn Party.again(self, seat: Int) -> Party {
   Party { id: @players[seat].send(Server.rematch.play_again(@id)), players: @players }
 }
 
-test "a rematch has the same floor and robots, and nothing else of the last game" {
+test "a rematch has the same floor, time limit and robots, and nothing else of the last game" {
+  pace = each(Pace.brisk, Pace.relaxed)
   play(() => {
-    party = gather(["ann", "bo"])
+    party = gather(["ann", "bo"], pace)
     party.players[0].send(Server.robots.add(party.id))
     party.start()
     expect party.again(0) fails e and e.message == "This game isn't over yet."
@@ -29,6 +31,7 @@ test "a rematch has the same floor and robots, and nothing else of the last game
     expect next.players.map(player => (player.name, player.control, player.is_insured))
       == [("bo", :person, false), ("Stax", :robot, false)]
     expect next.floor == party.shown(0).floor and next.moves.is_empty() and next.my_policy is none
+    expect next.pace == pace and next.code != party.shown(0).code
   })
 }
 
@@ -51,5 +54,17 @@ test "someone who is removed from a rematch can't get back in through the old ga
     (next, _) = (party.again(0), party.again(1))
     party.players[0].send(Server.seats.remove(next.id, next.shown(0).players[1].id))
     expect party.shown(1).rematch_host is none and party.again(1).id != next.id
+  })
+}
+
+test "a rematch is no way past the limit of 30 unfinished games" {
+  play(() => {
+    party = gather(["ann", "bo"])
+    party.play_through()
+    for _ in 0..30 { _ = party.players[0].send(Server.seats.host("Again")) }
+    expect party.again(0) fails e and e.message.contains("30 games")
+    next = party.again(1)
+    expect party.again(0) fails e and e.message.contains("30 games")
+    expect next.shown(1).players.size == 1
   })
 }

@@ -18,13 +18,15 @@ with scenarios
 pub data Party { id: Text, players: List<TestClient> }
 
 // The first of these people hosts a game, and the rest join it.
-pub fn gather(names: [Str]) -> Party { seat_all(names.map(name => joined(name))) }
+pub fn gather(names: [Str], pace: Pace = :brisk) -> Party {
+  seat_all(names.map(name => joined(name)), pace)
+}
 
 // A second game for the same people.
-pub fn Party.another(self) -> Party { seat_all(@players) }
+pub fn Party.another(self) -> Party { seat_all(@players, :brisk) }
 
-fn seat_all(players: [TestClient]) -> Party {
-  party = Party { id: players[0].send(Server.seats.host("Friday")), players }
+fn seat_all(players: [TestClient], pace: Pace) -> Party {
+  party = Party { id: players[0].send(Server.seats.host("Friday", pace)), players }
   for friend in party.players[1..] { _ = friend.send(Server.seats.join(party.shown(0).code)) }
   party
 }

@@ -38,9 +38,7 @@ test "only the player who is holding up the game can be replaced, and only after
 
 test "a relaxed game waits for a day" {
   play(() => {
-    players = gather(["ann", "bo"]).players
-    party = Party { id: players[0].send(Server.seats.host("Slow", :relaxed)), players }
-    _ = party.players[1].send(Server.seats.join(party.shown(0).code))
+    party = gather(["ann", "bo"], :relaxed)
     party.start()
     wait(23h)
     expect party.overdue(0).is_empty()
