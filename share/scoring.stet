@@ -5,11 +5,7 @@ import ./racks { Rack, Seat }
 
 pub data Score { standing: Int, payout: Int }
 
-pub fn Score.total(self) -> Int {
-  claim result == @standing + @payout
-
-  @standing + @payout
-}
+pub fn Score.total(self) -> Int { @standing + @payout }
 
 // `insured` is none for someone whose rack isn't known, which leaves out their payout.
 pub fn score(racks: [Rack], falls: [Fall], seat: Seat, insured: Square?) -> Score {

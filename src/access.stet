@@ -119,12 +119,12 @@ pub fn offers_to_pick_from(db: State, tx: Tx, id: Str, seat: Seat) -> List<Squar
 }
 
 // A robot plays toward its own insurance. A stand-in isn't told the person's, since its moves
-// would give that away.
-pub fn robots_policy(db: State, _tx: Tx, id: Str, seat: Seat) -> Square? {
-  claim result == robots_policy_of(db, id, seat)
+// would give that away. Only the robots' job is told, and no user's call is.
+pub fn robots_policy(db: State, tx: Tx, id: Str, seat: Seat) -> Square? {
+  claim result == if tx.user_id.is_empty() { robots_policy_of(db, id, seat) } else { none }
 
   player = try player_at(db, id, seat)
-  if player.control is not :robot { return none }
+  if player.control is not :robot or not player.is_played_by(tx.user_id) { return none }
   db.policies.get((id, player.id))?.read(private_rows.read_as(player.id))?.square
 }
 

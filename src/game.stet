@@ -120,9 +120,13 @@ pub fn Game.add_move(edit self, move: Move, now: Moment) {
   @waiting_since = now
 }
 
+// The robots' job makes its changes for no user.
+pub const robots_job = ""
+
 // Whether a change that's made for `user_id` may insure or move for this player.
 pub fn Player.is_played_by(self, user_id: Str) -> Bool {
   claim if @control is :person { result == (@id == user_id) }
+  claim if @control is not :person { result == user_id.is_empty() }
 
-  @id == user_id or @control is not :person
+  user_id == if @control is :person { @id } else { robots_job }
 }

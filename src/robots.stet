@@ -5,7 +5,7 @@ import sha256
 import server/backend { Tx }
 import server/jobs
 import ./access
-import ./game { Game, Player }
+import ./game { Game, Player, robots_job }
 import ./insurance
 import ./state { State, database }
 import ./strategy
@@ -26,6 +26,8 @@ pub fn run() {
 }
 
 fn act(edit db: State, edit tx: Tx, id: Str) {
+  require tx.user_id == robots_job
+
   // A robot plays by its own policy and no other, and a stand-in by none.
   claim before strategy.choose_move(game, insured, _) {
     (old db).games.row(id) == game

@@ -1,7 +1,14 @@
 // The ways in which a saved game may change. `State.rules` applies these to every change. Each
 // takes the game as it was and as it would be, and either is none if there's no such game.
 import ../share/moves
-import ./game { Game, Player }
+import ./game { Game, Player, robots_job }
+
+// Someone who is joining counts as a player, and so do the robots while the game waits for one.
+pub fn is_by_a_player(was: Game?, now: Game?, user_id: Str) -> Bool {
+  was?.seat_of(user_id) is not none
+    or now?.seat_of(user_id) is not none
+    or (user_id == robots_job and was?.awaited_robot() is not none)
+}
 
 pub fn host_sets_up(was: Game?, now: Game?, user_id: Str) -> Bool {
   before = was else return now?.host().id == user_id

@@ -104,6 +104,11 @@ pub State is saved_state.Stored {
     kept_keep_seats = tx.keeps_rule("nobody loses their seat before their time is up", keep_seats)
     proved require kept_keep_seats
 
+    by_player =
+      games.all_changes(before.games, (_, was, now) => rules.is_by_a_player(was, now, tx.user_id))
+    kept_by_player = tx.keeps_rule("only its players change a game", by_player)
+    proved require kept_by_player
+
     // ## Insurance
 
     has_policies = games.all_changes(before.games, (id, was, now) => {

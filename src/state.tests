@@ -3,7 +3,7 @@
 import ../share/floor { floor_of }
 import ../share/grid { at }
 import ../share/moves { Move }
-import ./game { Player }
+import ./game { Control, Player }
 
 // Ann hosts Bo in the games "new" and "dealt". In the second, Ann has insured B1, and Bo has yet to
 // choose. By mistake, he was offered B1 too. It's his turn in "going", and "over" has ended.
@@ -43,7 +43,16 @@ fn insure(edit current: State, player_id: Str, square: Str) {
 
 // The name of the rule that stops `user_id` from making this edit, or "" if none does.
 fn broken(user_id: Str, role: Int = 0, at_time: Duration = 0s, make_edit: fn(edit State)) -> Text {
-  before = sample_state()
+  broken_after(sample_state(), user_id, role, at_time, make_edit)
+}
+
+fn broken_after(
+  before: State,
+  user_id: Str,
+  role: Int = 0,
+  at_time: Duration = 0s,
+  make_edit: fn(edit State),
+) -> Text {
   var after = copy before, tx = saved_state.fake_tx(user_id, Moment.epoch() + at_time, role)
   make_edit(edit after)
   saved_state.run_rules(before, after, edit tx)
@@ -112,6 +121,34 @@ test "moves are made in turn, and never taken back" {
   expect broken_in("going", "bo", game => game.moves.insert(0, stack)) == rule
   expect broken_in("going", "ann", game => game.moves.truncate(2)) == rule
   expect broken_in(each("new", "dealt", "over"), "ann", game => game.moves.push(stack)) == rule
+}
+
+test "only the robots' job moves for a robot or a stand-in" {
+  (control, user_id) = (each(Control.robot, Control.stand_in), each("", "ann", "bo", "cy"))
+  var before = sample_state()
+  _ = before.games.update("going", game => { game.players[1].control = control })
+  verdict = broken_after(before, user_id, current => {
+    _ = current.games.update("going", game => game.moves.push(:stack(at("B1"))))
+  })
+
+  expect verdict == if user_id == "" { "" } else { "moves are made in turn, and never taken back" }
+}
+
+test "only the robots' job insures for a robot or a stand-in" {
+  (control, user_id) = (each(Control.robot, Control.stand_in), each("", "ann", "bo", "cy"))
+  var before = sample_state()
+  _ = before.games.update("dealt", game => { game.players[1].control = control })
+  expect broken_after(before, user_id, current => insure(edit current, "bo", "D1"))
+    == if user_id == "" { "" } else { "nobody chooses another's insurance" }
+}
+
+test "only its players change a game" {
+  (user_id, expected) = each(
+    ("bo", ""),
+    ("cy", "only its players change a game"),
+    ("", "only its players change a game"),
+  )
+  expect broken_in("over", user_id, game => { game.rematch_code = "ABCD2345" }) == expected
 }
 
 test "nobody loses their seat before their time is up" {
