@@ -86,15 +86,11 @@ pub fn Game.awaits_robot(self, seat: Int) -> Bool {
 }
 
 pub fn Game.is_overdue(self, seat: Int, now: Moment) -> Bool {
-  // Nobody is out of time early, or while the game is waiting for someone else.
-  claim if result {
-    now >= @waiting_since + if @pace is :brisk { 2m } else { 24h }
-  }
-
-  claim if result {
-    (@stage() is :playing and seat == @moves.size % @players.size)
-      or (@stage() is :insuring and not @players[seat].is_insured)
-  }
+  // A person is out of time just when the game has waited for them for as long as its limit.
+  spec is_awaited = (@stage() is :playing and seat == @moves.size % @players.size)
+    or (@stage() is :insuring and @players.get(seat)?.is_insured == false)
+  spec is_late = now >= @waiting_since + if @pace is :brisk { 2m } else { 24h }
+  claim result == (is_awaited and is_late and @players[seat].control is :person)
 
   @awaits(seat) and @players[seat].control is :person and now >= @waiting_since + @pace.limit
 }

@@ -37,7 +37,7 @@ fn shuffled(squares: [Square], secret: Str) -> List<Square> {
 export mutation insure(edit db: State, edit tx: Tx, id: Text, square: Square) {
   (game, seat) = access.to_play(db, tx.user_id, id)
   if not game.is_started { fail calls.invalid("The game hasn't started yet.") }
-  if db.policies.has((id, tx.user_id)) {
+  if game.players[seat].is_insured {
     fail calls.invalid("You've already insured a rack, and that can't be changed.")
   }
 

@@ -23,6 +23,17 @@ pub fn start_is_final(was: Game?, now: Game?) -> Bool {
   after.is_started and after.floor == before.floor and has_same_players(before, after)
 }
 
+// Otherwise a game could go back to the insuring, or hide its result again.
+pub fn stays_insured(was: Game?, now: Game?) -> Bool {
+  before = was else return true
+  after = now else return true
+  for seat, player in before.players {
+    if before.is_started and player.is_insured and after.players.get(seat)?.is_insured != true { return false }
+  }
+
+  true
+}
+
 fn has_same_players(before: Game, after: Game) -> Bool {
   after.players.map(player => player.id) == before.players.map(player => player.id)
 }
@@ -56,8 +67,19 @@ pub fn seats_stay_theirs(was: Game?, now: Game?, user_id: Str, time: Moment) -> 
     if not is_allowed { return false }
   }
 
-  after.pace == before.pace
-    and (after.waiting_since == before.waiting_since or after.waiting_since == time)
+  true
+}
+
+// The insuring and each turn get their full time, and no more. So the clock restarts when the game
+// starts, when the last player insures and at each move, and at no other time.
+pub fn clock_is_fair(was: Game?, now: Game?, time: Moment) -> Bool {
+  before = was else return true
+  after = now else return true
+  is_new_wait = after.is_started != before.is_started
+    or (before.stage() is :insuring and after.stage() is :playing)
+    or after.moves.size != before.moves.size
+  (after.pace == before.pace or not before.is_started)
+    and after.waiting_since == if is_new_wait { time } else { before.waiting_since }
 }
 
 pub fn newly_insured(was: Game?, now: Game) -> List<Player> {

@@ -104,6 +104,11 @@ pub State is saved_state.Stored {
     kept_keep_seats = tx.keeps_rule("nobody loses their seat before their time is up", keep_seats)
     proved require kept_keep_seats
 
+    fair_clock =
+      games.all_changes(before.games, (_, was, now) => rules.clock_is_fair(was, now, tx.now))
+    kept_fair_clock = tx.keeps_rule("the clock restarts just when a new wait begins", fair_clock)
+    proved require kept_fair_clock
+
     by_player =
       games.all_changes(before.games, (_, was, now) => rules.is_by_a_player(was, now, tx.user_id))
     kept_by_player = tx.keeps_rule("only its players change a game", by_player)
@@ -128,6 +133,7 @@ pub State is saved_state.Stored {
     proved require kept_dealt_at_start
 
     is_locked = policies.all_old_rows(before.policies, _ => false)
+      and games.all_changes(before.games, (_, was, now) => rules.stays_insured(was, now))
     kept_is_locked = tx.keeps_rule("insurance is never changed or withdrawn", is_locked)
     proved require kept_is_locked
 

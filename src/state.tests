@@ -99,6 +99,7 @@ test "insurance is never changed or withdrawn" {
   rule = "insurance is never changed or withdrawn"
   expect broken("ann", current => insure(edit current, "ann", "C1")) == rule
   expect broken("ann", current => current.policies.remove(("dealt", "ann"))) == rule
+  expect broken_in("going", "ann", game => { game.players[0].is_insured = false }) == rule
 }
 
 test "a player insures for themselves, from their offers, and unlike anyone else" {
@@ -159,8 +160,34 @@ test "nobody loses their seat before their time is up" {
   expect broken_in("going", "cy", 2m, game => { game.players[1].control = :stand_in }) == rule
   expect broken_in("going", "bo", 2m, game => { game.players[0].control = :stand_in }) == rule
   expect broken_in("going", "ann", 2m, game => { game.players[1].control = :robot }) == rule
+}
+
+test "the clock restarts just when a new wait begins" {
+  rule = "the clock restarts just when a new wait begins"
+  (stack, now) = (Move.stack(at("B1")), Moment.epoch() + 1m)
   expect broken_in("going", "ann", game => { game.waiting_since -= 2m }) == rule
   expect broken_in("going", "ann", game => { game.pace = :relaxed }) == rule
+  expect broken_in(each("dealt", "going"), "bo", 1m, game => { game.waiting_since = now }) == rule
+
+  expect broken_in("going", "bo", 1m, game => game.add_move(stack, now)) == ""
+  expect broken_in("going", "bo", 1m, game => game.add_move(stack, now + 1s)) == rule
+  expect broken_in("going", "bo", 1m, game => game.moves.push(stack)) == rule
+  expect broken_in("new", "ann", 1m, game => { game.is_started = true }) == rule
+}
+
+test "the first turn's clock starts when the last player insures, and not before" {
+  (is_last, restarts) = (each(false, true), each(false, true))
+  verdict = broken("bo", at_time: 1m, current => {
+    insure(edit current, "bo", "D1")
+    _ = current.games.update("dealt", game => {
+      game.players[0].is_insured = is_last
+      game.players[1].is_insured = true
+      if restarts { game.waiting_since += 1m }
+    })
+  })
+
+  expect verdict
+    == if restarts == is_last { "" } else { "the clock restarts just when a new wait begins" }
 }
 
 test "nobody counts as insured without a policy" {
