@@ -13,8 +13,44 @@ pub fn is_by_a_player(was: Game?, now: Game?, user_id: Str) -> Bool {
 pub fn host_sets_up(was: Game?, now: Game?, user_id: Str) -> Bool {
   before = was else return now?.host().id == user_id
   after = now else return before.host().id == user_id
-  is_set_up_alike = after.floor == before.floor and after.is_started == before.is_started
+  is_set_up_alike = (after.name, after.code, after.pace, after.floor, after.is_started)
+    == (before.name, before.code, before.pace, before.floor, before.is_started)
   after.host().id == before.host().id and (is_set_up_alike or before.host().id == user_id)
+}
+
+// Until the start, people seat and unseat themselves, and the host seats robots and unseats anyone.
+// Newcomers sit last, and the others keep their order.
+pub fn seating_is_fair(was: Game?, now: Game?, user_id: Str) -> Bool {
+  if was?.is_started == true { return true }
+  after = now else return true
+  before = was?.players else []
+  is_host = after.host().id == user_id
+  if after.players.size < before.size {
+    for seat, leaver in before {
+      is_gone = after.players == before[..seat] + before[seat + 1..]
+      if is_gone and (is_host or leaver.id == user_id) { return true }
+    }
+
+    return false
+  }
+
+  after.players[..before.size] == before and after.players[before.size..].all(newcomer => {
+    not newcomer.is_insured and match newcomer.control {
+      :person => newcomer.id == user_id
+      :robot => is_host
+      :stand_in => false
+    }
+  })
+}
+
+// A game starts with a rack to bump, a rival, and two other racks for each player.
+pub fn starts_when_ready(was: Game?, now: Game?) -> Bool {
+  after = now else return true
+  if not after.is_started or was?.is_started == true { return true }
+  was is not none
+    and after.floor.target is not none
+    and after.players.size >= 2
+    and after.floor.spots.size > 2 * after.players.size
 }
 
 pub fn start_is_final(was: Game?, now: Game?) -> Bool {

@@ -109,6 +109,18 @@ pub State is saved_state.Stored {
     kept_fair_clock = tx.keeps_rule("the clock restarts just when a new wait begins", fair_clock)
     proved require kept_fair_clock
 
+    fair_seating =
+      games.all_changes(before.games, (_, was, now) => rules.seating_is_fair(was, now, tx.user_id))
+    kept_fair_seating = tx.keeps_rule(
+      "people seat themselves, and only the host seats robots or unseats others",
+      fair_seating,
+    )
+    proved require kept_fair_seating
+
+    was_ready = games.all_changes(before.games, (_, was, now) => rules.starts_when_ready(was, now))
+    kept_was_ready = tx.keeps_rule("a game only starts when it's ready", was_ready)
+    proved require kept_was_ready
+
     by_player =
       games.all_changes(before.games, (_, was, now) => rules.is_by_a_player(was, now, tx.user_id))
     kept_by_player = tx.keeps_rule("only its players change a game", by_player)

@@ -1,6 +1,6 @@
 // These tests break each rule in `State.rules` on purpose. The mutations never do, so nothing else
 // would notice if a rule were weakened or removed.
-import ../share/floor { floor_of }
+import ../share/floor { Floor, floor_of }
 import ../share/grid { at }
 import ../share/moves { Move }
 import ./game { Control, Player }
@@ -74,11 +74,69 @@ test "only staff can set someone else's name" {
 test "only the host sets up, starts or deletes a game" {
   rule = "only the host sets up, starts or deletes a game"
   (user_id, expected) = each(("ann", ""), ("bo", rule))
-  expect broken(user_id, current => current.games.put("more", sample_game("more"))) == expected
+  alone = Game { ..sample_game("more"), players: [Player { id: "ann", name: "ann" }] }
+  expect broken(user_id, current => current.games.put("more", alone)) == expected
   expect broken(user_id, current => current.games.remove("new")) == expected
   expect broken_in("new", user_id, game => { game.floor = floor_of(["F6"]) }) == expected
   expect broken_in("new", user_id, game => { game.is_started = true }) == expected
+  expect broken_in("new", user_id, game => { game.code = "ABCD2345" }) == expected
+  expect broken_in("new", user_id, game => { game.pace = :relaxed }) == expected
+  expect broken_in("new", user_id, game => { game.name = "Monday" }) == expected
   expect broken_in("new", user_id, game => game.players.reverse()) == rule
+}
+
+const seating_rule = "people seat themselves, and only the host seats robots or unseats others"
+
+// Which of these users may make this edit to a game in which Ann hosts Bo and Cy.
+fn allowed_to_reseat(make_edit: fn(edit List<Player>)) -> List<Str> {
+  var before = sample_state()
+  _ = before.games.update("new", game => game.players.push(Player { id: "cy", name: "cy" }))
+  users: List<Str> = ["ann", "bo", "cy", "di", ""]
+  users.filter(user_id => {
+    verdict = broken_after(before, user_id, current => {
+      _ = current.games.update("new", game => {
+        var players = copy game.players
+        make_edit(edit players)
+        game.players = players
+      })
+    })
+
+    expect verdict == "" or verdict == seating_rule
+    verdict == ""
+  })
+}
+
+test "people seat themselves, and only the host seats robots or unseats others" {
+  di = Player { id: "di", name: "di" }
+  expect allowed_to_reseat(players => players.push(di)) == ["di"]
+  expect allowed_to_reseat(players => players.push(Player { ..di, control: :robot })) == ["ann"]
+  expect allowed_to_reseat(players => { _ = players.remove(1) }) == ["ann", "bo"]
+  expect allowed_to_reseat(players => players.truncate(2)) == ["ann", "cy"]
+
+  expect allowed_to_reseat(players => players.insert(1, di)).is_empty()
+  expect allowed_to_reseat(players => players.swap(1, 2)).is_empty()
+  expect allowed_to_reseat(players => { players[1] = di }).is_empty()
+  expect allowed_to_reseat(players => { players[1].control = :robot }).is_empty()
+  expect allowed_to_reseat(players => players.push(Player { ..di, control: :stand_in })).is_empty()
+  expect allowed_to_reseat(players => players.push(Player { ..di, is_insured: true })).is_empty()
+  expect broken("ann", current => current.games.put("more", sample_game("more"))) == seating_rule
+}
+
+test "a game only starts when it's ready" {
+  rule = "a game only starts when it's ready"
+  ready = Game { ..sample_game("new"), is_started: true }
+  unready = each(
+    Game { ..ready, floor: Floor { ..ready.floor, target: none } },
+    Game { ..ready, floor: ready.floor.without_rack(at("E1")) },
+    Game { ..ready, players: ready.players[..1] },
+  )
+
+  expect broken("ann", current => current.games.put("new", unready)) == rule
+
+  // Nor can a game be made with the start behind it.
+  robot = Player { id: "robot", name: "Stax", control: :robot }
+  made = Game { ..ready, code: "more", players: [ready.players[0], robot] }
+  expect broken("ann", current => current.games.put("more", made)) == rule
 }
 
 test "a game that has started keeps its players and its floor" {
