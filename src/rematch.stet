@@ -28,6 +28,7 @@ export mutation play_again(edit db: State, edit tx: Tx, id: Text) -> Text {
   var next = seats.new_game(db, edit tx, last.name, last.pace)
   next.floor = last.floor
   robots = last.players.filter(player => player.control is :robot)
+  if robots.any(robot => robot.id == tx.user_id) { panic("a robot has no account") }
   next.players.append(robots.map(robot => Player { ..robot, is_insured: false }))
 
   next_id = tx.new_id()

@@ -16,7 +16,9 @@ export mutation add(edit db: State, edit tx: Tx, id: Text) {
   var game = access.to_set_up(db, tx.user_id, id)
   if game.is_full() { fail calls.invalid("Every seat in this game is taken.") }
   name = names.first_where(name => game.players.all(player => player.name != name)) else "Robot"
-  game.players.push(Player { id: "robot-{tx.new_id()}", name, control: :robot })
+  robot_id = "robot-{tx.new_id()}"
+  if game.seat_of(robot_id) is not none { panic("a new id is in no game yet") }
+  game.players.push(Player { id: robot_id, name, control: :robot })
   db.games.put(id, game)
 }
 

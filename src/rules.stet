@@ -64,7 +64,9 @@ pub fn stays_insured(was: Game?, now: Game?) -> Bool {
   before = was else return true
   after = now else return true
   for seat, player in before.players {
-    if before.is_started and player.is_insured and after.players.get(seat)?.is_insured != true { return false }
+    if before.is_started and player.is_insured and after.players.get(seat)?.is_insured != true {
+      return false
+    }
   }
 
   true

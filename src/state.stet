@@ -9,6 +9,7 @@ import ../share/grid { Square }
 import ./game { Game }
 import ./roles { Role }
 import ./rules
+import ./validity
 
 // A form shows the message that follows each `where`.
 pub type UserName = Text
@@ -175,5 +176,28 @@ pub State is saved_state.Stored {
     })
 
     tx.guard_rule("no two players insure the same rack", all_differ)
+
+    // ## All the rows
+
+    if not tx.skips_proof {
+      proved require if validity.is_valid(before) { validity.is_valid(after) }
+    }
+  }
+
+  // This runs after every change too, and on all the rows when a new build starts.
+  fn invariants(before: State, after: State, edit checks: saved_state.Checks) {
+    State { names: _, games, offers: _, policies: _ } = after
+
+    one_seat_each = games.all_changes(before.games, (_, _, now) => {
+      now is not some(game) or validity.has_one_seat_each(game.players)
+    })
+
+    checks.guard_rule("nobody has two seats in a game", one_seat_each)
+
+    has_target = games.all_changes(before.games, (_, _, now) => {
+      now is not some(game) or validity.has_rack_to_bump(game)
+    })
+
+    checks.guard_rule("a game that has started has a rack to bump", has_target)
   }
 }

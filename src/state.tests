@@ -122,6 +122,27 @@ test "people seat themselves, and only the host seats robots or unseats others" 
   expect broken("ann", current => current.games.put("more", sample_game("more"))) == seating_rule
 }
 
+test "nobody has two seats in a game" {
+  rule = "nobody has two seats in a game"
+  expect broken_in("new", "bo", game => game.players.push(Player { id: "bo", name: "Bo again" }))
+    == rule
+  expect broken_in("new", "ann", game => game.players.push(Player {
+    id: "bo",
+    name: "Stax",
+    control: :robot,
+  })) == rule
+}
+
+test "a game that has started has a rack to bump" {
+  var before = sample_state()
+  _ = before.games.update("going", game => { game.floor.target = none })
+  verdict = broken_after(before, "bo", current => {
+    _ = current.games.update("going", game => game.moves.push(:stack(at("B1"))))
+  })
+
+  expect verdict == "a game that has started has a rack to bump"
+}
+
 test "a game only starts when it's ready" {
   rule = "a game only starts when it's ready"
   ready = Game { ..sample_game("new"), is_started: true }
