@@ -13,6 +13,7 @@ pub fn insurable(floor: Floor) -> List<Square> {
   claim every square in result { floor.has_rack(square) and square != floor.target }
   claim every spot in floor.spots { spot.square == floor.target or result.has(spot.square) }
   claim has_no_repeats(result)
+  claim result.size >= floor.spots.size - 1
 
   floor.spots.map(spot => spot.square).filter(square => square != floor.target)
 }
@@ -38,7 +39,7 @@ pub fn deal(deck: [Square], players: PlayerCount) -> List<List<Square>> {
   List.filled_by(players, seat => deck[seat * share..(seat + 1) * share])
 }
 
-spec fn has_no_repeats(deck: [Square]) -> Bool {
+pub spec fn has_no_repeats(deck: [Square]) -> Bool {
   every i in 0..deck.size {
     every j in 0..i { deck[i] != deck[j] }
   }

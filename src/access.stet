@@ -110,6 +110,7 @@ pub fn offers_to_pick_from(db: State, tx: Tx, id: Str, seat: Seat) -> List<Squar
     db.games.row(id) is some(game)
       and seat < game.players.size
       and game.players[seat].is_played_by(tx.user_id)
+      and result == offers_of(db, id, game.players[seat].id)
   }
 
   player = player_at(db, id, seat) else return []

@@ -8,10 +8,16 @@ import ../share/offers
 import ../share/racks { Seat }
 import ./access
 import ./state { Offers, Policy, State }
+import ./validity
 
 export mutation start(edit db: State, edit tx: Tx, id: Text) {
   // The shuffle goes by a new id, and not by anything that a player could know.
   claim before shuffled(_, secret) { last Tx.new_id returned fresh and secret == fresh }
+  claim if succeeds
+      and db.games.row(id) is some(game)
+      and validity.has_one_seat_each(game.players) {
+    validity.is_well_dealt(db, id, game)
+  }
 
   var game = access.to_set_up(db, tx.user_id, id)
   if offers.reason_not_to_start(game.floor, game.players.size) is some(reason) {
@@ -19,7 +25,25 @@ export mutation start(edit db: State, edit tx: Tx, id: Text) {
   }
 
   deck = shuffled(offers.insurable(game.floor), secret: tx.new_id())
-  for seat, hand in offers.deal(deck, game.players.size) {
+  hands = offers.deal(deck, game.players.size)
+  prove every hand in hands { hand.size >= 2 }
+  prove every hand in hands {
+    every square in hand { game.floor.has_rack(square) and square != game.floor.target }
+  }
+
+  prove every seat in 0..hands.size {
+    every earlier in 0..seat {
+      every square in hands[seat] { not hands[earlier].has(square) }
+    }
+  }
+
+  for seat, hand in hands {
+    invariant if validity.has_one_seat_each(game.players) {
+      every dealt in 0..seat {
+        access.offers_of(db, id, game.players[dealt].id) == hands[dealt]
+      }
+    }
+
     player_id = game.players[seat].id
     db.offers.put((id, player_id), Private(player_id, Offers { squares: hand }))
   }
@@ -31,6 +55,9 @@ export mutation start(edit db: State, edit tx: Tx, id: Text) {
 
 // Nobody can work out the order without `secret`, which is never shown or saved.
 fn shuffled(squares: [Square], secret: Str) -> List<Square> {
+  claim is_permutation(result, squares)
+  claim if offers.has_no_repeats(squares) { offers.has_no_repeats(result) }
+
   squares.sorted_by(square => sha256.sha256("{secret} {square.name()}"))
 }
 
@@ -49,10 +76,27 @@ export mutation insure(edit db: State, edit tx: Tx, id: Text, square: Square) {
 }
 
 pub fn lock_in(edit db: State, now: Moment, id: Str, seat: Seat, square: Square) {
+  spec was = (old db).games.row(id)
+  claim if validity.is_valid(old db)
+      and was is some(game)
+      and game.is_started
+      and access.offers_of(old db, id, game.players[seat].id).has(square) {
+    validity.is_valid(db)
+  }
+
   var game = db.games.get(id) else panic("the caller has just read it")
   player_id = copy game.players[seat].id
   db.policies.insert((id, player_id), Private(player_id, Policy { square }))
   game.players[seat].is_insured = true
   if game.stage() is :playing { game.waiting_since = now }
   db.games.put(id, game)
+
+  prove access.policy_of(db, id, player_id) == square
+  prove every any_id: Text {
+    every anyone: Text {
+      identical(access.offers_of(db, any_id, anyone), access.offers_of(old db, any_id, anyone))
+        and ((any_id == id and anyone == player_id)
+          or access.policy_of(db, any_id, anyone) == access.policy_of(old db, any_id, anyone))
+    }
+  }
 }

@@ -25,6 +25,7 @@ claim never uses private_rows.read_as except [
   access.robots_policy,
   access.revealed_policies,
   state.State.rules,
+  state.State.invariants,
 ]
 
 fn main() {

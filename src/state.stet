@@ -168,7 +168,7 @@ pub State is saved_state.Stored {
     kept_was_offered = tx.keeps_rule("a player insures a rack that they were offered", was_offered)
     proved require kept_was_offered
 
-    // This follows from the deal, but is only checked as each policy is saved.
+    // This is proved too, as part of a valid state.
     all_differ = policies.all_changes(before.policies, ((id, _), _, _) => {
       held = policies.all().under(id).values()
       Set.of(held.map(policy => policy.read(private_rows.read_as(policy.owner))?.square)).size
@@ -199,5 +199,11 @@ pub State is saved_state.Stored {
     })
 
     checks.guard_rule("a game that has started has a rack to bump", has_target)
+
+    are_apart = games.all_changes(before.games, (id, _, now) => {
+      now is not some(game) or validity.has_sound_insurance(after, id, game)
+    })
+
+    checks.guard_rule("each player has offers of their own, and is insured on one", are_apart)
   }
 }

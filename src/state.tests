@@ -6,17 +6,30 @@ import ../share/moves { Move }
 import ./game { Control, Player }
 
 // Ann hosts Bo in the games "new" and "dealt". In the second, Ann has insured B1, and Bo has yet to
-// choose. By mistake, he was offered B1 too. It's his turn in "going", and "over" has ended.
+// choose. It's his turn in "going", and "over" has ended.
 fn sample_state() -> State {
   var sample = State {}
   sample.games.insert("new", sample_game("new"))
   sample.games.insert("dealt", Game { ..sample_game("dealt"), is_started: true })
-  offer(edit sample, "dealt", "ann", ["B1", "C1"])
-  offer(edit sample, "dealt", "bo", ["B1", "D1"])
-  insure(edit sample, "ann", "B1")
   sample.games.insert("going", game_after(3))
   sample.games.insert("over", game_after(20))
+  for id in ["dealt", "going", "over"] {
+    deal(edit sample, id)
+    insure(edit sample, "ann", "B1", id)
+    if id != "dealt" { insure(edit sample, "bo", "D1", id) }
+  }
+
   sample
+}
+
+fn start_new(edit current: State) {
+  _ = current.games.update("new", game => { game.is_started = true })
+  deal(edit current, "new")
+}
+
+fn deal(edit current: State, id: Str) {
+  offer(edit current, id, "ann", ["B1", "C1"])
+  offer(edit current, id, "bo", ["D1", "E1"])
 }
 
 fn game_after(turns: Size) -> Game {
@@ -37,8 +50,8 @@ fn offer(edit current: State, id: Str, player_id: Str, squares: [Str]) {
   }))
 }
 
-fn insure(edit current: State, player_id: Str, square: Str) {
-  current.policies.put(("dealt", player_id), Private(player_id, Policy { square: at(square) }))
+fn insure(edit current: State, player_id: Str, square: Str, id: Str = "dealt") {
+  current.policies.put((id, player_id), Private(player_id, Policy { square: at(square) }))
 }
 
 // The name of the rule that stops `user_id` from making this edit, or "" if none does.
@@ -78,7 +91,7 @@ test "only the host sets up, starts or deletes a game" {
   expect broken(user_id, current => current.games.put("more", alone)) == expected
   expect broken(user_id, current => current.games.remove("new")) == expected
   expect broken_in("new", user_id, game => { game.floor = floor_of(["F6"]) }) == expected
-  expect broken_in("new", user_id, game => { game.is_started = true }) == expected
+  expect broken(user_id, current => start_new(edit current)) == expected
   expect broken_in("new", user_id, game => { game.code = "ABCD2345" }) == expected
   expect broken_in("new", user_id, game => { game.pace = :relaxed }) == expected
   expect broken_in("new", user_id, game => { game.name = "Monday" }) == expected
@@ -185,10 +198,32 @@ test "a player insures for themselves, from their offers, and unlike anyone else
   expect broken("bo", current => insure(edit current, "bo", "D1")) == ""
   expect broken("ann", current => insure(edit current, "bo", "D1"))
     == "nobody chooses another's insurance"
-  expect broken("bo", current => insure(edit current, "bo", "E1"))
+  expect broken("bo", current => insure(edit current, "bo", "C1"))
     == "a player insures a rack that they were offered"
-  expect broken("bo", current => insure(edit current, "bo", "B1"))
+
+  var misdealt = sample_state()
+  offer(edit misdealt, "dealt", "bo", ["B1", "D1"])
+  expect broken_after(misdealt, "bo", current => insure(edit current, "bo", "B1"))
     == "no two players insure the same rack"
+}
+
+test "each player has offers of their own, and is insured on one" {
+  rule = "each player has offers of their own, and is insured on one"
+
+  // These have one of Ann's, the forklift's rack, a bare square, and nothing to choose between.
+  bad_hand = each("C1 D1", "A1 D1", "F6 D1", "D1")
+  verdict = broken("ann", current => {
+    start_new(edit current)
+    offer(edit current, "new", "bo", bad_hand.split(' ').list())
+  })
+
+  expect verdict == rule
+
+  var uncovered = sample_state()
+  insure(edit uncovered, "bo", "C1", "going")
+  expect broken_after(uncovered, "bo", current => {
+    _ = current.games.update("going", game => game.moves.push(:stack(at("B1"))))
+  }) == rule
 }
 
 test "moves are made in turn, and never taken back" {
