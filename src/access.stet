@@ -136,8 +136,15 @@ pub spec fn robots_policy_of(db: State, id: Str, seat: Int) -> Square? {
 
 fn player_at(db: State, id: Str, seat: Seat) -> Player? { db.games.get(id)?.players.get(seat) }
 
+pub spec fn revealed_of(db: State, id: Str) -> List<Square>? {
+  game = try db.games.row(id)
+  if game.stage() is not :crashed { return none }
+  game.players.filter_map(player => policy_of(db, id, player.id))
+}
+
 // What each seat insured. It's none until the crash.
 pub fn revealed_policies(db: State, id: Str) -> List<Square>? {
+  claim identical(result, revealed_of(db, id))
   claim (result is not none) == (db.games.row(id)?.stage() == :crashed)
   claim if result is some(insured) and db.games.row(id) is some(game) {
     insured.size == game.players.size

@@ -38,6 +38,7 @@ export mutation start(edit db: State, edit tx: Tx, id: Text) {
   }
 
   for seat, hand in hands {
+    invariant identical(db.games, (old db).games) and identical(db.names, (old db).names)
     invariant if validity.has_one_seat_each(game.players) {
       every dealt in 0..seat {
         access.offers_of(db, id, game.players[dealt].id) == hands[dealt]

@@ -61,7 +61,10 @@ pub fn has_sound_insurance(db: State, id: Str, game: Game) -> Bool {
   for seat, player in game.players {
     hand = saved_offers(db, id, player.id)
     if hand.size < 2 { return false }
-    if hand.any(square => not game.floor.has_rack(square) or square == game.floor.target) { return false }
+    if hand.any(square => not game.floor.has_rack(square) or square == game.floor.target) {
+      return false
+    }
+
     for earlier in game.players[..seat] {
       if saved_offers(db, id, earlier.id).any(square => hand.has(square)) { return false }
     }
