@@ -27,7 +27,7 @@ pub fn run() {
   jobs.when_due(database, db => db.games.times(it => it.robot_due), act)
 }
 
-fn act(edit db: State, edit tx: Tx, id: Str) {
+pub fn act(edit db: State, edit tx: Tx, id: Str) {
   require tx.user_id == robots_job
 
   // A robot plays by its own policy and no other, and a stand-in by none.

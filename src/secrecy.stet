@@ -294,3 +294,31 @@ pub fn play_again(edit db: State, tx: Tx, swap: Swap, id: Text) -> ProofOnly<Boo
 
   mutation_hides(edit db, tx, swap, (world, call) => rematch.play_again(edit world, edit call, id))
 }
+
+// ## Choices
+
+// Which of their offers a player insures leaves no trace in anything that the others are shown.
+pub fn choice(db: State, tx: Tx, id: Text, first: Square, second: Square) -> ProofOnly<Bool>
+    fails nothing {
+  claim result
+
+  one = reply(
+    () => dry_run(db, tx, (world, call) => insurance.insure(edit world, edit call, id, first))
+  )
+  other = reply(
+    () => dry_run(db, tx, (world, call) => insurance.insure(edit world, edit call, id, second))
+  )
+  if one is :refused(_) or other is :refused(_) { return proof_only(true) }
+  proof_only(identical(one, other))
+}
+
+// What's seen of a robot's play depends on no secret but its own, and a stand-in's on none at all.
+pub fn robot(edit db: State, tx: Tx, swap: Swap, id: Text) -> ProofOnly<Bool> {
+  claim result
+
+  game = db.games.get(id) else return proof_only(true)
+  mover = game.players[game.moves.size % game.players.size]
+  is_own = swap.id == id and swap.player_id == mover.id
+  if is_own and mover.control is :robot and game.stage() is :playing { return proof_only(true) }
+  mutation_hides(edit db, tx, swap, (world, call) => robots.act(edit world, edit call, id))
+}
