@@ -60,6 +60,12 @@ pub fn check_not_started(game: Game) {
 
 // The game that an invitation is to, and its id. Once it has started, that's only for its players.
 pub fn invited_to(db: State, user_id: Str, code: Str) -> (Text, Game) {
+  claim if succeeds {
+    db.games.row(result.0) == result.1
+      and result.1.code == codes.from_typed(code)
+      and (not result.1.is_started or is_player(db, user_id, result.0))
+  }
+
   (id, game) = db.games.find(it => it.code, codes.from_typed(code))
     else fail calls.not_found("No game has that code. Ask the host for a new invitation.")
   if game.seat_of(user_id) is none { check_not_started(game) }

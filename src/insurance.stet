@@ -13,6 +13,14 @@ import ./validity
 export mutation start(edit db: State, edit tx: Tx, id: Text) {
   // The shuffle goes by a new id, and not by anything that a player could know.
   claim before shuffled(_, secret) { last Tx.new_id returned fresh and secret == fresh }
+
+  // The host can start any game that's ready.
+  claim succeeds
+    == ((old db).games.row(id) is some(was)
+      and was.host().id == tx.user_id
+      and not was.is_started
+      and offers.reason_not_to_start(was.floor, was.players.size) is none)
+  claim if succeeds { db.games.row(id)?.is_started == true }
   claim if succeeds
       and db.games.row(id) is some(game)
       and validity.has_one_seat_each(game.players) {
@@ -63,6 +71,23 @@ fn shuffled(squares: [Square], secret: Str) -> List<Square> {
 }
 
 export mutation insure(edit db: State, edit tx: Tx, id: Text, square: Square) {
+  // Whoever has yet to insure can have any of their own offers, and gets the one that they asked
+  // for.
+  claim if (old db).games.row(id) is some(was) and validity.has_one_seat_each(was.players) {
+    succeeds
+      == (was.is_started
+        and was.players.any(
+          player => player.id == tx.user_id and player.control is :person and not player.is_insured
+        )
+        and access.offers_of(old db, id, tx.user_id).has(square))
+  }
+
+  claim if succeeds {
+    access.policy_of(db, id, tx.user_id) == square
+      and db.games.row(id)?.players.any(player => player.id == tx.user_id and player.is_insured)
+        == true
+  }
+
   (game, seat) = access.to_play(db, tx.user_id, id)
   if not game.is_started { fail calls.invalid("The game hasn't started yet.") }
   if game.players[seat].is_insured {

@@ -5,6 +5,7 @@ import ./access
 import ./game { Game, Player }
 import ./seats
 import ./state { State }
+import ./validity
 
 // The first to ask hosts the new game, and the others join it. Returns its id.
 export mutation play_again(edit db: State, edit tx: Tx, id: Text) -> Text {
@@ -19,6 +20,8 @@ export mutation play_again(edit db: State, edit tx: Tx, id: Text) -> Text {
       and db.games.row(id)?.rematch_code == next.code
   }
 
+  claim if succeeds and validity.is_valid(old db) { validity.is_valid(db) }
+
   var (last, _) = access.seated(db, tx.user_id, id)
   if last.stage() is not :crashed { fail calls.invalid("This game isn't over yet.") }
   if access.rematch_of(db, tx.user_id, last) is some(planned) {
@@ -30,6 +33,8 @@ export mutation play_again(edit db: State, edit tx: Tx, id: Text) -> Text {
   robots = last.players.filter(player => player.control is :robot)
   if robots.any(robot => robot.id == tx.user_id) { panic("a robot has no account") }
   next.players.append(robots.map(robot => Player { ..robot, is_insured: false }))
+  prove if validity.has_one_seat_each(last.players) { validity.has_one_seat_each(robots) }
+  prove if validity.has_one_seat_each(last.players) { validity.has_one_seat_each(next.players) }
 
   next_id = tx.new_id()
   last.rematch_code = next.code

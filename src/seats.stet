@@ -47,6 +47,12 @@ export query invitation(user: User, db: State, code: Text) -> Invitation {
 
 // Returns the game's id. Someone who has a seat already just keeps it.
 export mutation join(edit db: State, edit tx: Tx, code: Text) -> Text {
+  // Nobody gets a seat without that game's code.
+  claim if succeeds {
+    (old db).games.row(result)?.code == codes.from_typed(code)
+      and access.is_player(db, tx.user_id, result)
+  }
+
   sit_down(edit db, tx, code)
 }
 

@@ -15,6 +15,14 @@ export query overdue(user: User, db: State, now: Now, id: Text) -> List<Seat> {
 
 // A player may hand over their own seat at any time.
 export mutation hand_over(edit db: State, edit tx: Tx, id: Text, seat: Seat) {
+  // Nobody can hold up a game, or be kept in one.
+  claim if (old db).games.row(id) is some(was)
+      and is_under_way(was)
+      and was.seat_of(tx.user_id) is some(own)
+      and (seat == own or was.is_overdue(seat, tx.now)) {
+    succeeds and db.games.row(id) is some(now) and now.players[seat].control is not :person
+  }
+
   var (game, my_seat) = access.seated(db, tx.user_id, id)
   check_under_way(game)
   player = game.players.get(seat) else fail calls.invalid("Nobody has that seat.")
@@ -29,12 +37,21 @@ export mutation hand_over(edit db: State, edit tx: Tx, id: Text, seat: Seat) {
 
 // The clock isn't reset, or a player could stall for ever by stepping away and coming back.
 export mutation take_back(edit db: State, edit tx: Tx, id: Text) {
+  claim if (old db).games.row(id) is some(was)
+      and is_under_way(was)
+      and was.seat_of(tx.user_id) is some(own)
+      and was.players[own].control is :stand_in {
+    succeeds and db.games.row(id) is some(now) and now.players[own].control is :person
+  }
+
   var (game, seat) = access.seated(db, tx.user_id, id)
   check_under_way(game)
   if game.players[seat].control is not :stand_in { return }
   game.players[seat].control = :person
   db.games.put(id, game)
 }
+
+spec fn is_under_way(game: Game) -> Bool { game.stage() is :insuring | :playing }
 
 fn check_under_way(game: Game) {
   if game.stage() is :setting_up { fail calls.invalid("The game hasn't started yet.") }

@@ -28,6 +28,10 @@ pub data GameIndexes {
 
 pub GameIndexes is store.Indexes<Text, Game> {
   fn add_keys(edit self, _id: Text, game: Game) {
+    claim every code: Text {
+      @code.has(code) == ((old @code).has(code) or code == game.code)
+    }
+
     @code.add_unique(game.code)
     @robot_due.add(game.robot_due())
     for player in game.players {

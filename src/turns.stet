@@ -7,10 +7,23 @@ import ../share/racks { Seat }
 import ./access
 import ./game { Game }
 import ./state { State }
+import ./validity
 
 // `turn` is how many moves the player had seen. Without it, a move from a screen that's a round
 // behind would be made on racks that they haven't looked at.
 export mutation take_turn(edit db: State, edit tx: Tx, id: Text, turn: Int, move: Move) {
+  // The store's rules would all hold if every move were refused, or if another were saved in its
+  // place. A move is taken just when it's fair, and is saved as it was sent.
+  claim if (old db).games.row(id) is some(was) and validity.has_one_seat_each(was.players) {
+    succeeds == is_fair(was, tx.user_id, turn, move)
+  }
+
+  claim if succeeds {
+    (old db).games.row(id) is some(was)
+      and db.games.row(id) is some(now)
+      and now.moves == was.moves + [move]
+  }
+
   var (game, seat) = access.to_play(db, tx.user_id, id)
   check_turn(game, seat, turn)
   check_move(game, move)
@@ -18,8 +31,16 @@ export mutation take_turn(edit db: State, edit tx: Tx, id: Text, turn: Int, move
   db.games.put(id, game)
 }
 
+spec fn is_fair(game: Game, user_id: Str, turn: Int, move: Move) -> Bool {
+  mover = game.players[game.moves.size % game.players.size]
+  game.stage() is :playing
+    and turn == game.moves.size
+    and mover.id == user_id
+    and mover.control is :person
+    and moves.is_legal(game.racks(), move)
+}
+
 fn check_turn(game: Game, seat: Seat, turn: Int) {
-  // The rules would all hold if every move were refused, so this says just when one gets through.
   claim succeeds
     == (game.stage() is :playing and turn == game.moves.size and seat == turn % game.players.size)
 
