@@ -1,7 +1,7 @@
 import calls { Seen }
 import server/access_test { Customer }
 import server/request_search
-import server/scenarios { anonymous, wait }
+import server/scenarios { TestClient, anonymous, wait }
 import server/two_worlds
 import ../share/grid { Direction, at }
 import ./account { joined, signed_in }
@@ -11,7 +11,12 @@ import ./seats { Party, gather }
 import ./insurance
 import ./rematch
 import ./stand_ins
+import ./robots
+import ./setup { floor_changes }
 import ./setup
+import ./games
+import ./game_lists
+import ./turns
 
 // This fails if a user can see or change what's another's, or use what's only for staff. It finds
 // each export by itself. What's meant to be shared is listed here.
@@ -53,9 +58,11 @@ test "not even the host or an admin can tell which rack a player has insured" wi
     party = gather(["ann", "bo", "cy"])
     party.start()
     (bo, offered) = (party.players[1], party.shown(1).my_offers)
+    bos_id = party.shown(1).players[1].id
+    outsiders = [party.players[0], party.players[2], signed_in("admin"), anonymous()]
     _ = worlds.secretly_either(
       owner: bo,
-      outsiders: [party.players[0], party.players[2], signed_in("admin"), anonymous()],
+      outsiders: outsiders,
       () => bo.post_call(Server.insurance.insure(party.id, offered[0])),
       () => bo.post_call(Server.insurance.insure(party.id, offered[1])),
     )
@@ -66,6 +73,8 @@ test "not even the host or an admin can tell which rack a player has insured" wi
     }
 
     for seat in [0, 2] { party.insure(seat) }
+    for outsider in outsiders { pry(outsider, party, bos_id) }
+    play_elsewhere(Party { ..party, players: [party.players[0], party.players[2]] })
 
     // A stand-in makes Bo's first moves, and the scene ends one move before the crash.
     bo.send(Server.stand_ins.hand_over(party.id, 1))
@@ -78,6 +87,89 @@ test "not even the host or an admin can tell which rack a player has insured" wi
     bo.send(Server.stand_ins.take_back(party.id))
     for _ in 15..29 { party.play(:stack(at("C3"))) }
     expect party.shown(0).moves.size == 29
+  })
+}
+
+// The server's luck can't be set, so the second world uses some up before the deal.
+test "nobody outside a game can tell how it was dealt, or what its robots insured" with scenarios {
+  set_time_limit(10m)
+  two_worlds.run(play, worlds => {
+    (party, mal) = (gather(["ann"]), joined("mal"))
+    ann = party.players[0]
+    for _ in 0..2 { ann.send(Server.robots.add(party.id)) }
+    ann.send(Server.setup.use_plan(party.id, Seen.of(party.shown(0).floor), :aisles))
+    (shown, outsiders) = (party.shown(0), [mal, signed_in("admin"), anonymous()])
+    _ = worlds.secretly_either(
+      owner: ann,
+      outsiders: outsiders,
+      () => ann.post_call(Server.insurance.start(party.id)),
+      () => {
+        ann.send(Server.setup.aim_forklift(party.id, at("B2")))
+        ann.post_call(Server.insurance.start(party.id))
+      },
+    )
+
+    wait(5s)
+    party.insure(0)
+    party.play(:stack(at("B2")))
+    wait(5s)
+    expect party.shown(0).moves.size == 3
+    for outsider in outsiders {
+      _ = outsider.post_call(Server.seats.invitation(shown.code))
+      pry(outsider, party, shown.players[1].id)
+    }
+  })
+}
+
+// Makes the calls that two_worlds can't find arguments for. It compares their replies.
+fn pry(outsider: TestClient, party: Party, player_id: Str) {
+  _ = outsider.post_call(Server.rematch.play_again(party.id))
+  _ = outsider.post_call(Server.robots.add(party.id))
+  _ = outsider.post_call(Server.seats.leave(party.id))
+  _ = outsider.post_call(Server.seats.remove(party.id, player_id))
+  _ = outsider.post_call(Server.turns.take_turn(party.id, 0, :stack(at("F3"))))
+}
+
+// A game that's under way refuses some calls outright, so these two make them in other games.
+fn play_elsewhere(pair: Party) {
+  (waiting, finished) = (pair.another(), pair.another())
+  leave_and_be_removed(waiting)
+  pair.players[0].send(Server.robots.add(waiting.id))
+  finished.play_through()
+  _ = pair.players[0].send(Server.rematch.play_again(finished.id))
+}
+
+// The first test lets staff see anything.
+test "an admin has no more rights in a game than any stranger" with scenarios {
+  play(() => {
+    (party, admin) = (gather(["ann", "bo"]), signed_in("admin"))
+    (started, finished, shown) = (party.another(), party.another(), party.shown(0))
+    started.start()
+    finished.play_through()
+    for id in [party.id, started.id, finished.id] {
+      changes = [
+        Server.seats.leave(id),
+        Server.seats.remove(id, shown.players[1].id),
+        Server.seats.delete_game(id),
+        Server.robots.add(id),
+        Server.insurance.start(id),
+        Server.insurance.insure(id, at("B2")),
+        Server.turns.take_turn(id, 0, :stack(at("B2"))),
+        Server.stand_ins.hand_over(id, 0),
+        Server.stand_ins.take_back(id),
+      ]
+
+      for change in floor_changes(id, started.shown(0).floor) + changes {
+        expect admin.send(change) fails e and e.kind is :not_found
+      }
+
+      expect admin.send(Server.games.show(id)) fails e and e.kind is :not_found
+      expect admin.send(Server.stand_ins.overdue(id)) fails e and e.kind is :not_found
+      expect admin.send(Server.rematch.play_again(id)) fails e and e.kind is :not_found
+    }
+
+    expect admin.send(Server.game_lists.unfinished()).is_empty()
+    expect admin.send(Server.game_lists.finished(none)).games.is_empty()
   })
 }
 
@@ -106,6 +198,8 @@ fn set_up_users(name: Str) -> Customer {
   started = party.another()
   started.start()
   for seat in 0..2 { started.insure(seat) }
+  started.players[1].send(Server.stand_ins.hand_over(started.id, 1))
+  started.players[1].send(Server.stand_ins.take_back(started.id))
   started.play(:stack(at("C3")))
   for lean in Direction.all { started.play(:turn(at("C3"), lean)) }
   finished = party.another()
