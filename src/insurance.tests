@@ -9,6 +9,7 @@ import ./game { Control, Game, Player }
 import ./main { play }
 import ./seats { gather }
 import ./setup { floor_changes }
+import ./games
 
 with scenarios
 
@@ -142,6 +143,41 @@ test "of a player's tabs that each insure a rack at once, one wins" {
 
       expect statuses.count(status => status == 200) == 1
       expect party.shown(0).my_policy == offered[statuses.find(200) else never]
+    })
+  })
+}
+
+test "someone who joins as the host starts is either dealt in or turned away" {
+  play(() => {
+    (party, cy) = (gather(["ann", "bo"]), joined("cy"))
+    (ann, shown) = (party.players[0], party.shown(0))
+    ann.send(Server.setup.use_plan(party.id, calls.Seen.of(shown.floor), :stockroom))
+    simulate(only: [], () => {
+      (starting, joining) = tasks.all(
+        () => ann.post_call(Server.insurance.start(party.id)),
+        () => cy.post_call(Server.seats.join(shown.code)),
+      )
+
+      expect starting.status() == 200
+      if joining.status() == 200 {
+        expect cy.send(Server.games.show(party.id)).my_offers.size == 2
+        expect party.shown(0).players.size == 3 and party.shown(0).my_offers.size == 2
+      } else {
+        expect joining.contains("That game has already started.")
+        expect party.shown(0).players.size == 2 and party.shown(0).my_offers.size == 4
+      }
+    })
+  })
+}
+
+test "players who all insure at once each get the rack that they asked for" {
+  play(() => {
+    party = gather(["ann", "bo", "cy"])
+    party.start()
+    simulate(only: [], () => {
+      _ = tasks.map_index(3, seat => party.insure(seat))
+      screens = [0, 1, 2].map(seat => party.shown(seat))
+      expect screens.all(shown => shown.stage is :playing and shown.my_policy == shown.my_offers[0])
     })
   })
 }

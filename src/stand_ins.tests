@@ -1,8 +1,11 @@
+import tasks
 import server/scenarios { becomes_true, wait }
 import ../share/grid { at }
+import ../share/moves { Move }
 import ./account { joined }
 import ./main { play }
 import ./seats { Party, gather }
+import ./turns
 import ./turns { under_way }
 
 with scenarios
@@ -84,5 +87,30 @@ test "a game that everyone has left plays itself out" {
     expect becomes_true(2m, () => party.shown(0).stage is :crashed)
     expect party.players[0].send(Server.stand_ins.take_back(party.id)) fails e
       and e.message.contains("the game is over")
+  })
+}
+
+test "a late move that crosses with a request for a stand-in makes one move, and not two" {
+  play(() => {
+    party = under_way(["ann", "bo"])
+    (ann, bo, late_move) = (party.players[0], party.players[1], Move.turn(at("E5"), :south))
+    wait(2m)
+    simulate(only: [], () => {
+      (moving, replacing) = tasks.all(
+        () => ann.post_call(Server.turns.take_turn(party.id, 0, late_move)),
+        () => bo.post_call(Server.stand_ins.hand_over(party.id, 0)),
+      )
+
+      wait(10s)
+      shown = party.shown(1)
+      expect shown.moves.size == 1
+      if moving.status() == 200 {
+        expect replacing.contains("ann isn't out of time")
+        expect shown.moves == [late_move] and shown.players[0].control is :person
+      } else {
+        expect replacing.status() == 200 and moving.contains("Take your seat back first")
+        expect shown.players[0].control is :stand_in
+      }
+    })
   })
 }
