@@ -55,6 +55,7 @@ pub fn racks_after(floor: Floor, moves: [Move], players: PlayerCount) -> List<Ra
 
   var racks = floor.spots.map(spot => Rack { square: spot.square, lean: spot.lean })
   for turn, move in moves {
+    // No rack has come or gone, and each is as the turns so far have left it.
     invariant racks.size == floor.spots.size
     invariant every i, rack in racks { is_after(rack, floor.spots[i], moves, turn, players) }
 

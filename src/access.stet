@@ -142,6 +142,7 @@ pub spec fn robots_policy_of(db: State, id: Str, seat: Int) -> Square? {
 
 fn player_at(db: State, id: Str, seat: Seat) -> Player? { db.games.get(id)?.players.get(seat) }
 
+// What `revealed_policies` returns, in a form that secrecy.stet can compare between two stores.
 pub spec fn revealed_of(db: State, id: Str) -> List<Square>? {
   game = try db.games.row(id)
   if game.stage() is not :crashed { return none }

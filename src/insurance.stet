@@ -7,6 +7,7 @@ import ../share/grid { Square }
 import ../share/offers
 import ../share/racks { Seat }
 import ./access
+import ./game { Game }
 import ./state { Offers, Policy, State }
 import ./validity
 
@@ -34,6 +35,8 @@ export mutation start(edit db: State, edit tx: Tx, id: Text) {
 
   deck = shuffled(offers.insurable(game.floor), secret: tx.new_id())
   hands = offers.deal(deck, game.players.size)
+
+  // The hands are well dealt, and the loop only has to save each under its player.
   prove every hand in hands { hand.size >= 2 }
   prove every hand in hands {
     every square in hand { game.floor.has_rack(square) and square != game.floor.target }
@@ -71,21 +74,16 @@ fn shuffled(squares: [Square], secret: Str) -> List<Square> {
 }
 
 export mutation insure(edit db: State, edit tx: Tx, id: Text, square: Square) {
-  // Whoever has yet to insure can have any of their own offers, and gets the one that they asked
-  // for.
+  // Whoever has yet to insure can have any of their own offers, and gets the one that they chose.
   claim if (old db).games.row(id) is some(was) and validity.has_one_seat_each(was.players) {
     succeeds
-      == (was.is_started
-        and was.players.any(
-          player => player.id == tx.user_id and player.control is :person and not player.is_insured
-        )
-        and access.offers_of(old db, id, tx.user_id).has(square))
+      == (is_to_insure(was, tx.user_id) and access.offers_of(old db, id, tx.user_id).has(square))
   }
 
+  claim if succeeds { access.policy_of(db, id, tx.user_id) == square }
   claim if succeeds {
-    access.policy_of(db, id, tx.user_id) == square
-      and db.games.row(id)?.players.any(player => player.id == tx.user_id and player.is_insured)
-        == true
+    db.games.row(id) is some(now)
+      and any player in now.players { player.id == tx.user_id and player.is_insured }
   }
 
   (game, seat) = access.to_play(db, tx.user_id, id)
@@ -99,6 +97,12 @@ export mutation insure(edit db: State, edit tx: Tx, id: Text, square: Square) {
   }
 
   lock_in(edit db, tx.now, id, seat, square)
+}
+
+spec fn is_to_insure(game: Game, user_id: Str) -> Bool {
+  game.is_started and any player in game.players {
+    player.id == user_id and player.control is :person and not player.is_insured
+  }
 }
 
 pub fn lock_in(edit db: State, now: Moment, id: Str, seat: Seat, square: Square) {
@@ -117,6 +121,7 @@ pub fn lock_in(edit db: State, now: Moment, id: Str, seat: Seat, square: Square)
   if game.stage() is :playing { game.waiting_since = now }
   db.games.put(id, game)
 
+  // That policy is the only secret that has changed.
   prove access.policy_of(db, id, player_id) == square
   prove every any_id: Text {
     every anyone: Text {
