@@ -26,8 +26,13 @@ import ./turns
 // Other offers and another policy, for one player in one game.
 pub data Swap { id: Text, player_id: Text, offers: Offers, policy: Policy }
 
+fn changes_revealed_policy(db: State, swap: Swap) -> Bool {
+  db.games.get(swap.id)?.stage() == :crashed
+    and db.policies.get((swap.id, swap.player_id)) != Private(swap.player_id, swap.policy)
+}
+
 fn swap_in(edit db: State, swap: Swap) {
-  claim if (old db).games.row(swap.id)?.stage() != :crashed {
+  claim if not changes_revealed_policy(old db, swap) {
     every id: Text {
       identical(access.revealed_of(db, id), access.revealed_of(old db, id))
     }
@@ -46,16 +51,15 @@ fn reply<T, E>(ask: fn() -> T fails E) -> Reply<T, E> {
 
 // ## Queries
 
-// Until a game crashes, another player's secrets in it make no difference to what the user is sent.
+// Another player's offers never make a difference to what the user is sent, and nor does their
+// policy until its game has crashed.
 fn query_hides<T: Owned, E: Owned>(
   edit db: State,
   user: User,
   swap: Swap,
   ask: fn(State) -> T fails E,
 ) -> ProofOnly<Bool> fails nothing {
-  if swap.player_id == user.id or db.games.get(swap.id)?.stage() == :crashed {
-    return proof_only(true)
-  }
+  if swap.player_id == user.id or changes_revealed_policy(db, swap) { return proof_only(true) }
 
   before = reply(() => ask(db))
   swap_in(edit db, swap)
