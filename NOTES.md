@@ -26,6 +26,7 @@ Who may see and do what:
   more rights in a game than anyone else.
 - Only the host sets out the racks, picks the forklift's rack, adds robots, removes players, and
   starts or deletes the game.
+- Nobody seats another person, and nobody has two seats in a game.
 
 Insurance:
 
@@ -36,13 +37,17 @@ Insurance:
 
 Play:
 
+- A game that has started has a rack for the forklift to bump.
 - Once a game has started, nobody changes its players, where its racks stand or which one the
   forklift bumps, and nobody deletes it. Racks start empty.
-- Nobody moves out of turn, or for me, unless a robot has my seat.
+- Nobody moves out of turn, or for me, unless a robot has my seat. Only the server moves or insures
+  for a robot or a stand-in.
 - A turn adds one crate of my color to a rack, or turns one rack to lean another way.
 - A move is never changed or taken back.
 - Everyone gets exactly ten turns, and then the forklift comes.
 - Nobody gives my seat to a robot unless the game has waited for me longer than its time limit.
+  The clock restarts at the start, when the last player insures and at each move, and at no other
+  time.
 
 The crash:
 

@@ -7,44 +7,87 @@ in for someone who is away. SPEC.md has the brief, and NOTES.md the rules and ho
 
     stet run --watch    # serves it at http://127.0.0.1:8081, and needs Node 22.15 or later
     stet test           # checks the code and runs its tests
-    stet prove          # proves its claims
+    stet prove          # proves its claims; after an edit, a few may need --thorough
 
 It needs no settings. Create an account with the code that the server prints in place of a mail.
 To try it alone, host a game, pick a ready-made floor and add a robot.
 
 ## What's proved
 
+The proofs are about calls that return, and take Stet's store and sign-in on trust.
+
+**The game**
+
 - **The collapse.** The bumped rack falls first. Every rack within a falling rack's reach falls,
   nothing else does, and none falls twice.
-- **The racks.** After any moves, each rack has just the crates that were stacked on it, in the colors
-  of those whose turns they were, and leans as it was last turned.
-- **A score** is one's crates on standing racks, plus all those on the insured rack if it fell.
-  Passing each player's own policy to that sum, and showing the result, are only tested.
-- **Insurance.** A policy is never changed or withdrawn, and is for a rack that its player was
-  offered. Nobody else chooses it, unless a robot has their seat.
-- **Turns.** Nobody moves out of turn, before everyone has insured or after ten rounds, and no move is
-  taken back. Nobody hands another's seat to a robot before their time is up. That a fair move is
-  saved is only tested.
-- **Setting up.** Only the host changes the floor, or starts or deletes the game. After the start, its
-  players and its floor are fixed. That only the host adds robots and removes players is only tested.
-- **A game's screen** is sent the same data whatever the other players were offered or have insured,
-  until the crash. That the other routes and the stand-ins give nothing away is only tested, by
-  playing a game twice with different policies.
+- **The racks.** A move is legal just when it adds a crate to a rack or changes the way that one
+  leans. After any moves, each rack has just the crates that were stacked on it, in the colors of those
+  whose turns they were, and leans as it was last turned.
+- **The result** that the server sends gives each player their own crates on standing racks, plus all
+  those on their own insured rack if it fell. Their place is behind just those who scored more.
 
-That no two players insure the same rack is checked each time a policy is saved. The deal is proved
-never to offer a rack twice if the deck doesn't have it twice, and making the deck is only tested.
+**Every change that's saved,** by any route or job
+
+- **Setting up.** Only its players change a game. Only the host changes the floor, adds robots, removes
+  others, or starts or deletes it, and people only seat themselves. It starts with a rack to bump, at
+  least two players and enough racks. After that its players, floor and time limit are fixed.
+- **Seats.** Nobody has two. This rests on two checks that run at each call: that a new robot's id is
+  unused, and that no robot has the id of the person who asks for a rematch.
+- **Insurance.** Each player is offered at least two racks, never the forklift's or another player's,
+  and insures one of them. So no two players insure the same rack. A policy is never changed or
+  withdrawn, and nobody else chooses it, unless a robot has their seat.
+- **Turns.** Nobody moves out of turn, before everyone has insured or after ten rounds, and no move is
+  taken back. No user moves or insures for a robot or a stand-in. The rule takes any change that's made
+  for no user to be the robots', so it wouldn't stop a new route that's open to visitors.
+- **Time.** The clock restarts at the start, at the last policy and at each move, and at no other time.
+  Nobody hands another's seat to a robot before their time is up.
+
+**What a call does**
+
+- A game that's ready can be started, and a fair policy or move is saved as it was sent. A player who
+  is out of time or steps away can be given a stand-in, and can take the seat back.
+- Joining by invitation takes the game's code. A game's screen is sent to its players and nobody else,
+  and one's lists have only one's own games.
+- A new rematch has the last game's floor, time limit and robots, and no person but its host.
+
+**Secrets**
+
+- None of the game's 21 calls gives an answer or a refusal that depends on another player's offers, or
+  on their policy before the crash. Nor does any copy a secret into a game or a name, even the rack
+  that the caller is insuring. A test fails if a call is added and isn't listed as having this proof.
+- A robot's moves depend on no secret but its own, and a stand-in's on none.
+- The deal is shuffled by a new random id, and not by anything that a player could know. That the
+  shuffle is even, and that a robot is as likely to insure one offer as another, are only tested.
+- These say nothing of timing, the log or the routes for accounts. Whoever can read the server's data
+  folder can read the policies.
+
+## What's checked as it runs
+
+The rules about saved changes are also checked before each one is saved. A new build won't start on
+older games in which someone has two seats, the forklift has no rack, or the insurance breaks the rules
+about offers above. The floor's limits of 20 racks and one to a square are checked and not proved, and
+so is the limit of 6 players.
 
 ## What's only tested
 
-Who can see a game, invitations, rematches, how well robots play, accounts, and everything on the
-page. The tests have several people act at once, lose replies, restart the server and call it as a
-stranger. Whoever can read the server's data folder can read the policies.
+- That the floor ends up as the host asked, that the right player is unseated, and that removing
+  someone changes the code.
+- That a good invitation gets a seat, what an invitation shows, joining a rematch, the limit of 30
+  games, and that one's lists leave no game out.
+- That robots take their turns, and how well they play.
+- That the routes for accounts give away no insurance, by playing a scene twice with different
+  policies, and twice with different deals.
+- Accounts, and everything on the page.
+
+The tests have several people act at once, lose replies, restart the server, and call it as a stranger
+and as an admin.
 
 ## Where things are
 
 - share/ has the game's rules as pure functions. The server scores by them, and the page previews.
 - src/ is the server. Start with state.stet, for what's saved and how it may change, and access.stet,
-  for who may see and do what. src/screens/ has the tests that open the page.
+  for who may see and do what. validity.stet says what's true of all the saved rows, and secrecy.stet
+  has the proofs about secrets. src/screens/ has the tests that open the page.
 - site/src/ is the page. game_screen.stet draws one of four stages around board.stet.
 - Accounts are as Stet's starter has them. Anyone can join, with a code that's mailed to them. Staff
   can invite and disable members, and admins give roles and can demote or disable each other.
