@@ -28,9 +28,10 @@ The proofs are about calls that return, and take Stet's store and sign-in on tru
 
 **Every change that's saved,** by any route or job
 
-- **Setting up.** Only its players change a game. Only the host changes the floor, adds robots, removes
-  others, or starts or deletes it, and people only seat themselves. It starts with a rack to bump, at
-  least two players and enough racks. After that its players, floor and time limit are fixed.
+- **Setting up.** Only a game's players and robots, or someone who is joining, change it. Only the host
+  changes the floor, adds robots, removes others, or starts or deletes it, and people only seat
+  themselves. It starts with a rack to bump, at least two players and enough racks. After that its
+  players, floor and time limit are fixed.
 - **Seats.** Nobody has two. This rests on two checks that run at each call: that a new robot's id is
   unused, and that no robot has the id of the person who asks for a rematch.
 - **Insurance.** Each player is offered at least two racks, never the forklift's or another player's,
@@ -56,8 +57,8 @@ The proofs are about calls that return, and take Stet's store and sign-in on tru
   on their policy before the crash. Nor does any copy a secret into a game or a name, even the rack
   that the caller is insuring. A test fails if a call is added and isn't listed as having this proof.
 - A robot's moves depend on no secret but its own, and a stand-in's on none.
-- The deal is shuffled by a new random id, and not by anything that a player could know. That the
-  shuffle is even, and that a robot is as likely to insure one offer as another, are only tested.
+- The deal's shuffle is given a new random id, and not anything that a player could know. That the
+  deal is even, and that a robot is as likely to insure one offer as another, are only tested.
 - These say nothing of timing, the log or the routes for accounts. Whoever can read the server's data
   folder can read the policies.
 

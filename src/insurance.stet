@@ -21,7 +21,15 @@ export mutation start(edit db: State, edit tx: Tx, id: Text) {
       and was.host().id == tx.user_id
       and not was.is_started
       and offers.reason_not_to_start(was.floor, was.players.size) is none)
-  claim if succeeds { db.games.row(id)?.is_started == true }
+
+  // Nothing of the deal gets into a table that others are shown.
+  claim identical(db.names, (old db).names)
+  claim if succeeds {
+    db.games.differs_only_at((old db).games, id)
+      and (old db).games.row(id) is some(was)
+      and db.games.row(id) == Game { ..was, is_started: true, waiting_since: tx.now }
+  }
+
   claim if succeeds
       and db.games.row(id) is some(game)
       and validity.has_one_seat_each(game.players) {

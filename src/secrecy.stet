@@ -301,14 +301,21 @@ pub fn play_again(edit db: State, tx: Tx, swap: Swap, id: Text) -> ProofOnly<Boo
 
 // ## Choices
 
-// Which of their offers a player insures leaves no trace in anything that the others are shown.
-pub fn choice(db: State, tx: Tx, id: Text, first: Square, second: Square) -> ProofOnly<Bool>
-    fails nothing {
+// What a player was offered, and which they insure, leave no trace in what the others are shown.
+pub fn choice(
+  edit db: State,
+  tx: Tx,
+  swap: Swap,
+  id: Text,
+  first: Square,
+  second: Square,
+) -> ProofOnly<Bool> fails nothing {
   claim result
 
   one = reply(
     () => dry_run(db, tx, (world, call) => insurance.insure(edit world, edit call, id, first))
   )
+  swap_in(edit db, swap)
   other = reply(
     () => dry_run(db, tx, (world, call) => insurance.insure(edit world, edit call, id, second))
   )
