@@ -57,6 +57,21 @@ test "someone who is removed from a rematch can't get back in through the old ga
   })
 }
 
+test "removing someone from a rematch doesn't split up the others, or let them take it over" {
+  play(() => {
+    party = gather(["ann", "bo", "cy", "di"])
+    party.play_through()
+    (next, _, _) = (party.again(0), party.again(1), party.again(2))
+    party.players[0].send(Server.seats.remove(next.id, next.shown(0).players[2].id))
+    expect party.again(2).id != next.id
+
+    // Ann and Bo have seats, and Di has yet to ask for hers.
+    for seat in [0, 1, 3] {
+      expect party.shown(seat).rematch_host == "ann" and party.again(seat).id == next.id
+    }
+  })
+}
+
 test "a rematch is no way past the limit of 30 unfinished games" {
   play(() => {
     party = gather(["ann", "bo"])
