@@ -1,7 +1,12 @@
 import tasks
+import server/saved_state
 import server/scenarios { becomes_true }
+import ../share/floor_plans { Plan }
+import ../share/grid { at }
+import ../share/moves { Move }
 import ../share/pace { Pace }
 import ./account { joined }
+import ./insurance
 import ./main { play }
 import ./robots
 import ./seats { Party, gather }
@@ -82,4 +87,116 @@ test "a rematch is no way past the limit of 30 unfinished games" {
     expect party.again(0) fails e and e.message.contains("30 games")
     expect next.shown(1).players.size == 1
   })
+}
+
+// ## Any run of comings and goings
+
+type Person = ann | bo | cy | di
+
+// The number picks one of the rematches that haven't started.
+type Step =
+  | ask(Person)
+  | join_by_code(u8, Person)
+  | leave(u8, Person)
+  | remove(u8, Person)
+  | start(u8)
+  | delete(u8)
+
+// What the players know of a rematch. The first who is seated hosts it.
+data Known { id: Text, seated: List<Person>, removed: List<Person> = [], is_started: Bool = false }
+
+// `rematches` has the oldest first.
+type Evening { db: State, tx: Tx, rematches: List<Known> = [] }
+
+// The four have just finished the game "friday".
+fn after_a_game() -> Evening {
+  var db = State {}
+  db.games.insert("friday", Game {
+    name: "Friday",
+    code: "ABCD2345",
+    players: Person.all.map(person => Player {
+      id: person.name,
+      name: person.name,
+      is_insured: true,
+    }),
+    floor: Plan.stockroom.floor(),
+    is_started: true,
+    moves: List.filled(40, Move.stack(at("B2"))),
+  })
+
+  Evening { db, tx: saved_state.fake_tx("", Moment.epoch()) }
+}
+
+fn Evening.ask(edit self, person: Person) {
+  own = @rematches.find_where(known => known.seated.has(person))
+  open = @rematches.find_where(known => not known.is_started and not known.removed.has(person))
+  saved_state.act_as(edit @tx, person.name)
+  id = play_again(edit @db, edit @tx, "friday")
+  if own is some(i) {
+    expect id == @rematches[i].id
+  } else if open is some(i) {
+    expect id == @rematches[i].id
+    @rematches[i].seated.push(person)
+  } else {
+    expect @rematches.all(known => known.id != id)
+    @rematches.push(Known { id, seated: [person] })
+  }
+}
+
+fn Evening.take_step(edit self, step: Step) {
+  pick = match step {
+    :ask(person) => return @ask(person)
+    :join_by_code(n, _) | :leave(n, _) | :remove(n, _) | :start(n) | :delete(n) => Int(n)
+  }
+
+  waiting = @rematches.filter(known => not known.is_started).map(known => known.id)
+  if waiting.is_empty() { return }
+  id = copy waiting[pick % waiting.size]
+  i = @rematches.find_where(known => known.id == id) else never
+  seated = copy @rematches[i].seated
+  saved_state.act_as(edit @tx, seated[0].name)
+  match step {
+    :join_by_code(_, person) if not seated.has(person) => {
+      saved_state.act_as(edit @tx, person.name)
+      _ = seats.join(edit @db, edit @tx, @db.games.get(id)?.code else never)
+      @rematches[i].seated.push(person)
+    }
+    :leave(_, person) if seated[1..].has(person) => {
+      saved_state.act_as(edit @tx, person.name)
+      seats.leave(edit @db, edit @tx, id)
+      @rematches[i].seated.retain(other => other != person)
+    }
+    :remove(_, person) if seated[1..].has(person) => {
+      seats.remove(edit @db, edit @tx, id, person.name)
+      @rematches[i].seated.retain(other => other != person)
+      @rematches[i].removed.push(person)
+    }
+    :start(_) if seated.size > 1 => {
+      insurance.start(edit @db, edit @tx, id)
+      @rematches[i].is_started = true
+    }
+    :delete(_) => {
+      seats.delete_game(edit @db, edit @tx, id)
+      _ = @rematches.remove(i)
+    }
+    else => {}
+  }
+}
+
+// A player who asks goes back to their seat. Without one, they join the oldest rematch that hasn't
+// started and that they weren't removed from, and only otherwise host another.
+test "whatever has happened since the crash, each player is led to the right rematch" (
+  steps: List<Step>,
+) {
+  var evening = after_a_game()
+
+  // Few drawn runs would get three people into one rematch, so each begins that way.
+  opening: List<Step> = [:ask(:ann), :ask(:bo), :ask(:cy)]
+  for step in opening + steps + Person.all.map(person => Step.ask(person)) {
+    evening.take_step(step)
+    for known in evening.rematches {
+      expect evening.db.games.get(known.id)?.players.map(player => player.id)
+        == known.seated.map(person => Text(person.name))
+    }
+  }
 }
