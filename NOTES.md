@@ -76,7 +76,10 @@ The crash:
   offers at random. They still score, and can take the seat back whenever they like, which doesn't
   restart the clock.
 - After the crash, the first player to ask for a rematch hosts it, with the same floor, time limit
-  and robots. The others are invited, and aren't seated until they ask too.
+  and robots. The others are invited, and aren't seated until they ask too. Asking again leads back
+  to one's seat. Removing someone from a rematch ends their invitation to it, and nobody else's.
+- Someone who was removed from the rematch, or asks after it has started, gets a second one on the
+  same terms. A player who has a seat in neither is led to the older, if it's open to them.
 - During play, the board shows what would fall if the forklift came now. The standings count your
   own insurance, and nobody else's.
 - Whoever has the game open at the last move watches the collapse before they see the scores.

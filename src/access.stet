@@ -72,11 +72,19 @@ pub fn invited_to(db: State, user_id: Str, code: Str) -> (Text, Game) {
   (id, game)
 }
 
-// The game that follows this one, if the user is in it or could join. It's found by its invitation,
-// so it's no way back in for someone who has been removed.
-pub fn rematch_of(db: State, user_id: Str, game: Game) -> Game? {
-  (_, next) = try db.games.find(it => it.code, try game.rematch_code)
-  if next.seat_of(user_id) is not none or not next.is_started { next } else { none }
+// The user's rematch of a game, and its id. That's the one that they have a seat in, or else the
+// oldest that's waiting for them. There can be several, since someone who was removed from the
+// first, or came too late for it, may host another.
+pub fn rematch_of(db: State, user_id: Str, id: Str, game: Game) -> (Text, Game)? {
+  if game.rematch_code is some(code)
+      and db.games.find(it => it.code, code) is some((next_id, next))
+      and (next.seat_of(user_id) is not none or not next.is_started) {
+    return (next_id, next)
+  }
+
+  rematches = db.games.all_with_key(it => it.follows, id).to_list()
+  rematches.first_where(((_, next)) => next.seat_of(user_id) is not none)
+    else rematches.first_where(((_, next)) => not next.is_started and next.invited.has(user_id))
 }
 
 // ## Secrets

@@ -31,7 +31,9 @@ pub data Game {
   is_started: Bool = false,
   moves: List<Move> = [],
   waiting_since: Moment = Moment.epoch(),  // when the insuring, or this turn, began
-  rematch_code: Text? = none,
+  follows: Text? = none,                   // the id of the game that this is a rematch of
+  invited: List<Text> = [],                // that game's people, who need no code until they're removed
+  rematch_code: Text? = none,              // Only older releases set this, in place of those two.
 } where 1 <= players.size <= max_players
 
 pub fn Game.host(self) -> read Player { @players[0] }

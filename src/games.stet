@@ -67,6 +67,6 @@ export query show(user: User, db: State, id: Text) -> ShownGame {
     my_policy: access.own_policy(db, user, id),
     moves: game.moves,
     outcomes: results.outcomes(db, id, game),
-    rematch_host: access.rematch_of(db, user.id, game)?.host().name,
+    rematch_host: access.rematch_of(db, user.id, id, game)?.1.host().name,
   }
 }

@@ -17,19 +17,23 @@ export mutation play_again(edit db: State, edit tx: Tx, id: Text) -> Text {
     (old db).games.row(id) is some(last)
       and db.games.row(result) is some(next)
       and is_rematch(next, last, tx.user_id)
-      and db.games.row(id)?.rematch_code == next.code
+      and next.follows == id
   }
 
   claim if succeeds and validity.is_valid(old db) { validity.is_valid(db) }
 
-  var (last, _) = access.seated(db, tx.user_id, id)
+  (last, _) = access.seated(db, tx.user_id, id)
   if last.stage() is not :crashed { fail calls.invalid("This game isn't over yet.") }
-  if access.rematch_of(db, tx.user_id, last) is some(planned) {
-    return seats.sit_down(edit db, tx, planned.code)
+  if access.rematch_of(db, tx.user_id, id, last) is some((planned_id, planned)) {
+    seats.sit_down(edit db, tx, planned_id, planned)
+    return planned_id
   }
 
   var next = seats.new_game(db, edit tx, last.name, last.pace)
-  next.floor = last.floor
+  next.floor = copy last.floor
+  next.follows = id
+  next.invited =
+    last.players.filter(player => player.control is not :robot).map(player => player.id)
   robots = last.players.filter(player => player.control is :robot)
   if robots.any(robot => robot.id == tx.user_id) { panic("a robot has no account") }
   next.players.append(robots.map(robot => Player { ..robot, is_insured: false }))
@@ -37,8 +41,6 @@ export mutation play_again(edit db: State, edit tx: Tx, id: Text) -> Text {
   prove if validity.has_one_seat_each(last.players) { validity.has_one_seat_each(next.players) }
 
   next_id = tx.new_id()
-  last.rematch_code = next.code
-  db.games.put(id, last)
   db.games.insert(next_id, next)
   next_id
 }

@@ -183,6 +183,19 @@ fn Evening.take_step(edit self, step: Step) {
   }
 }
 
+test "a rematch that an older release saved is still found" {
+  var evening = after_a_game()
+  saved_state.act_as(edit evening.tx, "ann")
+  id = seats.host(edit evening.db, edit evening.tx, "Friday")
+  _ = evening.db.games.update(id, game => { game.floor = Plan.stockroom.floor() })
+  code = evening.db.games.get(id)?.code
+  _ = evening.db.games.update("friday", game => { game.rematch_code = code })
+  evening.rematches.push(Known { id, seated: [:ann] })
+  for step in [Step.ask(:bo), :start(0), :ask(:cy), :ask(:di), :ask(:ann)] {
+    evening.take_step(step)
+  }
+}
+
 // A player who asks goes back to their seat. Without one, they join the oldest rematch that hasn't
 // started and that they weren't removed from, and only otherwise host another.
 test "whatever has happened since the crash, each player is led to the right rematch" (

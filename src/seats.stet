@@ -53,16 +53,16 @@ export mutation join(edit db: State, edit tx: Tx, code: Text) -> Text {
       and access.is_player(db, tx.user_id, result)
   }
 
-  sit_down(edit db, tx, code)
+  (id, game) = access.invited_to(db, tx.user_id, code)
+  sit_down(edit db, tx, id, game)
+  id
 }
 
-pub fn sit_down(edit db: State, tx: Tx, code: Str) -> Text {
-  var (id, game) = access.invited_to(db, tx.user_id, code)
-  if game.seat_of(tx.user_id) is not none { return id }
+pub fn sit_down(edit db: State, tx: Tx, id: Str, take game: Game) {
+  if game.seat_of(tx.user_id) is not none { return }
   if game.is_full() { fail calls.invalid("Every seat in that game is taken.") }
   game.players.push(new_player(db, tx.user_id))
   db.games.put(id, game)
-  id
 }
 
 export mutation leave(edit db: State, edit tx: Tx, id: Text) {
@@ -76,7 +76,7 @@ export mutation leave(edit db: State, edit tx: Tx, id: Text) {
   db.games.put(id, game)
 }
 
-// If it's a person, the code changes too, or they could walk straight back in.
+// A person loses their invitations too, or they could walk straight back in.
 export mutation remove(edit db: State, edit tx: Tx, id: Text, player_id: Text) {
   var game = access.to_set_up(db, tx.user_id, id)
   seat = game.seat_of(player_id) else fail calls.invalid("They've already left.")
@@ -85,6 +85,7 @@ export mutation remove(edit db: State, edit tx: Tx, id: Text, player_id: Text) {
   }
 
   if game.players.remove(seat).control is not :robot { game.code = codes.from_secret(tx.new_id()) }
+  game.invited.retain(other => other != player_id)
   db.games.put(id, game)
 }
 

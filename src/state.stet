@@ -23,6 +23,7 @@ pub data GameIndexes {
   code: store.Index<Text>,
   open: store.Index<Text>,      // by player
   finished: store.Index<Text>,  // by player
+  follows: store.Index<Text>,
   robot_due: store.Due,
 }
 
@@ -32,7 +33,12 @@ pub GameIndexes is store.Indexes<Text, Game> {
       @code.has(code) == ((old @code).has(code) or code == game.code)
     }
 
+    claim every id: Text {
+      @follows.has(id) == ((old @follows).has(id) or id == game.follows)
+    }
+
     @code.add_unique(game.code)
+    if game.follows is some(last_id) { @follows.add(last_id) }
     @robot_due.add(game.robot_due())
     for player in game.players {
       if player.control is :robot { continue }
