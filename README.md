@@ -32,6 +32,7 @@ The proofs are about calls that return, and take Stet's store and sign-in on tru
   changes the floor, adds robots, removes others, or starts or deletes it, and people only seat
   themselves. It starts with a rack to bump, at least two players and enough racks. After that its
   players, floor and time limit are fixed.
+- **Rematches.** Someone's invitation to a rematch ends when the host removes them, and not otherwise.
 - **Seats.** Nobody has two. This rests on two checks that run at each call: that a new robot's id is
   unused, and that no robot has the id of the person who asks for a rematch.
 - **Insurance.** Each player is offered at least two racks, never the forklift's or another player's,
@@ -49,7 +50,9 @@ The proofs are about calls that return, and take Stet's store and sign-in on tru
   is out of time or steps away can be given a stand-in, and can take the seat back.
 - Joining by invitation takes the game's code. A game's screen is sent to its players and nobody else,
   and one's lists have only one's own games.
-- A new rematch has the last game's floor, time limit and robots, and no person but its host.
+- A new rematch has the last game's floor, time limit and robots, invites just its people, and seats
+  none but its host. Asking for one only leads to a rematch that the player has a seat in or is invited
+  to, and makes no new one while there's such a game.
 
 **Secrets**
 
@@ -73,8 +76,8 @@ so is the limit of 6 players.
 
 - That the floor ends up as the host asked, that the right player is unseated, and that removing
   someone changes the code.
-- That a good invitation gets a seat, what an invitation shows, joining a rematch, the limit of 30
-  games, and that one's lists leave no game out.
+- That a good invitation gets a seat, what an invitation shows, which of several rematches a player is
+  led to, the limit of 30 games, and that one's lists leave no game out.
 - That robots take their turns, and how well they play.
 - That the routes for accounts give away no insurance, by playing a scene twice with different
   policies, and twice with different deals.

@@ -31,9 +31,13 @@ pub data Game {
   is_started: Bool = false,
   moves: List<Move> = [],
   waiting_since: Moment = Moment.epoch(),  // when the insuring, or this turn, began
-  follows: Text? = none,                   // the id of the game that this is a rematch of
-  invited: List<Text> = [],                // that game's people, who need no code until they're removed
-  rematch_code: Text? = none,              // Only older releases set this, in place of those two.
+
+  // A rematch has the id of the game before it, whose people need no code unless they're removed.
+  follows: Text? = none,
+  invited: List<Text> = [],
+
+  // Older releases saved the rematch's code in the game before it instead. Nothing sets this now.
+  rematch_code: Text? = none,
 } where 1 <= players.size <= max_players
 
 pub fn Game.host(self) -> read Player { @players[0] }

@@ -20,6 +20,13 @@ export mutation play_again(edit db: State, edit tx: Tx, id: Text) -> Text {
       and next.follows == id
   }
 
+  // Nobody gets into a game this way unless it's their rematch, and nobody who has one hosts another.
+  claim if succeeds and (old db).games.has(result) { is_theirs(old db, result, id, tx.user_id) }
+  claim if succeeds and not (old db).games.has(result) {
+    every other_id: Text { not is_theirs(old db, other_id, id, tx.user_id) }
+  }
+
+  claim if succeeds { access.is_player(db, tx.user_id, result) }
   claim if succeeds and validity.is_valid(old db) { validity.is_valid(db) }
 
   (last, _) = access.seated(db, tx.user_id, id)
@@ -45,7 +52,16 @@ export mutation play_again(edit db: State, edit tx: Tx, id: Text) -> Text {
   next_id
 }
 
-// It has the same floor, time limit and robots, and no person but its host is seated yet.
+// Whether `next_id` is a rematch of `id` that the user has a seat in, or is still invited to.
+spec fn is_theirs(db: State, next_id: Str, id: Str, user_id: Str) -> Bool {
+  next = db.games.row(next_id) else return false
+  has_its_code = db.games.row(id)?.rematch_code == next.code
+  is_invited = not next.is_started and (has_its_code or next.invited.has(user_id))
+  (next.follows == id or has_its_code) and (access.is_player(db, user_id, next_id) or is_invited)
+}
+
+// It has the same floor, time limit and robots. The same people are invited, and only its host is
+// seated yet.
 spec fn is_rematch(next: Game, last: Game, host_id: Str) -> Bool {
   robots = last.players.filter(player => player.control is :robot)
   next.name == last.name
@@ -54,4 +70,6 @@ spec fn is_rematch(next: Game, last: Game, host_id: Str) -> Bool {
     and not next.is_started
     and next.players[0].id == host_id
     and next.players[1..] == robots.map(robot => Player { ..robot, is_insured: false })
+    and every player in last.players { player.control is :robot or next.invited.has(player.id) }
+    and every person in next.invited { last.seat_of(person) is not none }
 }

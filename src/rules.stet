@@ -43,6 +43,18 @@ pub fn seating_is_fair(was: Game?, now: Game?, user_id: Str) -> Bool {
   })
 }
 
+// A rematch stays one of the same game. Its invitations last until the host removes that person.
+pub fn invitations_last(was: Game?, now: Game?, user_id: Str) -> Bool {
+  before = was else return true
+  after = now else return true
+  after.follows == before.follows and (before.invited + after.invited).all(person => {
+    is_removed = person != user_id and seats_held(after, person) < seats_held(before, person)
+    after.invited.has(person) == (before.invited.has(person) and not is_removed)
+  })
+}
+
+fn seats_held(game: Game, person: Str) -> Int { game.players.count(player => player.id == person) }
+
 // A game starts with a rack to bump, a rival, and two other racks for each player.
 pub fn starts_when_ready(was: Game?, now: Game?) -> Bool {
   after = now else return true

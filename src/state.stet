@@ -128,6 +128,12 @@ pub State is saved_state.Stored {
     )
     proved require kept_fair_seating
 
+    still_invited =
+      games.all_changes(before.games, (_, was, now) => rules.invitations_last(was, now, tx.user_id))
+    kept_still_invited =
+      tx.keeps_rule("an invitation to a rematch lasts until its guest is removed", still_invited)
+    proved require kept_still_invited
+
     was_ready = games.all_changes(before.games, (_, was, now) => rules.starts_when_ready(was, now))
     kept_was_ready = tx.keeps_rule("a game only starts when it's ready", was_ready)
     proved require kept_was_ready

@@ -135,6 +135,34 @@ test "people seat themselves, and only the host seats robots or unseats others" 
   expect broken("ann", current => current.games.put("more", sample_game("more"))) == seating_rule
 }
 
+// The edit is made to Ann's rematch. She, Bo and Cy are invited, and Cy has yet to sit down.
+fn broken_in_rematch(user_id: Str, make_edit: fn(edit Game)) -> Text {
+  var before = sample_state()
+  before.games.put("new", Game {
+    ..sample_game("new"),
+    follows: "over",
+    invited: ["ann", "bo", "cy"],
+  })
+
+  broken_after(before, user_id, current => {
+    _ = current.games.update("new", game => make_edit(edit game))
+  })
+}
+
+test "an invitation to a rematch lasts until its guest is removed" {
+  rule = "an invitation to a rematch lasts until its guest is removed"
+  expect broken_in_rematch("bo", game => game.players.truncate(1)) == ""
+  expect broken_in_rematch("ann", game => game.players.truncate(1)) == rule
+  expect broken_in_rematch("ann", game => {
+    game.players.truncate(1)
+    game.invited = ["ann", "cy"]
+  }) == ""
+
+  expect broken_in_rematch(each("ann", "bo"), game => game.invited.truncate(2)) == rule
+  expect broken_in_rematch(each("ann", "bo"), game => game.invited.push("di")) == rule
+  expect broken_in_rematch(each("ann", "bo"), game => { game.follows = none }) == rule
+}
+
 test "nobody has two seats in a game" {
   rule = "nobody has two seats in a game"
   expect broken_in("new", "bo", game => game.players.push(Player { id: "bo", name: "Bo again" }))
