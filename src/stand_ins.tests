@@ -80,6 +80,17 @@ test "a player has to take their seat back to move, and gains no time by it" {
   })
 }
 
+test "a player who is out of time can't hold up the game by snatching their seat back" {
+  play(() => {
+    party = under_way(["ann", "bo"])
+    wait(2m)
+    party.stand_in(1, 0)
+    _ = party.players[0].post_call(Server.stand_ins.take_back(party.id))
+    wait(5s)
+    expect party.shown(1).moves.size == 1
+  })
+}
+
 test "a game that everyone has left plays itself out" {
   play(() => {
     party = under_way(["ann", "bo"])
