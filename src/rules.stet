@@ -120,6 +120,18 @@ pub fn seats_stay_theirs(was: Game?, now: Game?, user_id: Str, time: Moment) -> 
   true
 }
 
+// Only time makes a game overdue. No change does, so once a stand-in has a turn whose time is up,
+// nobody can put the game back to waiting for a person.
+pub fn nobody_stalls(was: Game?, now: Game?, time: Moment) -> Bool {
+  before = was else return true
+  after = now else return true
+  for seat in 0..after.players.size {
+    if after.is_overdue(seat, time) and not before.is_overdue(seat, time) { return false }
+  }
+
+  true
+}
+
 // The insuring and each turn get their full time, and no more. So the clock restarts when the game
 // starts, when the last player insures and at each move, and at no other time.
 pub fn clock_is_fair(was: Game?, now: Game?, time: Moment) -> Bool {

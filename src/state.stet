@@ -120,6 +120,11 @@ pub State is saved_state.Stored {
     kept_fair_clock = tx.keeps_rule("the clock restarts just when a new wait begins", fair_clock)
     proved require kept_fair_clock
 
+    moves_on =
+      games.all_changes(before.games, (_, was, now) => rules.nobody_stalls(was, now, tx.now))
+    kept_moves_on = tx.keeps_rule("no change leaves a game waiting past its limit", moves_on)
+    proved require kept_moves_on
+
     fair_seating =
       games.all_changes(before.games, (_, was, now) => rules.seating_is_fair(was, now, tx.user_id))
     kept_fair_seating = tx.keeps_rule(

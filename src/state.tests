@@ -304,6 +304,18 @@ test "nobody loses their seat before their time is up" {
   expect broken_in("going", "ann", 2m, game => { game.players[1].control = :robot }) == rule
 }
 
+test "no change leaves a game waiting past its limit" {
+  id = each("dealt", "going")
+  (at_time, expected) = each((119s, ""), (2m, "no change leaves a game waiting past its limit"))
+  var before = sample_state()
+  _ = before.games.update(id, game => { game.players[1].control = :stand_in })
+  verdict = broken_after(before, "bo", at_time: at_time, current => {
+    _ = current.games.update(id, game => { game.players[1].control = :person })
+  })
+
+  expect verdict == expected
+}
+
 test "the clock restarts just when a new wait begins" {
   rule = "the clock restarts just when a new wait begins"
   (stack, now) = (Move.stack(at("B1")), Moment.epoch() + 1m)
