@@ -48,6 +48,7 @@ Play:
 - Nobody gives my seat to a robot unless the game has waited for me longer than its time limit.
   The clock restarts at the start, when the last player insures and at each move, and at no other
   time.
+- Nobody can hold up a game. Once a stand-in has a turn whose time is up, it plays that turn.
 
 The crash:
 
@@ -73,8 +74,8 @@ The crash:
   itself when that's up, but any other player may then have a robot stand in. A player may also ask
   for one at any time, which is the way to leave a game that has started.
 - A stand-in isn't told what its player has insured. If they hadn't yet, it picks one of their
-  offers at random. They still score, and can take the seat back whenever they like, which doesn't
-  restart the clock.
+  offers at random. They still score, and can take the seat back, which doesn't restart the clock.
+  If their time has run out, they have to let the stand-in play that turn first, which takes a second.
 - After the crash, the first player to ask for a rematch hosts it, with the same floor, time limit
   and robots. The others are invited, and aren't seated until they ask too. Asking again leads back
   to one's seat. Removing someone from a rematch ends their invitation to it, and nobody else's.

@@ -42,12 +42,13 @@ The proofs are about calls that return, and take Stet's store and sign-in on tru
   taken back. No user moves or insures for a robot or a stand-in. The rule takes any change that's made
   for no user to be the robots', so it wouldn't stop a new route that's open to visitors.
 - **Time.** The clock restarts at the start, at the last policy and at each move, and at no other time.
-  Nobody hands another's seat to a robot before their time is up.
+  Nobody hands another's seat to a robot before their time is up, or takes back a turn whose time is.
 
 **What a call does**
 
 - A game that's ready can be started, and a fair policy or move is saved as it was sent. A player who
-  is out of time or steps away can be given a stand-in, and can take the seat back.
+  is out of time or steps away can be given a stand-in, and can take the seat back unless the game
+  is waiting for it past the limit.
 - Joining by invitation takes the game's code. A game's screen is sent to its players and nobody else,
   and one's lists have only one's own games.
 - A new rematch has the last game's floor, time limit and robots, invites just its people, and seats

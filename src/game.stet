@@ -98,7 +98,12 @@ pub fn Game.is_overdue(self, seat: Int, now: Moment) -> Bool {
   spec is_late = now >= @waiting_since + if @pace is :brisk { 2m } else { 24h }
   claim result == (is_awaited and is_late and @players[seat].control is :person)
 
-  @awaits(seat) and @players[seat].control is :person and now >= @waiting_since + @pace.limit
+  @has_run_out(seat, now) and @players[seat].control is :person
+}
+
+// Whether the game has waited for this seat for as long as its limit, whoever is playing it.
+pub fn Game.has_run_out(self, seat: Int, now: Moment) -> Bool {
+  @awaits(seat) and now >= @waiting_since + @pace.limit
 }
 
 // The first seat that the game is waiting for a robot to play.

@@ -3,11 +3,13 @@ import calls
 import sha256
 import server/backend { Tx }
 import server/private_rows { Private }
+import server/saved_state { ChangeTime }
 import ../share/grid { Square }
 import ../share/offers
 import ../share/racks { Seat }
 import ./access
 import ./game { Game }
+import ./rules
 import ./state { Offers, Policy, State }
 import ./validity
 
@@ -113,13 +115,18 @@ spec fn is_to_insure(game: Game, user_id: Str) -> Bool {
   }
 }
 
-pub fn lock_in(edit db: State, now: Moment, id: Str, seat: Seat, square: Square) {
+pub fn lock_in(edit db: State, now: ChangeTime, id: Str, seat: Seat, square: Square) {
   spec was = (old db).games.row(id)
   claim if validity.is_valid(old db)
       and was is some(game)
       and game.is_started
       and access.offers_of(old db, id, game.players[seat].id).has(square) {
     validity.is_valid(db)
+  }
+
+  // The store's rule needs this spelled out.
+  claim if was is some(game) and game.stage() is :insuring {
+    rules.nobody_stalls(was, db.games.row(id), now)
   }
 
   var game = db.games.get(id) else panic("the caller has just read it")

@@ -35,18 +35,26 @@ export mutation hand_over(edit db: State, edit tx: Tx, id: Text, seat: Seat) {
   db.games.put(id, game)
 }
 
-// The clock isn't reset, or a player could stall for ever by stepping away and coming back.
+// The clock isn't reset, and a turn whose time is up stays the stand-in's. Otherwise a player could
+// stall for ever by stepping away and coming back.
 export mutation take_back(edit db: State, edit tx: Tx, id: Text) {
   claim if (old db).games.row(id) is some(was)
       and is_under_way(was)
       and was.seat_of(tx.user_id) is some(own)
-      and was.players[own].control is :stand_in {
+      and was.players[own].control is :stand_in
+      and not was.has_run_out(own, tx.now) {
     succeeds and db.games.row(id) is some(now) and now.players[own].control is :person
   }
 
   var (game, seat) = access.seated(db, tx.user_id, id)
   check_under_way(game)
   if game.players[seat].control is not :stand_in { return }
+  if game.has_run_out(seat, tx.now) {
+    fail calls.invalid(
+      "Your time ran out, so the robot is playing this turn. Try again in a moment."
+    )
+  }
+
   game.players[seat].control = :person
   db.games.put(id, game)
 }

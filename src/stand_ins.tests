@@ -83,11 +83,14 @@ test "a player has to take their seat back to move, and gains no time by it" {
 test "a player who is out of time can't hold up the game by snatching their seat back" {
   play(() => {
     party = under_way(["ann", "bo"])
+    (ann, taking_back) = (party.players[0], Server.stand_ins.take_back(party.id))
     wait(2m)
     party.stand_in(1, 0)
-    _ = party.players[0].post_call(Server.stand_ins.take_back(party.id))
-    wait(5s)
+    expect ann.send(taking_back) fails e and e.message.starts_with("Your time ran out")
+    wait(2s)
     expect party.shown(1).moves.size == 1
+    ann.send(taking_back)
+    expect party.shown(1).players[0].control is :person
   })
 }
 
