@@ -34,6 +34,23 @@ test "after the last move, the racks fall one by one, and only then is the winne
   })
 }
 
+test "someone who is waiting in another tab at the last move still gets to watch the collapse" {
+  set_time_limit(2m)
+  play(() => {
+    (party, anns, bos) = on_a_cross()
+    play_to_the_brink(party, anns, bos)
+    ann = party.tab(0)
+    ann.hide()
+    party.play(:stack(bos))
+    wait(1m)
+    expect ann.title() == "Mind the racks! · Friday"
+
+    ann.show()
+    expect racks_that(ann, "fell").is_empty() and ann.count(css("table")) == 0
+    expect becomes_true(10s, () => ann.is_visible("You win with 11 points!"))
+  })
+}
+
 test "someone who comes later sees the scores, and can step through the collapse or replay it" {
   set_time_limit(2m)
   play(() => {
