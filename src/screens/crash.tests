@@ -51,6 +51,25 @@ test "someone who is waiting in another tab at the last move still gets to watch
   })
 }
 
+test "however far the collapse has got, it waits while nobody can see it" {
+  set_time_limit(2m)
+  watched = each(0s, 1500ms, 2400ms, 3500ms)
+  play(() => {
+    (party, anns, bos) = on_a_cross()
+    play_to_the_brink(party, anns, bos)
+    bo = party.tab(1)
+    bo.click(square(bos.name()))
+    bo.click("Stack on {bos.name()}")
+    wait(watched)
+    seen = racks_that(bo, "fell")
+    bo.hide()
+    wait(1m)
+    bo.show()
+    expect racks_that(bo, "fell") == seen and bo.is_visible("Mind the racks!")
+    expect becomes_true(10s, () => bo.is_visible("ann wins with 11 points"))
+  })
+}
+
 test "someone who comes later sees the scores, and can step through the collapse or replay it" {
   set_time_limit(2m)
   play(() => {
