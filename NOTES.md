@@ -83,5 +83,6 @@ The crash:
   same terms. A player who has a seat in neither is led to the older, if it's open to them.
 - During play, the board shows what would fall if the forklift came now. The standings count your
   own insurance, and nobody else's.
-- Whoever has the game open at the last move watches the collapse before they see the scores.
+- Whoever has the game open at the last move watches the collapse before they see the scores. It
+  waits while their tab is hidden.
 - Finished games are kept, and can't be deleted.

@@ -1,4 +1,5 @@
-// Plays a collapse of `count` falls, one at a time.
+// Plays a collapse of `count` falls, one at a time. It waits while the tab is hidden.
+import tab
 
 pub helper playback(count: Size, starts_playing: Bool) {
   pub var fallen: Int = if starts_playing { 0 } else { count }
@@ -6,7 +7,7 @@ pub helper playback(count: Size, starts_playing: Bool) {
   pub live is_over = not @is_playing and @fallen == count
 
   task topple {
-    run while @is_playing
+    run while @is_playing and tab.visible
 
     // The forklift needs a moment to drive in.
     await sleep(1s)
