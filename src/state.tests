@@ -285,6 +285,17 @@ test "only the robots' job insures for a robot or a stand-in" {
     == if user_id == "" { "" } else { "nobody chooses another's insurance" }
 }
 
+// A route that's open to visitors makes its changes for no user, and so does any other job.
+test "a change that's made for nobody can't play a robot's seat" {
+  var before = sample_state()
+  _ = before.games.update("going", game => { game.players[1].control = :stand_in })
+  verdict = broken_after(before, "", current => {
+    _ = current.games.update("going", game => game.moves.push(:stack(at("B1"))))
+  })
+
+  expect verdict == "moves are made in turn, and never taken back"
+}
+
 test "only its players change a game" {
   (user_id, expected) = each(
     ("bo", ""),
