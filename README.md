@@ -39,8 +39,8 @@ The proofs are about calls that return, and take Stet's store and sign-in on tru
   and insures one of them. So no two players insure the same rack. A policy is never changed or
   withdrawn, and nobody else chooses it, unless a robot has their seat.
 - **Turns.** Nobody moves out of turn, before everyone has insured or after ten rounds, and no move is
-  taken back. No user moves or insures for a robot or a stand-in. The rule takes any change that's made
-  for no user to be the robots', so it wouldn't stop a new route that's open to visitors.
+  taken back. Only the robots' job moves or insures for a robot or a stand-in. That takes on trust
+  that no account is given the id "robots".
 - **Time.** The clock restarts at the start, at the last policy and at each move, and at no other time.
   Nobody hands another's seat to a robot before their time is up, or takes back a turn whose time is.
 

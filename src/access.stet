@@ -8,7 +8,7 @@ import server/store
 import ../share/grid { Square }
 import ../share/racks { Seat }
 import ./codes
-import ./game { Game, Player }
+import ./game { Game, Player, robots_job }
 import ./state { State }
 
 // The user's unfinished games, by id, with the newest first.
@@ -136,7 +136,7 @@ pub fn offers_to_pick_from(db: State, tx: Tx, id: Str, seat: Seat) -> List<Squar
 // A robot plays toward its own insurance. A stand-in isn't told the person's, since its moves
 // would give that away. Only the robots' job is told, and no user's call is.
 pub fn robots_policy(db: State, tx: Tx, id: Str, seat: Seat) -> Square? {
-  claim result == if tx.user_id.is_empty() { robots_policy_of(db, id, seat) } else { none }
+  claim result == if tx.user_id == robots_job { robots_policy_of(db, id, seat) } else { none }
 
   player = try player_at(db, id, seat)
   if player.control is not :robot or not player.is_played_by(tx.user_id) { return none }

@@ -127,13 +127,13 @@ pub fn Game.add_move(edit self, move: Move, now: Moment) {
   @waiting_since = now
 }
 
-// The robots' job makes its changes for no user.
-pub const robots_job = ""
+// The user whom the robots' job acts for. No account has this id.
+pub const robots_job = "robots"
 
 // Whether a change that's made for `user_id` may insure or move for this player.
 pub fn Player.is_played_by(self, user_id: Str) -> Bool {
   claim if @control is :person { result == (@id == user_id) }
-  claim if @control is not :person { result == user_id.is_empty() }
+  claim if @control is not :person { result == (user_id == robots_job) }
 
   // Any code can make a change for no user, so that mustn't be enough.
   claim if user_id.is_empty() and @control is not :person { not result }

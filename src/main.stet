@@ -14,6 +14,7 @@ import server/private_rows
 import server/saved_state
 import ./access
 import ./people
+import ./robots
 import ./routes
 import ./secrecy  // so that its proof is checked
 import ./state { database }
@@ -27,6 +28,9 @@ claim never uses private_rows.read_as except [
   state.State.rules,
   state.State.invariants,
 ]
+
+// Only the robots' job can act for anyone but the caller.
+claim never uses saved_state.Tx.act_for except [robots.run]
 
 fn main() {
   system.private_file_modes()  // so that this machine's other users can't read what it saves

@@ -4,6 +4,7 @@ import random
 import sha256
 import server/backend { Tx }
 import server/jobs
+import server/saved_state { Operator }
 import ./access
 import ./game { Game, Player, robots_job }
 import ./insurance
@@ -23,8 +24,15 @@ export mutation add(edit db: State, edit tx: Tx, id: Text) {
 }
 
 // Takes the robots' turns until the server stops.
-pub fn run() {
-  jobs.when_due(database, db => db.games.times(it => it.robot_due), act)
+pub fn run(operator: Operator) {
+  jobs.when_due(
+    database,
+    db => db.games.times(it => it.robot_due),
+    (db, tx, id) => {
+      tx.act_for(operator, robots_job)
+      act(edit db, edit tx, id)
+    },
+  )
 }
 
 pub fn act(edit db: State, edit tx: Tx, id: Str) {

@@ -60,7 +60,7 @@ test "a robot or a stand-in is as likely to insure one of its offers as another"
   var tx = saved_state.fake_tx("ann", Moment.epoch())
   choices = List.filled_by(1200, _ => {
     var db = just_dealt(edit tx, control)
-    saved_state.act_as(edit tx, "")
+    saved_state.act_as(edit tx, robots_job)
     act(edit db, edit tx, "friday")
     insured = insured_by(db, "bo") else never
     "{insured.name()} out of {hand_of(db, "bo")}"
@@ -84,7 +84,7 @@ fn bos_moves(control: Control, policies: [Str]) -> List<Move> {
     is_started: true,
   }
 
-  var db = State {}, tx = saved_state.fake_tx("", Moment.epoch()), made = List<Move>()
+  var db = State {}, tx = saved_state.fake_tx(robots_job, Moment.epoch()), made = List<Move>()
   for seat, player in game.players {
     db.policies.put(("friday", player.id), Private(player.id, Policy {
       square: at(policies[seat]),

@@ -38,7 +38,7 @@ pub fn add(edit router: backend.Router) {
   stand_ins.add_routes(edit router)
   turns.add_routes(edit router)
   backend.add_sign_out(edit router, database)
-  router.background(() => robots.run())
+  database.background(edit router, operator => robots.run(operator))
   router.background(() => account_mail.send_codes(database))
   router.background(() => account_mail.send_links(database))
 }

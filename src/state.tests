@@ -3,7 +3,7 @@
 import ../share/floor { Floor, floor_of }
 import ../share/grid { at }
 import ../share/moves { Move }
-import ./game { Control, Player }
+import ./game { Control, Player, robots_job }
 
 // Ann hosts Bo in the games "new" and "dealt". In the second, Ann has insured B1, and Bo has yet to
 // choose. It's his turn in "going", and "over" has ended.
@@ -104,7 +104,7 @@ const seating_rule = "people seat themselves, and only the host seats robots or 
 fn allowed_to_reseat(make_edit: fn(edit List<Player>)) -> List<Str> {
   var before = sample_state()
   _ = before.games.update("new", game => game.players.push(Player { id: "cy", name: "cy" }))
-  users: List<Str> = ["ann", "bo", "cy", "di", ""]
+  users: List<Str> = ["ann", "bo", "cy", "di", "", robots_job]
   users.filter(user_id => {
     verdict = broken_after(before, user_id, current => {
       _ = current.games.update("new", game => {
@@ -258,7 +258,8 @@ test "moves are made in turn, and never taken back" {
   rule = "moves are made in turn, and never taken back"
   stack = Move.stack(at("B1"))
   expect broken_in("going", "bo", game => game.moves.push(stack)) == ""
-  expect broken_in("going", each("ann", "cy", ""), game => game.moves.push(stack)) == rule
+  expect broken_in("going", each("ann", "cy", "", robots_job), game => game.moves.push(stack))
+    == rule
   expect broken_in("going", "bo", game => game.moves.extend([stack, stack])) == rule
   expect broken_in("going", "bo", game => game.moves.push(:stack(at("F6")))) == rule
   expect broken_in("going", "bo", game => game.moves.insert(0, stack)) == rule
@@ -267,22 +268,25 @@ test "moves are made in turn, and never taken back" {
 }
 
 test "only the robots' job moves for a robot or a stand-in" {
-  (control, user_id) = (each(Control.robot, Control.stand_in), each("", "ann", "bo", "cy"))
+  (control, user_id) =
+    (each(Control.robot, Control.stand_in), each(robots_job, "", "ann", "bo", "cy"))
   var before = sample_state()
   _ = before.games.update("going", game => { game.players[1].control = control })
   verdict = broken_after(before, user_id, current => {
     _ = current.games.update("going", game => game.moves.push(:stack(at("B1"))))
   })
 
-  expect verdict == if user_id == "" { "" } else { "moves are made in turn, and never taken back" }
+  expect verdict
+    == if user_id == robots_job { "" } else { "moves are made in turn, and never taken back" }
 }
 
 test "only the robots' job insures for a robot or a stand-in" {
-  (control, user_id) = (each(Control.robot, Control.stand_in), each("", "ann", "bo", "cy"))
+  (control, user_id) =
+    (each(Control.robot, Control.stand_in), each(robots_job, "", "ann", "bo", "cy"))
   var before = sample_state()
   _ = before.games.update("dealt", game => { game.players[1].control = control })
   expect broken_after(before, user_id, current => insure(edit current, "bo", "D1"))
-    == if user_id == "" { "" } else { "nobody chooses another's insurance" }
+    == if user_id == robots_job { "" } else { "nobody chooses another's insurance" }
 }
 
 // A route that's open to visitors makes its changes for no user, and so does any other job.
@@ -301,6 +305,7 @@ test "only its players change a game" {
     ("bo", ""),
     ("cy", "only its players change a game"),
     ("", "only its players change a game"),
+    (robots_job, "only its players change a game"),
   )
   expect broken_in("over", user_id, game => { game.rematch_code = "ABCD2345" }) == expected
 }
