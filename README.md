@@ -50,7 +50,7 @@ The proofs are about calls that return, and take Stet's store and sign-in on tru
   is out of time or steps away can be given a stand-in, and can take the seat back unless the game
   is waiting for it past the limit.
 - Joining by invitation takes the game's code. A game's screen is sent to its players and nobody else,
-  and one's lists have only one's own games.
+  with each name at its own seat, and one's lists have only one's own games.
 - A new rematch has the last game's floor, time limit and robots, invites just its people, and seats
   none but its host. Asking for one only leads to a rematch that the player has a seat in or is invited
   to, and makes no new one while there's such a game.

@@ -6,7 +6,7 @@ import ../share/moves { Move }
 import ../share/pace { Pace }
 import ../share/racks { Seat }
 import ./access
-import ./game { Control, Stage }
+import ./game { Control, Player, Stage }
 import ./results
 import ./results { Outcome }
 import ./state { State }
@@ -40,6 +40,18 @@ export query show(user: User, db: State, id: Text) -> ShownGame {
       and result.my_policy == access.policy_of(db, id, user.id)
       and is_permutation(result.my_offers, access.offers_of(db, id, user.id))
       and results.are_right(result.outcomes, db, id, game)
+  }
+
+  // Moves and results only have a seat, so it's this list that says whose they are.
+  claim if succeeds and db.games.row(id) is some(game) {
+    result.players.size == game.players.size and every seat, shown in result.players {
+      shown.seat == seat and game.players[seat] == Player {
+        id: shown.id,
+        name: shown.name,
+        control: shown.control,
+        is_insured: shown.is_insured,
+      }
+    }
   }
 
   (game, my_seat) = access.seated(db, user.id, id)

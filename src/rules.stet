@@ -86,6 +86,7 @@ pub fn stays_insured(was: Game?, now: Game?) -> Bool {
 
 fn has_same_players(before: Game, after: Game) -> Bool {
   after.players.map(player => player.id) == before.players.map(player => player.id)
+    and after.players.map(player => player.name) == before.players.map(player => player.name)
 }
 
 // A change either leaves the moves alone, or adds a legal one for the player whose turn it is.

@@ -207,6 +207,7 @@ test "a game that has started keeps its players and its floor" {
   expect broken_in("dealt", "ann", game => { game.floor.target = at("B1") }) == rule
   expect broken_in("dealt", "ann", game => { game.is_started = false }) == rule
   expect broken_in("dealt", "ann", game => { game.players[1].id = "cy" }) == rule
+  expect broken_in("over", "ann", game => { game.players[1].name = "ann" }) == rule
   expect broken_in("dealt", "ann", game => game.players.truncate(1)) == rule
 }
 
