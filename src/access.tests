@@ -7,7 +7,7 @@ import ../share/grid { Direction, at }
 import ./account { joined, signed_in }
 import ./main { play }
 import ./people { invited }
-import ./seats { Party, gather }
+import ./seats { Party, gather, seat_all }
 import ./insurance
 import ./rematch
 import ./stand_ins
@@ -49,6 +49,13 @@ test "only staff can tell what a member's email address is" with scenarios {
       () => admin.post_call(Server.people.invite("Ann", "ann@example.com", :member)),
       () => admin.post_call(Server.people.invite("Ann", "amy@example.com", :member)),
     )
+
+    // two_worlds can't get a game far enough by itself.
+    pair = seat_all([bo, joined("cy")], :brisk)
+    play_elsewhere(pair)
+    pair.start()
+    bo.send(Server.stand_ins.hand_over(pair.id, 0))
+    bo.send(Server.stand_ins.take_back(pair.id))
   })
 }
 
@@ -186,6 +193,8 @@ fn set_up_users(name: Str) -> Customer {
   expect signed_out.post("/_calls/sign_out", "").status() == 204
   ((clerk, _), (leaver, leaver_id)) =
     (invited("clerk-{name}", :staff), invited("left-{name}", :staff))
+
+  admin.send(Server.people.set_role(invited("risen-{name}").1, :staff))
 
   party = gather([name, "friend-{name}"])
   leave_and_be_removed(party)

@@ -25,7 +25,7 @@ pub fn gather(names: [Str], pace: Pace = :brisk) -> Party {
 // A second game for the same people.
 pub fn Party.another(self) -> Party { seat_all(@players, :brisk) }
 
-fn seat_all(players: [TestClient], pace: Pace) -> Party {
+pub fn seat_all(players: [TestClient], pace: Pace) -> Party {
   party = Party { id: players[0].send(Server.seats.host("Friday", pace)), players }
   for friend in party.players[1..] { _ = friend.send(Server.seats.join(party.shown(0).code)) }
   party
