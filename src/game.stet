@@ -91,21 +91,23 @@ pub fn Game.awaits_robot(self, seat: Int) -> Bool {
   @awaits(seat) and @players[seat].control is not :person
 }
 
-// Whether the game has waited for this seat for as long as its limit, whoever is playing it.
+// Whether this seat's time is up, whoever is playing it.
 pub fn Game.has_run_out(self, seat: Int, now: Moment) -> Bool {
-  spec is_awaited = (@stage() is :playing and seat == @moves.size % @players.size)
-    or (@stage() is :insuring and @players.get(seat)?.is_insured == false)
-  spec is_late = now >= @waiting_since + if @pace is :brisk { 2m } else { 24h }
-  claim result == (is_awaited and is_late)
+  claim result == @has_waited_its_limit(seat, now)
 
   @awaits(seat) and now >= @waiting_since + @pace.limit
 }
 
 pub fn Game.is_overdue(self, seat: Int, now: Moment) -> Bool {
-  // The rules and the mutations both go by this, so only this claim would notice a slip in it.
-  claim result == (@has_run_out(seat, now) and @players[seat].control is :person)
+  claim result == (@has_waited_its_limit(seat, now) and @players[seat].control is :person)
 
   @has_run_out(seat, now) and @players[seat].control is :person
+}
+
+spec fn Game.has_waited_its_limit(self, seat: Int, now: Moment) -> Bool {
+  is_awaited = (@stage() is :playing and seat == @moves.size % @players.size)
+    or (@stage() is :insuring and @players.get(seat)?.is_insured == false)
+  is_awaited and now >= @waiting_since + if @pace is :brisk { 2m } else { 24h }
 }
 
 // The first seat that the game is waiting for a robot to play.

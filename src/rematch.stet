@@ -20,7 +20,7 @@ export mutation play_again(edit db: State, edit tx: Tx, id: Text) -> Text {
       and next.follows == id
   }
 
-  // Nobody gets into a game this way unless it's their rematch, and nobody who has one hosts another.
+  // This only leads to the player's own rematch, and nobody who has one hosts another.
   claim if succeeds and (old db).games.has(result) { is_theirs(old db, result, id, tx.user_id) }
   claim if succeeds and not (old db).games.has(result) {
     every other_id: Text { not is_theirs(old db, other_id, id, tx.user_id) }
