@@ -14,6 +14,15 @@
    before they insure.
 4. **Does the host play?** Yes. They move first, since they chose the floor and the last move is the
    strongest.
+5. **Should "Hide" outlast a reload?** It doesn't, so a reload puts your insurance back on a screen
+   that others may be watching. The alternative is to start hidden, and show it only on request.
+6. **Should a turn's clock stop while the server is down?** It doesn't, so after an outage a player
+   can be given a stand-in at once. The alternative is to restart every clock when the server does.
+7. **Should there be a limit on finished games?** There's none, and they're all kept in memory. With
+   robots and a stand-in, one account can finish about 27,000 a day, at a few KB each, and anyone
+   can get an account. The alternatives are a daily limit, or deleting old games.
+8. **Should the host be able to change the code at will?** Only a removal does, so someone who leaves
+   before they're removed keeps an invitation that works.
 
 ## Rules that must always hold
 
@@ -48,7 +57,7 @@ Play:
 - Nobody gives my seat to a robot unless the game has waited for me longer than its time limit.
   The clock restarts at the start, when the last player insures and at each move, and at no other
   time.
-- Nobody can hold up a game. Once a stand-in has a turn whose time is up, it plays that turn.
+- Once a stand-in has a turn whose time is up, it plays that turn, so nobody can hold up a game.
 
 The crash:
 
@@ -75,7 +84,7 @@ The crash:
   for one at any time, which is the way to leave a game that has started.
 - A stand-in isn't told what its player has insured. If they hadn't yet, it picks one of their
   offers at random. They still score, and can take the seat back, which doesn't restart the clock.
-  If their time has run out, they have to let the stand-in play that turn first, which takes a second.
+  If their time has run out, the stand-in plays that turn first, which takes about a second.
 - After the crash, the first player to ask for a rematch hosts it, with the same floor, time limit
   and robots. The others are invited, and aren't seated until they ask too. Asking again leads back
   to one's seat. Removing someone from a rematch ends their invitation to it, and nobody else's.

@@ -32,7 +32,9 @@ The proofs are about calls that return, and take Stet's store and sign-in on tru
   changes the floor, adds robots, removes others, or starts or deletes it, and people only seat
   themselves. It starts with a rack to bump, at least two players and enough racks. After that its
   players, floor and time limit are fixed.
-- **Rematches.** Someone's invitation to a rematch ends when the host removes them, and not otherwise.
+- **Rematches.** While a rematch is being set up, a player from the last game loses their invitation
+  just when the host removes them. This leaves out a rematch that an older release saved, which goes by
+  its code alone.
 - **Seats.** Nobody has two. This rests on two checks that run at each call: that a new robot's id is
   unused, and that no robot has the id of the person who asks for a rematch.
 - **Insurance.** Each player is offered at least two racks, never the forklift's or another player's,
@@ -42,13 +44,14 @@ The proofs are about calls that return, and take Stet's store and sign-in on tru
   taken back. Only the robots' job moves or insures for a robot or a stand-in. That takes on trust
   that no account is given the id "robots".
 - **Time.** The clock restarts at the start, at the last policy and at each move, and at no other time.
-  Nobody hands another's seat to a robot before their time is up, or takes back a turn whose time is.
+  Nobody hands another's seat to a robot before their time is up, or takes a turn back from a stand-in
+  after that.
 
 **What a call does**
 
 - A game that's ready can be started, and a fair policy or move is saved as it was sent. A player who
-  is out of time or steps away can be given a stand-in, and can take the seat back unless the game
-  is waiting for it past the limit.
+  is out of time or steps away can be given a stand-in, and can take the seat back unless it has a
+  turn whose time is up.
 - Joining by invitation takes the game's code. A game's screen is sent to its players and nobody else,
   with each name at its own seat, and one's lists have only one's own games.
 - A new rematch has the last game's floor, time limit and robots, invites just its people, and seats
@@ -77,9 +80,9 @@ so is the limit of 6 players.
 
 - That the floor ends up as the host asked, that the right player is unseated, and that removing
   someone changes the code.
-- That a good invitation gets a seat, what an invitation shows, which of several rematches a player is
-  led to, the limit of 30 games, and that one's lists leave no game out.
-- That robots take their turns, and how well they play.
+- That a good invitation gets a seat, what an invitation shows, that asking for a rematch succeeds,
+  which of several a player is led to, the limit of 30 games, and that one's lists leave no game out.
+- That robots and stand-ins take their turns, and how well they play.
 - That the routes for accounts give away no insurance, by playing a scene twice with different
   policies, and twice with different deals.
 - Accounts, and everything on the page.
