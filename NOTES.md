@@ -1,29 +1,5 @@
 # Notes
 
-## Open questions about the spec
-
-1. **Does "everyone secretly insures a different one" mean that no two players share a rack?** We
-   take it that it does. But refusing a rack because it's taken would give away a secret. So at the
-   start the racks are shuffled and dealt, face down, as *offers*. No rack is offered to two
-   players, and each insures one of their own offers. The price is that you can't pick any rack on
-   the floor, and that you know nobody else has the racks that you were offered. In a game of two,
-   you can work out roughly what the other was offered, though not which they chose.
-2. **May the forklift's rack be insured?** We say no. It always falls, so whoever was offered it
-   would have a sure thing. It can be stacked and turned like any other.
-3. **Who picks the forklift's rack?** The host does, while setting out the floor. Everyone sees it
-   before they insure.
-4. **Does the host play?** Yes. They move first, since they chose the floor and the last move is the
-   strongest.
-5. **Should "Hide" outlast a reload?** It doesn't, so a reload puts your insurance back on a screen
-   that others may be watching. The alternative is to start hidden, and show it only on request.
-6. **Should a turn's clock stop while the server is down?** It doesn't, so after an outage a player
-   can be given a stand-in at once. The alternative is to restart every clock when the server does.
-7. **Should there be a limit on finished games?** There's none, and they're all kept in memory. With
-   robots and a stand-in, one account can finish about 27,000 a day, at a few KB each, and anyone
-   can get an account. The alternatives are a daily limit, or deleting old games.
-8. **Should the host be able to change the code at will?** Only a removal does, so someone who leaves
-   before they're removed keeps an invitation that works.
-
 ## Rules that must always hold
 
 Who may see and do what:
@@ -35,6 +11,7 @@ Who may see and do what:
   more rights in a game than anyone else.
 - Only the host sets out the racks, picks the forklift's rack, adds robots, removes players, and
   starts or deletes the game.
+- Only the host changes a game's code, only before it starts, and the old code then seats nobody.
 - Nobody seats another person, and nobody has two seats in a game.
 
 Insurance:
@@ -69,19 +46,24 @@ The crash:
 ## Other rules
 
 - The floor is 6 squares by 6, and holds up to 20 racks. A rack leans north, east, south or west.
-- A game has 2 to 6 players, who move in the order that they sat down.
-- A game can't start without enough racks to offer each player two, besides the forklift's. Each
-  player gets as many offers as go round evenly.
+- The host picks the forklift's rack while setting out the floor, and everyone sees it before they
+  insure. It can't be insured, but can be stacked and turned like any other.
+- A game has 2 to 6 players, who move in the order that they sat down. The host plays, and is first.
+- At the start, the other racks are shuffled and dealt privately as *offers*, since refusing a rack
+  because it's taken would give away a secret. No rack is offered to two players, and each player
+  gets as many as go round evenly. A game can't start without enough racks to offer each two.
 - A rack holds any number of crates. An empty one can be toppled, and topples nothing.
 - Nothing shields a rack: a fall reaches over other racks, standing or fallen, as far as the wall.
 - Players who tie for the highest score share the win.
-- Any player can pass on the invitation. Removing a person changes its code, so the old one stops
-  working.
+- Any player can pass on the invitation. Removing a person changes its code, and so does the host's
+  "New code". Both first warn that the invitations already sent will stop working.
+- "New code" keeps every seat, the floor, and the invitations to a rematch, which need no code.
 - Nobody can be in more than 30 unfinished games.
 - A robot insures one of its offers at random, and never knows anyone else's insurance.
 - The host gives each turn, and the insuring, a limit of 2 minutes or a day. Nothing happens by
   itself when that's up, but any other player may then have a robot stand in. A player may also ask
   for one at any time, which is the way to leave a game that has started.
+- The clock keeps running while the server is down.
 - A stand-in isn't told what its player has insured. If they hadn't yet, it picks one of their
   offers at random. They still score, and can take the seat back, which doesn't restart the clock.
   If their time has run out, the stand-in plays that turn first, which takes about a second.
@@ -94,4 +76,4 @@ The crash:
   own insurance, and nobody else's.
 - Whoever has the game open at the last move watches the collapse before they see the scores. It
   waits while their tab is hidden.
-- Finished games are kept, and can't be deleted.
+- Finished games are kept, with no limit on how many, and can't be deleted.
