@@ -1,9 +1,10 @@
 // "Hide", which keeps a player's insurance off the screen.
-import test_tabs { BrowserTab, css }
+import test_tabs { BrowserTab, css, open_tab, role }
 import server/scenarios { becomes_true }
+import ../account { sign_in_by_form }
 import ../main { play }
-import ../seats { gather }
-import ../turns { on_a_cross, play_to_the_brink }
+import ../seats { Party, gather }
+import ../turns { on_a_cross, play_to_the_brink, under_way }
 import ./reading { racks_that }
 
 with scenarios, test_tabs
@@ -73,5 +74,85 @@ test "Hide covers the next game too, but not its offers or its crash" {
     for _ in 0..20 { second.play(:stack(second.shown(0).my_offers[0])) }
     expect becomes_true(15s, () => racks_that(ann, "insured by red") == [offered[1]])
     expect racks_that(ann, "insured by blue") == [second.shown(1).my_offers[0].name()]
+  })
+}
+
+test "in a browser that can't save anything, Hide and Show work until the page is next loaded" {
+  play(() => {
+    party = under_way(["ann", "bo"])
+    (ann, rack) = (party.tab(0), party.shown(0).my_offers[0].name())
+    ann.set_storage_full(true)
+    ann.click("Hide")
+    party.play(:stack(party.shown(0).my_offers[0]))
+    expect becomes_true(2s, () => ann.is_visible("bo's turn"))
+    ann.hide()
+    ann.show()
+    expect_hidden(ann)
+    expect ann.count(role(:alert)) == 0
+    ann.click("Show")
+    expect_shown(ann, rack)
+
+    ann.click("Hide")
+    ann.reload()
+    expect_shown(ann, rack)
+    expect ann.browser_messages().is_empty()
+  })
+}
+
+// ## Whatever comes between a press and the next look
+
+type Detour = reload | new_tab | other_game | sign_in_again | press_on_phone | press_as_bo
+
+fn press_either(tab: BrowserTab) { tab.click(css(".policy button")) }
+
+fn sign_in_as(tab: BrowserTab, name: Str, party: Party) {
+  if tab.is_visible("Sign out") { tab.click("Sign out") }
+  tab.visit("/games/{party.id}")
+  sign_in_by_form(tab, name, "a-password")
+}
+
+// Ann has insured in two games. One is under way, and the other is waiting for Bo to insure.
+test "a browser goes by each player's last press of Hide or Show in it" {
+  set_time_limit(5m)
+  detours = [Detour.all[each(0..Detour.all.size)], Detour.all[each(0..Detour.all.size)]]
+  play(() => {
+    playing = under_way(["ann", "bo"])
+    games = [playing, playing.another()]
+    games[1].start()
+    games[1].insure(0)
+    racks = games.map(party => party.shown(0).my_offers[0].name())
+
+    var tab = open_tab("/"), current = 0
+    sign_in_as(tab, "ann", playing)
+    for is_hidden in [true, false] {
+      press_either(tab)
+      for detour in detours {
+        match detour {
+          :reload => tab.reload()
+          :new_tab => {
+            tab.close()
+            tab = open_tab("/games/{games[current].id}")
+          }
+          :other_game => {
+            current = 1 - current
+            tab.click("Mind the Racks")
+            tab.click(css("a[href='/games/{games[current].id}']"))
+          }
+          :sign_in_again => sign_in_as(tab, "ann", games[current])
+          :press_on_phone => {
+            phone = playing.tab(0)
+            press_either(phone)
+            phone.close()
+          }
+          :press_as_bo => {
+            sign_in_as(tab, "bo", playing)
+            press_either(tab)
+            sign_in_as(tab, "ann", games[current])
+          }
+        }
+
+        if is_hidden { expect_hidden(tab) } else { expect_shown(tab, racks[current]) }
+      }
+    }
   })
 }
