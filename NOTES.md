@@ -20,6 +20,8 @@ Insurance:
 - Once I've insured a rack, nobody can change that. Not even me.
 - I insure one of the racks that I was offered, and no two players insure the same rack.
 - Nobody moves until everyone has insured.
+- While I have "Hide" on, nothing on the screen gives away my insured rack before the crash, not even
+  for an instant as the page loads.
 
 Play:
 

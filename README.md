@@ -12,6 +12,16 @@ in for someone who is away. SPEC.md has the brief, and NOTES.md the rules and ho
 It needs no settings. Create an account with the code that the server prints in place of a mail.
 To try it alone, host a game, pick a ready-made floor and add a robot.
 
+## Hiding your insurance
+
+"Hide" takes your insured rack off the screen, and its points out of the standings. This browser
+remembers that for all your games, even if you sign out, until you press "Show". It has these limits:
+
+- Your other devices are unaffected, and so is anyone else who signs in on this browser.
+- A tab that's already open may not change until it's next loaded.
+- You still see your offers while you're choosing, and the crash still reveals everything.
+- If the browser can't save anything, a press only lasts until the page is next loaded.
+
 ## What's proved
 
 The proofs are about calls that return, and take Stet's store and sign-in on trust.

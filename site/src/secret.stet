@@ -1,10 +1,13 @@
 // A player's own insurance, which they can take off the screen while others are looking.
 import icons { Icon }
+import storage
 import ../../share/grid { Square }
 import ../../src/games { ShownGame }
 import ./board { Insured }
 
-var is_hidden = false
+// Of the areas that outlast a sign-out, only :unsent gives each account a value of its own.
+live hiding = storage.slot("hide-insurance", false, area: :unsent, shows_notice: false)
+live is_hidden = @hiding.value
 
 // The insured rack, if the screen may show it.
 pub fn shown_policy(game: ShownGame) -> Square? {
@@ -26,7 +29,7 @@ pub view OwnPolicy(game: ShownGame) {
         "Your insurance is hidden"
       }
     </p>
-    <button class="ghost small end" on.click={@is_hidden = not @is_hidden}>
+    <button class="ghost small end" on.click={@hiding.set(not @is_hidden)}>
       if @is_hidden { "Show" } else { "Hide" }
     </button>
   </section>
