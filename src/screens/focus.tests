@@ -1,9 +1,10 @@
 // Where the keyboard's focus is, as the game goes on.
+import test_server { NetworkMode }
 import test_tabs { BrowserTab, css }
 import server/scenarios { becomes_true, wait }
 import ../../share/grid { at }
 import ../main { play }
-import ../seats { gather }
+import ../seats { Party, gather }
 import ../turns { under_way }
 import ./reading { square }
 
@@ -46,5 +47,147 @@ test "another player's move leaves the focus where it was put" {
     party.play(:stack(at("E5")))
     expect becomes_true(2s, () => ann.is_visible("Your turn"))
     expect ann.is_focused("Hide")
+  })
+}
+
+test "a move leads back to its own square, however late the reply, unless the focus was put elsewhere" {
+  network = each(NetworkMode.late_reply(5s), :lost_reply(1))
+  put_on = each(none, some(square("F6")), some(Text("Hide")))
+  play(() => {
+    party = under_way(["ann", "bo"])
+    ann = party.tab(0)
+    for target in [square("B2"), "Lean north"] { enter(ann, target) }
+    ann.focus(square("A5"))
+    ann.set_network(network)
+    enter(ann, "Turn B2 north")
+    if put_on is some(target) { ann.focus(target) }
+
+    // Bo has answered by the time that Ann hears of her own move.
+    expect becomes_true(2s, () => party.shown(0).moves.size == 1)
+    party.play(:stack(at("E5")))
+    wait(40s)
+    expect ann.is_visible("Round 2 of 10") and ann.is_focused(put_on else square("B2"))
+  })
+}
+
+test "a page on which nothing has the focus is left that way" {
+  play(() => {
+    party = gather(["ann", "bo"])
+    ann = party.tab(0)
+    party.start()
+    for seat in 0..2 { party.insure(seat) }
+    for _ in 0..2 { party.play(:stack(at("B2"))) }
+    expect becomes_true(2s, () => ann.is_visible("Round 2 of 10"))
+    expect ann.count(css(":focus")) == 0
+  })
+}
+
+test "the crash screen doesn't take the focus" {
+  set_time_limit(2m)
+  play(() => {
+    party = under_way(["ann", "bo"])
+    for _ in 0..19 { party.play(:stack(at("B2"))) }
+    bo = party.tab(1)
+    for target in [square("B2"), "Stack on B2"] { enter(bo, target) }
+    expect bo.is_visible("Mind the racks!") and bo.count(css(":focus")) == 0
+  })
+}
+
+test "a click or a tap doesn't scroll back to the board, but a key does" {
+  set_time_limit(2m)
+  way = each("click", "tap", "key")
+  play(() => {
+    party = gather(["ann", "bo"])
+    party.start()
+    party.insure(1)
+    (ann, offer) = (party.tab(0), party.shown(0).my_offers[0].name())
+    ann.resize(390, 200)
+    for (picked, command, home) in [(offer, "Insure {offer}", "C3"), ("B2", "Stack on B2", "B2")] {
+      ann.click(square(picked))
+      wait(1s)
+      match way {
+        "click" => ann.click(command)
+        "tap" => ann.tap(command)
+        else => enter(ann, command)
+      }
+
+      wait(1s)
+      box = ann.bounding_box(square(home))
+      expect ann.is_focused(square(home)) and (box.y + box.height > 0.0) == (way == "key")
+    }
+  })
+}
+
+// ## Every control, at every stage
+
+type Situation = setting_up | choosing | insured | drafting | waiting | kept_waiting | away
+
+// Ann's page in this situation.
+fn arrange(party: Party, situation: Situation) -> BrowserTab {
+  ann = party.tab(0)
+  if situation is :setting_up {
+    for target in ["Stockroom", square("B2")] { enter(ann, target) }
+    return ann
+  }
+
+  party.start()
+  if situation is not :choosing { party.insure(0) }
+  if situation is not :insured { party.insure(1) }
+  if situation is :waiting | :kept_waiting | :away { party.play(:stack(at("C3"))) }
+  wait(if situation is :kept_waiting { 130s } else { 2s })
+  match situation {
+    :choosing => enter(ann, square(party.shown(0).my_offers[0].name()))
+    :drafting => enter(ann, square("B2"))
+    :away => for target in ["Let a robot play for me", "Step away"] { enter(ann, target) }
+    else => {}
+  }
+
+  ann
+}
+
+// Takes the game's next step, from some other device than Ann's page.
+fn move_on(party: Party) {
+  shown = party.shown(0)
+  match shown.stage {
+    :setting_up => party.start()
+    :insuring => party.insure(if shown.my_policy is none { 0 } else { 1 })
+    else => party.play(:stack(at("E5")))
+  }
+}
+
+// Tabs to the nth control of the game's screen, if it has that many.
+fn tab_to(tab: BrowserTab, nth: Int) -> Bool {
+  tab.focus("Sign out")
+  for _ in 0..=nth {
+    tab.press("tab")
+    if tab.count(css("main :focus")) == 0 { return false }
+  }
+
+  true
+}
+
+test "whichever control has the focus, neither pressing it nor the game going on loses the place" {
+  set_time_limit(5m)
+  (situation, is_pressed) = (Situation.all[each(0..Situation.all.size)], each(true, false))
+  play(() => {
+    first = gather(["ann", "bo"])
+    for nth in 0..25 {
+      party = first.another()
+      ann = arrange(party, situation)
+      if not tab_to(ann, nth) {
+        expect nth >= 3
+        return
+      }
+
+      wait(1s)
+      if is_pressed { ann.press("enter") } else { move_on(party) }
+      wait(1s)
+      if ann.is_visible("Step away") { enter(ann, "Step away") }
+      wait(3s)
+      expect ann.count(css(":focus:not(:disabled)")) == 1
+      ann.close()
+    }
+
+    panic("some controls weren't tried")
   })
 }
