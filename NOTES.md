@@ -76,6 +76,11 @@ The crash:
   same terms. A player who has a seat in neither is led to the older, if it's open to them.
 - During play, the board shows what would fall if the forklift came now. The standings count your
   own insurance, and nobody else's.
+- If a change to the game removes or disables what had the focus, the focus goes to the square that
+  you last played, or to the forklift's rack before your first move. The start and the last policy
+  each replace the board and the cards beside it. During the set-up, it goes back to the square
+  that you were on. Otherwise it stays where it is, and the crash screen never takes it.
+- Moving the focus like that only scrolls the page for someone who was using the keyboard.
 - Whoever has the game open at the last move watches the collapse before they see the scores. It
   waits while their tab is hidden.
 - Finished games are kept, with no limit on how many, and can't be deleted.

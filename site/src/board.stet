@@ -1,5 +1,6 @@
 // The warehouse with a button over each square. Tab stops at one of them, and the arrow keys reach
 // the rest.
+import browser { document }
 import icons { Icon }
 import ../../share/collapse { Fall, has_fallen }
 import ../../share/grid
@@ -50,12 +51,12 @@ pub view Board(scene: Scene, selected: Square? = none, on.pick: Square) {
         on.keydown={
           direction = arrow_key(event.key) else return
           event.prevent_default()
-          if @cursor.next(direction) is some(next) { Window.focus("at-{next.column}-{next.row}") }
+          if @cursor.next(direction) is some(next) { Window.focus(id_of(next)) }
         }
       >
         for square in grid.squares() key square {
           <button
-            id="at-{square.column}-{square.row}"
+            id={id_of(square)}
             class="plain"
             class.faded={not scene.offered.is_empty() and not scene.offered.has(square)}
             class.recent={square == scene.last_moved}
@@ -71,6 +72,16 @@ pub view Board(scene: Scene, selected: Square? = none, on.pick: Square) {
       </div>
     </div>
   </div>
+}
+
+fn id_of(square: Square) -> HtmlName { "at-{square.column}-{square.row}" }
+
+// With no square, this goes to the one that Tab stops at.
+pub fn focus(square: Square?, may_scroll: Bool) {
+  selector = if square is some(place) { "#{id_of(place)}" } else { "#board [tabindex='0']" }
+  if document.query_selector(selector) is some(button) {
+    button.focus(prevent_scroll: not may_scroll)
+  }
 }
 
 table arrow_key(key: Str) -> Direction? {

@@ -2,6 +2,7 @@
 import tab
 import ../../src/games
 import ./crash_stage { CrashStage }
+import ./focus { FocusKeeper }
 import ./insure_stage { InsureStage }
 import ./layout { Shell }
 import ./play_stage { PlayStage }
@@ -21,6 +22,7 @@ view GameScreen(id: Text) at "/games/{id}" in Shell {
     }
   }
 
+  <FocusKeeper game={@game}/>
   <main class="game">
     match @game.stage {
       :setting_up => <SetupStage game={@game}/>

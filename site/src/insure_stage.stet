@@ -70,8 +70,10 @@ view Offers(game: ShownGame, edit chosen: Square?) {
         </button>
       }
     </div>
+    // Without a tabindex, Safari doesn't give a button the focus when it's clicked.
     <button
       class="primary commit"
+      tabindex="0"
       disabled={@chosen is none}
       on.click={if @chosen is some(square) { await Server.insurance.insure(game.id, square) }}
     >

@@ -45,7 +45,10 @@ pub view MoveCard(
         }
       </p>
       if draft is some(move) {
-        <button class="primary commit" on.click={await on.make(move)}>{command(move)}</button>
+        // Without a tabindex, Safari doesn't give a button the focus when it's clicked.
+        <button class="primary commit" tabindex="0" on.click={await on.make(move)}>
+          {command(move)}
+        </button>
       }
     </div>
   </section>

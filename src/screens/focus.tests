@@ -82,6 +82,14 @@ test "a page on which nothing has the focus is left that way" {
   })
 }
 
+test "opening a game from the list doesn't put the focus on its board" {
+  play(() => {
+    ann = under_way(["ann", "bo"]).players[0].open_tab("/")
+    enter(ann, css(".games a"))
+    expect ann.is_visible("Your turn") and ann.count(css(".squares :focus")) == 0
+  })
+}
+
 test "the crash screen doesn't take the focus" {
   set_time_limit(2m)
   play(() => {
@@ -95,7 +103,7 @@ test "the crash screen doesn't take the focus" {
 
 test "a click or a tap doesn't scroll back to the board, but a key does" {
   set_time_limit(2m)
-  way = each("click", "tap", "key")
+  way = each("click", "tap", "Tab and click", "key")
   play(() => {
     party = gather(["ann", "bo"])
     party.start()
@@ -108,6 +116,11 @@ test "a click or a tap doesn't scroll back to the board, but a key does" {
       match way {
         "click" => ann.click(command)
         "tap" => ann.tap(command)
+        "Tab and click" => {
+          ann.focus(command)
+          for key in ["shift+tab", "tab"] { ann.press(key) }
+          ann.click(command)
+        }
         else => enter(ann, command)
       }
 
