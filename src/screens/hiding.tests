@@ -1,11 +1,11 @@
 // "Hide", which keeps a player's insurance off the screen.
 import test_tabs { BrowserTab, css, open_tab, role }
-import server/scenarios { becomes_true }
+import server/scenarios { becomes_true, wait }
 import ../account { sign_in_by_form }
 import ../main { play }
 import ../seats { Party, gather }
 import ../turns { on_a_cross, play_to_the_brink, under_way }
-import ./reading { racks_that }
+import ./reading { racks_that, square }
 
 with scenarios, test_tabs
 
@@ -74,6 +74,30 @@ test "Hide covers the next game too, but not its offers or its crash" {
     for _ in 0..20 { second.play(:stack(second.shown(0).my_offers[0])) }
     expect becomes_true(15s, () => racks_that(ann, "insured by red") == [offered[1]])
     expect racks_that(ann, "insured by blue") == [second.shown(1).my_offers[0].name()]
+  })
+}
+
+// Ann picks her rack on the board, and moves the focus while her insurance is on its way.
+test "with Hide on, neither the focus nor Tab points at the rack that was just insured" {
+  goes_back_to_rack = each(true, false)
+  play(() => {
+    first = under_way(["ann", "bo"])
+    first.tab(0).click("Hide")
+    second = first.another()
+    second.start()
+    (ann, rack) = (second.tab(0), second.shown(0).my_offers[0].name())
+    ann.press_in(square(rack), "enter")
+    ann.set_network(:late_reply(2s))
+    ann.press_in("Insure {rack}", "enter")
+    ann.focus(if goes_back_to_rack { square(rack) } else { "Sign out" })
+    wait(3s)
+    expect_hidden(ann)
+    if not goes_back_to_rack {
+      expect ann.is_focused("Sign out")
+      ann.press("tab")
+    }
+
+    expect ann.is_focused(square("C3"))
   })
 }
 
