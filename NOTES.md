@@ -81,6 +81,7 @@ The crash:
   each replace the board and the cards beside it. During the set-up, it goes back to the square
   that you were on. Otherwise it stays where it is, and the crash screen never takes it.
 - Moving the focus like that only scrolls the page for someone who was using the keyboard.
+- If you insure with "Hide" on, the focus never stays on that rack, but goes to the forklift's.
 - Whoever has the game open at the last move watches the collapse before they see the scores. It
   waits while their tab is hidden.
 - Finished games are kept, with no limit on how many, and can't be deleted.

@@ -24,8 +24,18 @@ pub data Scene {
   last_moved: Square? = none,
 }
 
-pub view Board(scene: Scene, selected: Square? = none, on.pick: Square) {
+// When a square becomes `concealed`, the keyboard's place moves from it to the forklift's rack.
+pub view Board(scene: Scene, selected: Square? = none, concealed: Square? = none, on.pick: Square) {
   var cursor = Square { column: 0, row: 0 }
+
+  task step_off {
+    restart on concealed
+
+    if concealed == @cursor and scene.target is some(target) {
+      if document.active_element?.id == id_of(@cursor) { focus(target, may_scroll: false) }
+      @cursor = target
+    }
+  }
 
   <div id="board" class="board">
     <div class="letters" aria-hidden="true">

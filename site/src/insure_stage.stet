@@ -30,6 +30,7 @@ pub view InsureStage(game: ShownGame) {
     <Board
       scene={@scene}
       selected={if @is_choosing { @chosen } else { none }}
+      concealed={if @is_choosing or not @scene.insured.is_empty() { none } else { @chosen }}
       on.pick={if game.my_offers.has(value) { @chosen = value }}
     />
     <aside>
