@@ -71,6 +71,10 @@ pub fn start_is_final(was: Game?, now: Game?) -> Bool {
   after.is_started and after.floor == before.floor and has_same_players(before, after)
 }
 
+pub fn code_is_final(was: Game?, now: Game?) -> Bool {
+  was?.is_started != true or now?.code == was?.code
+}
+
 // Otherwise a game could go back to the insuring, or hide its result again.
 pub fn stays_insured(was: Game?, now: Game?) -> Bool {
   before = was else return true

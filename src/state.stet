@@ -103,6 +103,10 @@ pub State is saved_state.Stored {
       tx.keeps_rule("a game that has started keeps its players and its floor", start_is_final)
     proved require kept_start_is_final
 
+    same_code = games.all_changes(before.games, (_, was, now) => rules.code_is_final(was, now))
+    kept_same_code = tx.keeps_rule("a game that has started keeps its code", same_code)
+    proved require kept_same_code
+
     in_turn =
       games.all_changes(before.games, (_, was, now) => rules.moves_in_turn(was, now, tx.user_id))
     kept_in_turn = tx.keeps_rule("moves are made in turn, and never taken back", in_turn)

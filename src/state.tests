@@ -211,6 +211,11 @@ test "a game that has started keeps its players and its floor" {
   expect broken_in("dealt", "ann", game => game.players.truncate(1)) == rule
 }
 
+test "a game that has started keeps its code" {
+  expect broken_in(each("dealt", "going", "over"), "ann", game => { game.code = "ABCD2345" })
+    == "a game that has started keeps its code"
+}
+
 test "offers are dealt at the start, and never change" {
   expect broken("ann", current => offer(edit current, each("new", "dealt"), "ann", ["E1"]))
     == "offers are dealt at the start, and never change"
