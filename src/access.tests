@@ -132,6 +132,7 @@ test "nobody outside a game can tell how it was dealt, or what its robots insure
 fn pry(outsider: TestClient, party: Party, player_id: Str) {
   _ = outsider.post_call(Server.rematch.play_again(party.id))
   _ = outsider.post_call(Server.robots.add(party.id))
+  _ = outsider.post_call(Server.seats.change_code(party.id))
   _ = outsider.post_call(Server.seats.leave(party.id))
   _ = outsider.post_call(Server.seats.remove(party.id, player_id))
   _ = outsider.post_call(Server.turns.take_turn(party.id, 0, :stack(at("F3"))))
@@ -157,6 +158,7 @@ test "an admin has no more rights in a game than any stranger" with scenarios {
       changes = [
         Server.seats.leave(id),
         Server.seats.remove(id, shown.players[1].id),
+        Server.seats.change_code(id),
         Server.seats.delete_game(id),
         Server.robots.add(id),
         Server.insurance.start(id),
@@ -227,6 +229,7 @@ fn set_up_users(name: Str) -> Customer {
 fn leave_and_be_removed(party: Party) {
   (host, friend) = (party.players[0], party.players[1])
   friend.send(Server.seats.leave(party.id))
+  host.send(Server.seats.change_code(party.id))
   _ = friend.send(Server.seats.join(party.shown(0).code))
   host.send(Server.seats.remove(party.id, party.shown(0).players[1].id))
   _ = friend.send(Server.seats.join(party.shown(0).code))

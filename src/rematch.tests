@@ -77,6 +77,16 @@ test "removing someone from a rematch doesn't split up the others, or let them t
   })
 }
 
+test "a new code for a rematch leaves its invitations as they were" {
+  play(() => {
+    party = gather(["ann", "bo"])
+    party.play_through()
+    next = party.again(0)
+    party.players[0].send(Server.seats.change_code(next.id))
+    expect party.again(1).id == next.id and next.shown(1).my_seat == 1
+  })
+}
+
 test "a rematch is no way past the limit of 30 unfinished games" {
   play(() => {
     party = gather(["ann", "bo"])
@@ -99,6 +109,7 @@ type Step =
   | join_by_code(u8, Person)
   | leave(u8, Person)
   | remove(u8, Person)
+  | change_code(u8)
   | start(u8)
   | delete(u8)
 
@@ -146,7 +157,8 @@ fn Evening.ask(edit self, person: Person) {
 fn Evening.take_step(edit self, step: Step) {
   pick = match step {
     :ask(person) => return @ask(person)
-    :join_by_code(n, _) | :leave(n, _) | :remove(n, _) | :start(n) | :delete(n) => Int(n)
+    :join_by_code(n, _) | :leave(n, _) | :remove(n, _) => Int(n)
+    :change_code(n) | :start(n) | :delete(n) => Int(n)
   }
 
   waiting = @rematches.filter(known => not known.is_started).map(known => known.id)
@@ -171,6 +183,7 @@ fn Evening.take_step(edit self, step: Step) {
       @rematches[i].seated.retain(other => other != person)
       @rematches[i].removed.push(person)
     }
+    :change_code(_) => seats.change_code(edit @db, edit @tx, id)
     :start(_) if seated.size > 1 => {
       insurance.start(edit @db, edit @tx, id)
       @rematches[i].is_started = true
@@ -183,7 +196,7 @@ fn Evening.take_step(edit self, step: Step) {
   }
 }
 
-test "a rematch that an older release saved is still found" {
+test "a rematch that an older release saved is still found, even with a new code" {
   var evening = after_a_game()
   saved_state.act_as(edit evening.tx, "ann")
   id = seats.host(edit evening.db, edit evening.tx, "Friday")
@@ -191,6 +204,7 @@ test "a rematch that an older release saved is still found" {
   code = evening.db.games.get(id)?.code
   _ = evening.db.games.update("friday", game => { game.rematch_code = code })
   evening.rematches.push(Known { id, seated: [:ann] })
+  for _ in 0..each(0, 1, 2) { evening.take_step(:change_code(0)) }
   for step in [Step.ask(:bo), :start(0), :ask(:cy), :ask(:di), :ask(:ann)] {
     evening.take_step(step)
   }

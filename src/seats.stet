@@ -89,6 +89,32 @@ export mutation remove(edit db: State, edit tx: Tx, id: Text, player_id: Text) {
   db.games.put(id, game)
 }
 
+// Ends the invitations that have been sent. Those to a rematch need no code, so they last.
+export mutation change_code(edit db: State, edit tx: Tx, id: Text) {
+  claim succeeds
+    == ((old db).games.row(id) is some(was) and was.host().id == tx.user_id and not was.is_started)
+
+  // The game gets a different code, and is otherwise as it was.
+  claim if succeeds {
+    (old db).games.row(id) is some(was)
+      and db.games.row(id) is some(now)
+      and now == Game { ..was, code: now.code }
+      and now.code != was.code
+  }
+
+  var game = access.to_set_up(db, tx.user_id, id)
+  old_code = replace(edit game.code, codes.from_secret(tx.new_id()))
+  if game.code == old_code { panic("one draw in a trillion repeats the code") }
+
+  // A rematch that an older release saved is only found by the code that the last game has for it.
+  if db.games.find(it => it.rematch_code, old_code) is some((last_id, last))
+      and last.seat_of(tx.user_id) is not none {
+    db.games.put(last_id, Game { ..last, rematch_code: game.code })
+  }
+
+  db.games.put(id, game)
+}
+
 export mutation delete_game(edit db: State, edit tx: Tx, id: Text) {
   _ = access.to_set_up(db, tx.user_id, id)
   db.games.remove(id)

@@ -127,6 +127,55 @@ test "someone who is removed can't come back with their old invitation" {
   })
 }
 
+test "a new code shuts out someone who has left, and changes nothing else" {
+  play(() => {
+    party = gather(["ann", "bo", "cy"])
+    (ann, cy) = (party.players[0], party.players[2])
+    ann.send(Server.setup.use_plan(party.id, calls.Seen.of(party.shown(0).floor), :stockroom))
+    cy.send(Server.seats.leave(party.id))
+    before = party.shown(1)
+    ann.send(Server.seats.change_code(party.id))
+    expect cy.send(Server.seats.invitation(before.code)) fails e and e.kind is :not_found
+    expect cy.send(Server.seats.join(before.code)) fails e and e.message.starts_with("No game has")
+
+    after = party.shown(1)
+    expect after == games.ShownGame { ..before, code: after.code }
+    expect joined("di").send(Server.seats.join(after.code)) == party.id
+    expect party.names() == ["ann", "bo", "di"]
+  })
+}
+
+test "only the host changes the code, and only before the start" {
+  play(() => {
+    party = gather(["ann", "bo"])
+    (changing, code) = (Server.seats.change_code(party.id), party.shown(0).code)
+    expect party.players[1].send(changing) fails e and e.kind is :forbidden
+    expect joined("mal").send(changing) fails e and e.kind is :not_found
+    party.start()
+    expect party.players[0].send(changing) fails e and e.message == "That game has already started."
+    expect party.shown(0).code == code
+  })
+}
+
+test "someone who joins as the code changes is either seated or refused, and nobody is lost" {
+  play(() => {
+    (party, cy) = (gather(["ann", "bo"]), joined("cy"))
+    code = party.shown(0).code
+    simulate(only: [], () => {
+      replies = tasks.map_index(2, i => {
+        if i == 0 {
+          cy.post_call(Server.seats.join(code))
+        } else {
+          party.players[0].post_call(Server.seats.change_code(party.id))
+        }
+      })
+
+      expect replies[1].status() == 200 and party.shown(0).code != code
+      expect (replies[0].status(), party.names().join(" ")) is (200, "ann bo cy") | (404, "ann bo")
+    })
+  })
+}
+
 test "only the host removes a player or deletes the game" {
   play(() => {
     party = gather(["ann", "bo", "cy"])

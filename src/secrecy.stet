@@ -157,6 +157,12 @@ pub fn remove(edit db: State, tx: Tx, swap: Swap, id: Text, player_id: Text) -> 
   )
 }
 
+pub fn change_code(edit db: State, tx: Tx, swap: Swap, id: Text) -> ProofOnly<Bool> {
+  claim result
+
+  mutation_hides(edit db, tx, swap, (world, call) => seats.change_code(edit world, edit call, id))
+}
+
 pub fn delete_game(edit db: State, tx: Tx, swap: Swap, id: Text) -> ProofOnly<Bool> {
   claim result
 

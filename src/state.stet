@@ -24,6 +24,7 @@ pub data GameIndexes {
   open: store.Index<Text>,      // by player
   finished: store.Index<Text>,  // by player
   follows: store.Index<Text>,
+  rematch_code: store.Index<Text>,
   robot_due: store.Due,
 }
 
@@ -39,6 +40,7 @@ pub GameIndexes is store.Indexes<Text, Game> {
 
     @code.add_unique(game.code)
     if game.follows is some(last_id) { @follows.add(last_id) }
+    if game.rematch_code is some(code) { @rematch_code.add_unique(code) }
     @robot_due.add(game.robot_due())
     for player in game.players {
       if player.control is :robot { continue }
