@@ -9,6 +9,7 @@
   border-radius: var(--radius);
 }
 .invite p { display: grid; margin: 0 }
+.invite > div { display: grid; gap: .375rem }
 .invite code {
   padding: 0;
   background: none;

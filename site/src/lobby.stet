@@ -25,7 +25,7 @@ pub view Lobby(game: ShownGame) {
           "Add a robot"
         </button>
       }
-      <Invite code={game.code}/>
+      <Invite game={game}/>
     }
   </section>
   if game.my_seat == 0 {
@@ -60,18 +60,35 @@ fn remove(game_id: Text, player: ShownPlayer) {
   }
 }
 
-view Invite(code: Text) {
+view Invite(game: ShownGame) {
   fn copy_link() {
-    if await Clipboard.write("{window.location.origin}/join/{code}") {
+    if await Clipboard.write("{window.location.origin}/join/{game.code}") {
       toasts.show("The link is copied. Send it to your friends.", kind: :success)
     } else {
       toasts.show("This browser wouldn't copy it. Send them the code instead.", kind: :error)
     }
   }
 
+  fn change_code() {
+    detail =
+      "The invitations that have already been sent will stop working. Everyone keeps their seat."
+    if await dialog.confirm("Get a new code?", detail, accept: "Change the code") {
+      await Server.seats.change_code(game.id)
+    }
+  }
+
   <div class="invite">
-    <p><small class="muted">"Friends join with this code"</small> <code>{code}</code></p>
-    <button class="small" on.click={await copy_link()}><Icon name={icons.link}/>"Copy link"</button>
+    <p><small class="muted">"Friends join with this code"</small> <code>{game.code}</code></p>
+    <div>
+      <button class="small" on.click={await copy_link()}>
+        <Icon name={icons.link}/>"Copy link"
+      </button>
+      if game.my_seat == 0 {
+        <button class="small" on.click={await change_code()}>
+          <Icon name={icons.refresh_cw}/>"New code"
+        </button>
+      }
+    </div>
   </div>
 }
 

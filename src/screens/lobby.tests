@@ -39,6 +39,33 @@ test "a wrong code can be corrected, and a friend who joins can leave" {
   })
 }
 
+test "the host is warned, and then changes the code, so that someone who has left can't come back" {
+  play(() => {
+    party = gather(["ann", "bo", "cy"])
+    party.players[2].send(Server.seats.leave(party.id))
+    (ann, bo, old_code) = (party.tab(0), party.tab(1), party.shown(0).code)
+    expect not bo.is_visible("New code")
+    ann.click("New code")
+    expect ann.has_text(css("dialog"), "already been sent will stop working")
+    ann.click("Cancel")
+    expect party.shown(0).code == old_code
+
+    wait(1s)
+    for label in ["New code", "Change the code"] { ann.click(label) }
+    code = party.shown(0).code
+    expect code != old_code and ann.texts(css("code")) == [code]
+    expect becomes_true(2s, () => bo.texts(css("code")) == [code])
+    bo.click("Copy link")
+    expect (bo.copied() else "").ends_with("/join/{code}")
+    expect party.players[2].open_tab("/join/{old_code}")
+      .has_text(css("h1"), "No game has that code")
+
+    di = joined("di").open_tab("/join/{code}")
+    di.click("Take a seat")
+    expect di.texts(css(".name")) == ["ann", "bo", "di"]
+  })
+}
+
 test "the host removes a friend, who is told, and then deletes the game" {
   play(() => {
     party = gather(["ann", "bo"])
