@@ -39,9 +39,9 @@ The proofs are about calls that return, and take Stet's store and sign-in on tru
 **Every change that's saved,** by any route or job
 
 - **Setting up.** Only a game's players and robots, or someone who is joining, change it. Only the host
-  changes the floor, adds robots, removes others, or starts or deletes it, and people only seat
-  themselves. It starts with a rack to bump, at least two players and enough racks. After that its
-  players, floor and time limit are fixed.
+  changes the floor or the code, adds robots, removes others, or starts or deletes it, and people only
+  seat themselves. It starts with a rack to bump, at least two players and enough racks. After that
+  its players, floor, code and time limit are fixed.
 - **Rematches.** While a rematch is being set up, a player from the last game loses their invitation
   just when the host removes them. This leaves out a rematch that an older release saved, which goes by
   its code alone.
@@ -64,13 +64,15 @@ The proofs are about calls that return, and take Stet's store and sign-in on tru
   turn whose time is up.
 - Joining by invitation takes the game's code. A game's screen is sent to its players and nobody else,
   with each name at its own seat, and one's lists have only one's own games.
+- Until the start, the host can get a new code, and nothing else about that game changes. That it
+  differs from the old one is checked on every call.
 - A new rematch has the last game's floor, time limit and robots, invites just its people, and seats
   none but its host. Asking for one only leads to a rematch that the player has a seat in or is invited
   to, and makes no new one while there's such a game.
 
 **Secrets**
 
-- None of the game's 21 calls gives an answer or a refusal that depends on another player's offers, or
+- None of the game's 22 calls gives an answer or a refusal that depends on another player's offers, or
   on their policy before the crash. Nor does any copy a secret into a game or a name, even the rack
   that the caller is insuring. A test fails if a call is added and isn't listed as having this proof.
 - A robot's moves depend on no secret but its own, and a stand-in's on none.
@@ -90,12 +92,14 @@ so is the limit of 6 players.
 
 - That the floor ends up as the host asked, that the right player is unseated, and that removing
   someone changes the code.
+- That a rematch which an older release saved keeps its invitations when it gets a new code.
 - That a good invitation gets a seat, what an invitation shows, that asking for a rematch succeeds,
   which of several a player is led to, the limit of 30 games, and that one's lists leave no game out.
 - That robots and stand-ins take their turns, and how well they play.
 - That the routes for accounts give away no insurance, by playing a scene twice with different
   policies, and twice with different deals.
-- Accounts, and everything on the page.
+- Accounts, and everything on the page, including "Hide" and the keyboard's focus. A script watches
+  each frame of a slow load for a hidden rack. No browser but Chromium has been tried.
 
 The tests have several people act at once, lose replies, restart the server, and call it as a stranger
 and as an admin.
@@ -116,6 +120,8 @@ since the whole board fits on a phone.
 
 ## Putting it online
 Stet's pages are experimental, and `stet doc KNOWN.pages` lists their known bugs.
+
+The site is meant for friends, but anyone who can reach it can join, unless you set `anyone_may_join` to false in share/joining.stet. Finished games have no limit, and are all kept in memory. Each takes about 1.5 KB with two players and 3 KB with six, so 100,000 need 150 to 300 MB.
 
 For a hosting service, run `stet release --verify --target x86_64-linux-gnu` and then `stet deploy docker`, which adds a Dockerfile and out/backup. Ship everything in out/, and give it these settings. `stet doc DEPLOY BACKUPS` has the rest.
 - HOST=0.0.0.0 serves other machines, and PORT is 8080 by default. HOSTS lists the names that people call it by, separated by commas, such as notes.example.com or a router's nas.lan or nas.fritz.box. The server refuses any other, apart from an address or a local name such as localhost.
