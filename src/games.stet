@@ -45,12 +45,13 @@ export query show(user: User, db: State, id: Text) -> ShownGame {
   // Moves and results only have a seat, so it's this list that says whose they are.
   claim if succeeds and db.games.row(id) is some(game) {
     result.players.size == game.players.size and every seat, shown in result.players {
-      shown.seat == seat and game.players[seat] == Player {
-        id: shown.id,
-        name: shown.name,
-        control: shown.control,
-        is_insured: shown.is_insured,
-      }
+      shown.seat == seat
+        and game.players[seat] == Player {
+          id: shown.id,
+          name: shown.name,
+          control: shown.control,
+          is_insured: shown.is_insured,
+        }
     }
   }
 
