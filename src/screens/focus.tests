@@ -70,6 +70,21 @@ test "a move leads back to its own square, however late the reply, unless the fo
   })
 }
 
+test "play that begins while the tab is hidden still leaves the focus on the forklift's rack" {
+  play(() => {
+    party = gather(["ann", "bo"])
+    party.start()
+    party.insure(0)
+    ann = party.tab(0)
+    ann.focus(square("E5"))
+    ann.hide()
+    party.insure(1)
+    expect becomes_true(20s, () => ann.title() == "Your turn · Friday")
+    ann.show()
+    expect ann.is_focused(square("C3"))
+  })
+}
+
 test "a page on which nothing has the focus is left that way" {
   play(() => {
     party = gather(["ann", "bo"])
