@@ -9,10 +9,12 @@ Who may see and do what:
   is in it, and take a seat until it starts.
 - Only a game's players can see it or act in it. Staff and admins look after accounts, and have no
   more rights in a game than anyone else.
-- Only the host sets out the racks, picks the forklift's rack, adds robots, removes players, and
-  starts or deletes the game.
+- Only the host sets out the racks, picks the forklift's rack, chooses between one game and a match,
+  adds robots, removes players, and starts or deletes the game. Any of a match's players may start
+  its later games.
 - Only the host changes a game's code, only before it starts, and the old code then seats nobody.
-- Nobody seats another person, and nobody has two seats in a game.
+- Nobody seats another person, except that a match's players keep their seats for its next game.
+  Nobody has two seats in a game.
 
 Insurance:
 
@@ -26,8 +28,8 @@ Insurance:
 Play:
 
 - A game that has started has a rack for the forklift to bump.
-- Once a game has started, nobody changes its players, where its racks stand or which one the
-  forklift bumps, and nobody deletes it. Racks start empty.
+- Once a game has started, nobody changes its players, where its racks stand, which one the
+  forklift bumps or whether it's a match, and nobody deletes it. Racks start empty.
 - Nobody moves out of turn, or for me, unless a robot has my seat. Only the server moves or insures
   for a robot or a stand-in.
 - A turn adds one crate of my color to a rack, or turns one rack to lean another way.
@@ -44,6 +46,13 @@ The crash:
   has crates, in the direction that it leans. Nothing else falls, and no rack falls twice.
 - I score a point for each of my crates that's still standing, and a point for every crate, of any
   color, on my insured rack if it fell.
+
+Matches:
+
+- In a match, everyone moves first in exactly one game and last in exactly one, with the same players
+  and floor throughout. No game is skipped or started twice.
+- My total is exactly the sum of my scores in the match's finished games.
+- Every rule about insurance, turns and the crash holds in each game of a match.
 
 ## Other rules
 
@@ -85,3 +94,30 @@ The crash:
 - Whoever has the game open at the last move watches the collapse before they see the scores. It
   waits while their tab is hidden.
 - Finished games are kept, with no limit on how many, and can't be deleted.
+
+Matches:
+
+- Until the start, the host can switch between "One game", which is the default, and "A match". The
+  lobby and the invitation show which. A match has as many games as players, robots included.
+- Game 1 goes in seating order. In each later game, whoever moved first moves last, and the rest move
+  up. Players keep their colors. The screen says "Game 2 of 3", and shows the order of play.
+- Every game has the same time limit, and begins on the floor as the host set it out. Offers are
+  dealt afresh, and everyone insures again.
+- After each crash but the last, "Next game" replaces "Play again". The first press starts the next
+  game and its insuring clock, and pulls nobody else away from the crash. No clock runs until then.
+- Once a later game exists, the button reads "Go to game N", leads to the latest, and starts nothing.
+- A stand-in stays on for the next game, unless its player takes the seat back between games or is
+  the one who starts it. A player may also ask for one between games. Once the next game has started,
+  both are done there.
+- From the first crash on, every game's screen has the match table, with the best player first. A
+  column's heading opens that game.
+- Someone who is watching a collapse sees a table that leaves that game out, until they see its
+  scores. So there's no table during the first collapse.
+- The higher total places higher, and equal totals go by games won, where a shared win counts.
+  Players who are still level share the place, and are listed in seating order.
+- Once the table has every game, it says who won the match, and with how many points.
+- A match is listed once, and opens its latest game. Until its last crash it counts as one unfinished
+  game, so the limit of 30 never stops a next game. Between games it's waiting for each person who
+  has no stand-in. Once it's finished, the list has one's place and total for the match.
+- Only a match's last game offers a rematch. That's set to "A match", which its host can change.
+- Robots play as well from any place in the order.
