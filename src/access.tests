@@ -160,6 +160,7 @@ test "an admin has no more rights in a game than any stranger" with scenarios {
         Server.seats.remove(id, shown.players[1].id),
         Server.seats.change_code(id),
         Server.seats.delete_game(id),
+        Server.setup.set_match(id, true),
         Server.robots.add(id),
         Server.insurance.start(id),
         Server.insurance.insure(id, at("B2")),

@@ -26,6 +26,7 @@ pub data Game {
   name: GameName,
   code: Text,
   pace: Pace = :brisk,
+  is_match: Bool = false,
   players: List<Player>,
   floor: Floor = Floor {},
   is_started: Bool = false,

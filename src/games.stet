@@ -18,6 +18,7 @@ pub data ShownGame {
   name: Text,
   code: Text,
   pace: Pace,
+  is_match: Bool,
   players: List<ShownPlayer>,
   my_seat: Seat,
   floor: Floor,
@@ -72,6 +73,7 @@ export query show(user: User, db: State, id: Text) -> ShownGame {
     name: game.name,
     code: game.code,
     pace: game.pace,
+    is_match: game.is_match,
     players,
     my_seat,
     floor: game.floor,

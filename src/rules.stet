@@ -14,7 +14,8 @@ pub fn host_sets_up(was: Game?, now: Game?, user_id: Str) -> Bool {
   before = was else return now?.host().id == user_id
   after = now else return before.host().id == user_id
   is_set_up_alike = (after.name, after.code, after.pace, after.floor, after.is_started)
-    == (before.name, before.code, before.pace, before.floor, before.is_started)
+      == (before.name, before.code, before.pace, before.floor, before.is_started)
+    and after.is_match == before.is_match
   after.host().id == before.host().id and (is_set_up_alike or before.host().id == user_id)
 }
 
@@ -73,6 +74,10 @@ pub fn start_is_final(was: Game?, now: Game?) -> Bool {
 
 pub fn code_is_final(was: Game?, now: Game?) -> Bool {
   was?.is_started != true or now?.code == was?.code
+}
+
+pub fn length_is_final(was: Game?, now: Game?) -> Bool {
+  was?.is_started != true or now?.is_match == was?.is_match
 }
 
 // Otherwise a game could go back to the insuring, or hide its result again.

@@ -32,13 +32,21 @@ fn new_player(db: State, user_id: Str) -> Player {
 }
 
 // `game_id` is only given to someone who has a seat.
-pub data Invitation { name: Text, pace: Pace, players: List<Text>, is_full: Bool, game_id: Text? }
+pub data Invitation {
+  name: Text,
+  pace: Pace,
+  is_match: Bool,
+  players: List<Text>,
+  is_full: Bool,
+  game_id: Text?,
+}
 
 export query invitation(user: User, db: State, code: Text) -> Invitation {
   (id, game) = access.invited_to(db, user.id, code)
   Invitation {
     name: game.name,
     pace: game.pace,
+    is_match: game.is_match,
     players: game.players.map(player => player.name),
     is_full: game.is_full(),
     game_id: if game.seat_of(user.id) is not none { id } else { none },

@@ -85,6 +85,7 @@ test "a stranger can't see a game, and an invitation shows only who is in it" {
     expect mal.send(asking) == Invitation {
       name: "Friday",
       pace: :brisk,
+      is_match: false,
       players: ["ann", "bo"],
       is_full: false,
       game_id: none,

@@ -175,6 +175,17 @@ pub fn add_robot(edit db: State, tx: Tx, swap: Swap, id: Text) -> ProofOnly<Bool
   mutation_hides(edit db, tx, swap, (world, call) => robots.add(edit world, edit call, id))
 }
 
+pub fn set_match(edit db: State, tx: Tx, swap: Swap, id: Text, is_match: Bool) -> ProofOnly<Bool> {
+  claim result
+
+  mutation_hides(
+    edit db,
+    tx,
+    swap,
+    (world, call) => setup.set_match(edit world, edit call, id, is_match),
+  )
+}
+
 pub fn place_rack(
   edit db: State,
   tx: Tx,

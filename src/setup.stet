@@ -6,7 +6,21 @@ import ../share/floor { Floor, max_racks }
 import ../share/floor_plans { Plan }
 import ../share/grid { Direction, Square }
 import ./access
+import ./game { Game }
 import ./state { State }
+
+// A match has a game for each player.
+export mutation set_match(edit db: State, edit tx: Tx, id: Text, is_match: Bool) {
+  claim succeeds
+    == ((old db).games.row(id) is some(was) and was.host().id == tx.user_id and not was.is_started)
+  claim if succeeds {
+    (old db).games.row(id) is some(was) and db.games.row(id) == Game { ..was, is_match }
+  }
+
+  var game = access.to_set_up(db, tx.user_id, id)
+  game.is_match = is_match
+  db.games.put(id, game)
+}
 
 // This also turns a rack that's there already.
 export mutation place_rack(edit db: State, edit tx: Tx, id: Text, square: Square, lean: Direction) {

@@ -66,3 +66,17 @@ test "only the host changes the floor" {
     }
   })
 }
+
+test "only the host chooses between one game and a match, and only before the start" {
+  play(() => {
+    party = gather(["ann", "bo"])
+    (ann, choosing) = (party.players[0], Server.setup.set_match(party.id, true))
+    expect party.players[1].send(choosing) fails e and e.kind is :forbidden
+    expect not party.shown(1).is_match
+    ann.send(choosing)
+    party.start()
+    expect ann.send(Server.setup.set_match(party.id, false)) fails e
+      and e.message == "That game has already started."
+    expect party.shown(1).is_match
+  })
+}

@@ -109,6 +109,10 @@ pub State is saved_state.Stored {
     kept_same_code = tx.keeps_rule("a game that has started keeps its code", same_code)
     proved require kept_same_code
 
+    same_length = games.all_changes(before.games, (_, was, now) => rules.length_is_final(was, now))
+    kept_same_length = tx.keeps_rule("one game or a match is chosen before the start", same_length)
+    proved require kept_same_length
+
     in_turn =
       games.all_changes(before.games, (_, was, now) => rules.moves_in_turn(was, now, tx.user_id))
     kept_in_turn = tx.keeps_rule("moves are made in turn, and never taken back", in_turn)

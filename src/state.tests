@@ -94,6 +94,7 @@ test "only the host sets up, starts or deletes a game" {
   expect broken(user_id, current => start_new(edit current)) == expected
   expect broken_in("new", user_id, game => { game.code = "ABCD2345" }) == expected
   expect broken_in("new", user_id, game => { game.pace = :relaxed }) == expected
+  expect broken_in("new", user_id, game => { game.is_match = true }) == expected
   expect broken_in("new", user_id, game => { game.name = "Monday" }) == expected
   expect broken_in("new", user_id, game => game.players.reverse()) == rule
 }
@@ -214,6 +215,11 @@ test "a game that has started keeps its players and its floor" {
 test "a game that has started keeps its code" {
   expect broken_in(each("dealt", "going", "over"), "ann", game => { game.code = "ABCD2345" })
     == "a game that has started keeps its code"
+}
+
+test "one game or a match is chosen before the start" {
+  expect broken_in(each("dealt", "going", "over"), "ann", game => { game.is_match = true })
+    == "one game or a match is chosen before the start"
 }
 
 test "offers are dealt at the start, and never change" {

@@ -4,6 +4,7 @@ import router
 import ../../src/seats
 import ./crate { Crate }
 import ./layout { Shell }
+import ./words
 
 view JoinScreen(code: Text) at "/join/{code}" in Shell {
   live invitation = await Server.seats.invitation(code)
@@ -16,6 +17,10 @@ view JoinScreen(code: Text) at "/join/{code}" in Shell {
         <h1>{@invitation.name}</h1>
         <p>"Ten rounds, with up to {@invitation.pace.label} for each turn."</p>
       </hgroup>
+      <p>
+        <strong>{words.format_name(@invitation.is_match)}</strong>
+        if @invitation.is_match { ". {words.match_summary}" }
+      </p>
       <ul class="players">
         for seat, name in @invitation.players key seat {
           <li>

@@ -18,6 +18,9 @@
   letter-spacing: .12em;
 }
 
+.segmented { display: flex; width: 100% }
+.segmented button { flex: 1 }
+
 /* A full table of players would push this out of the window. */
 .start {
   position: sticky;

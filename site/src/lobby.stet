@@ -10,7 +10,9 @@ import ../../src/games { ShownGame, ShownPlayer }
 import ../../src/insurance
 import ../../src/robots
 import ../../src/seats
+import ../../src/setup
 import ./seat_label { SeatLabel }
+import ./words
 
 pub view Lobby(game: ShownGame) {
   <section class="card stack" aria-label="Players">
@@ -28,6 +30,7 @@ pub view Lobby(game: ShownGame) {
       <Invite game={game}/>
     }
   </section>
+  <Format game={game}/>
   if game.my_seat == 0 {
     <StartButton game={game}/>
   } else {
@@ -90,6 +93,26 @@ view Invite(game: ShownGame) {
       }
     </div>
   </div>
+}
+
+view Format(game: ShownGame) {
+  <section class="card stack format" aria-label="One game or a match">
+    if game.my_seat == 0 {
+      <div class="segmented">
+        for is_match in [false, true] key is_match {
+          <button
+            aria-pressed={is_match == game.is_match}
+            on.click={await Server.setup.set_match(game.id, is_match)}
+          >
+            {words.format_name(is_match)}
+          </button>
+        }
+      </div>
+    } else {
+      <h2>{words.format_name(game.is_match)}</h2>
+    }
+    if game.is_match { <small class="muted">{words.match_summary}</small> }
+  </section>
 }
 
 view StartButton(game: ShownGame) {

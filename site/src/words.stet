@@ -5,3 +5,10 @@ pub fn list(names: [Text]) -> Text {
 }
 
 expect list(["Ann"]) == "Ann" and list(["Ann", "Bo", "Cy"]) == "Ann, Bo and Cy"
+
+pub table format_name(is_match: Bool) -> Str {
+  false => "One game"
+  true  => "A match"
+}
+
+pub const match_summary = "There's a game for each player, and everyone moves last once."

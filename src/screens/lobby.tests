@@ -79,3 +79,19 @@ test "the host removes a friend, who is told, and then deletes the game" {
     expect ann.address() == "/" and ann.count(css(".games li")) == 0
   })
 }
+
+test "the host picks a match, and the other lobbies and the invitation show it" {
+  play(() => {
+    party = gather(["ann", "bo", "cy"])
+    (ann, bo, cy) = (party.tab(0), party.tab(1), party.tab(2))
+    di = joined("di").open_tab("/join/{party.shown(0).code}")
+    for (choice, last) in [("A match", "One game"), ("One game", "A match")] {
+      expect ann.texts(css(".format [aria-pressed=true]")) == [last]
+      ann.click(choice)
+      wait(2s)
+      for tab in [bo, cy, di] { expect tab.is_visible(choice) and not tab.is_visible(last) }
+    }
+
+    expect bo.count(css(".format button")) == 0
+  })
+}
