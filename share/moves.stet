@@ -17,8 +17,9 @@ pub fn Move.square(self) -> Square {
   }
 }
 
-// Turns and rounds are counted from 0 here, and from 1 on the page.
-pub fn seat_at(turn: Size, players: PlayerCount) -> Seat { turn % players }
+// Play goes round the seats, beginning with `first`. Turns and rounds are counted from 0 here, and
+// from 1 on the page.
+pub fn seat_at(turn: Size, players: PlayerCount, first: Seat) -> Seat { (first + turn) % players }
 
 pub fn play(edit racks: [Rack], seat: Seat, move: Move) {
   claim racks.size == (old racks).size
@@ -43,7 +44,12 @@ spec fn is_played_on(was: Rack, now: Rack, seat: Seat, move: Move) -> Bool {
   }
 }
 
-pub fn racks_after(floor: Floor, moves: [Move], players: PlayerCount) -> List<Rack> {
+pub fn racks_after(
+  floor: Floor,
+  moves: [Move],
+  players: PlayerCount,
+  first: Seat = 0,
+) -> List<Rack> {
   // Racks stay where they were set out, and each has exactly the crates that were stacked on it.
   claim result.size == floor.spots.size
   claim every i, rack in result {
@@ -51,32 +57,47 @@ pub fn racks_after(floor: Floor, moves: [Move], players: PlayerCount) -> List<Ra
       and rack.crates.size == moves.count(move => move == Move.stack(rack.square))
   }
 
-  claim every i, rack in result { is_after(rack, floor.spots[i], moves, moves.size, players) }
+  claim every i, rack in result {
+    is_after(rack, floor.spots[i], moves, moves.size, players, first)
+  }
 
   var racks = floor.spots.map(spot => Rack { square: spot.square, lean: spot.lean })
   for turn, move in moves {
     // No rack has come or gone, and each is as the turns so far have left it.
     invariant racks.size == floor.spots.size
-    invariant every i, rack in racks { is_after(rack, floor.spots[i], moves, turn, players) }
+    invariant every i, rack in racks { is_after(rack, floor.spots[i], moves, turn, players, first) }
 
-    play(edit racks, seat_at(turn, players), move)
+    play(edit racks, seat_at(turn, players, first), move)
   }
 
   racks
 }
 
-spec fn is_after(rack: Rack, spot: Spot, moves: [Move], turns: Int, players: PlayerCount) -> Bool {
+spec fn is_after(
+  rack: Rack,
+  spot: Spot,
+  moves: [Move],
+  turns: Int,
+  players: PlayerCount,
+  first: Seat,
+) -> Bool {
   rack.square == spot.square
-    and rack.crates == crates_after(spot, moves, turns, players)
+    and rack.crates == crates_after(spot, moves, turns, players, first)
     and rack.lean == lean_after(spot, moves, turns)
 }
 
 // A rack has a crate for each turn that stacked on it, in the color of whoever's turn that was.
-spec fn crates_after(spot: Spot, moves: [Move], turns: Int, players: PlayerCount) -> [Seat] {
+spec fn crates_after(
+  spot: Spot,
+  moves: [Move],
+  turns: Int,
+  players: PlayerCount,
+  first: Seat,
+) -> [Seat] {
   if not 0 < turns <= moves.size { return [] }
-  earlier = crates_after(spot, moves, turns - 1, players)
+  earlier = crates_after(spot, moves, turns - 1, players, first)
   if moves[turns - 1] == Move.stack(spot.square) {
-    earlier + [Seat((turns - 1) % players)]
+    earlier + [Seat((first + turns - 1) % players)]
   } else {
     earlier
   }

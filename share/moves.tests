@@ -26,3 +26,9 @@ test "a move needs a rack, and turning one to face as it does is no way to pass"
     each(:stack(at("B1")), :turn(at("B1"), :north), :turn(at("A1"), :east)),
   )
 }
+
+test "crates keep their players' colors when another seat moves first" {
+  moves = List.filled(4, Move.stack(at("A1")))
+  expect racks_after(floor_of(["A1"]), moves, 3, first: 1)[0].crates == [1, 2, 0, 1]
+  expect racks_after(floor_of(["A1"]), moves, 3, first: 2)[0].crates == [2, 0, 1, 2]
+}

@@ -3,7 +3,7 @@ import ./grid { Direction, Square }
 
 pub const max_players = 6
 
-// A player's place in the order of play, which also gives them their color.
+// A player's place in the order that they sat down, which gives them their color.
 pub type Seat = Int where 0 <= it < max_players
 
 // `crates` has each crate's owner, from the bottom up.

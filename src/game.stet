@@ -20,8 +20,8 @@ const robot_pause = 1500ms
 
 pub type Stage = setting_up | insuring | playing | crashed
 
-// The players are in the order that they move, and the first is the host. Whoever knows `code` is
-// invited.
+// The players are in the order that they sat down, and the first is the host. Whoever knows `code`
+// is invited.
 pub data Game {
   name: GameName,
   code: Text,
@@ -33,6 +33,9 @@ pub data Game {
   moves: List<Move> = [],
   waiting_since: Moment = Moment.epoch(),  // when the insuring, or this turn, began
 
+  // Each game of a match is saved by itself, with the ids of those before it, in order.
+  earlier: List<Text> = [],
+
   // A rematch has the id of the game before it, whose people need no code unless they're removed.
   follows: Text? = none,
   invited: List<Text> = [],
@@ -40,7 +43,8 @@ pub data Game {
   // Older releases saved the rematch's code in the game before it instead. Now this is only kept in
   // step when that rematch's host asks for a new code.
   rematch_code: Text? = none,
-} where 1 <= players.size <= max_players
+} where 1 <= players.size <= max_players,
+  earlier.is_empty() or (is_match and is_started and earlier.size < players.size)
 
 pub fn Game.host(self) -> read Player { @players[0] }
 
@@ -72,9 +76,16 @@ pub fn Game.stage(self) -> Stage {
   }
 }
 
-pub fn Game.seat_to_move(self) -> Seat { seat_at(@moves.size, @players.size) }
+// The first move passes on by one seat with each game of a match.
+pub fn Game.first_seat(self) -> Seat { @earlier.size }
 
-pub fn Game.racks(self) -> List<Rack> { racks_after(@floor, @moves, @players.size) }
+pub fn Game.seat_to_move(self) -> Seat {
+  claim result == (@earlier.size + @moves.size) % @players.size
+
+  seat_at(@moves.size, @players.size, @first_seat())
+}
+
+pub fn Game.racks(self) -> List<Rack> { racks_after(@floor, @moves, @players.size, @first_seat()) }
 
 pub fn Game.bumped(self) -> Square {
   @floor.target else panic("a game can't start without a rack to bump")
@@ -107,7 +118,7 @@ pub fn Game.is_overdue(self, seat: Int, now: Moment) -> Bool {
 }
 
 spec fn Game.has_waited_its_limit(self, seat: Int, now: Moment) -> Bool {
-  is_awaited = (@stage() is :playing and seat == @moves.size % @players.size)
+  is_awaited = (@stage() is :playing and seat == (@earlier.size + @moves.size) % @players.size)
     or (@stage() is :insuring and @players.get(seat)?.is_insured == false)
   is_awaited and now >= @waiting_since + if @pace is :brisk { 2m } else { 24h }
 }

@@ -21,6 +21,7 @@ pub data ShownGame {
   is_match: Bool,
   players: List<ShownPlayer>,
   my_seat: Seat,
+  first_seat: Seat,
   floor: Floor,
   stage: Stage,
   my_offers: List<Square>,
@@ -36,6 +37,7 @@ export query show(user: User, db: State, id: Text) -> ShownGame {
   claim if succeeds and db.games.row(id) is some(game) {
     result.floor == game.floor
       and result.moves == game.moves
+      and result.first_seat == game.earlier.size
       and result.stage == game.stage()
       and game.players[result.my_seat].id == user.id
       and result.my_policy == access.policy_of(db, id, user.id)
@@ -76,6 +78,7 @@ export query show(user: User, db: State, id: Text) -> ShownGame {
     is_match: game.is_match,
     players,
     my_seat,
+    first_seat: game.first_seat(),
     floor: game.floor,
     stage: game.stage(),
     my_offers: access.own_offers(db, user, id).sorted_by(square => (square.column, square.row)),

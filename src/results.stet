@@ -32,7 +32,7 @@ pub fn outcomes(db: State, id: Str, game: Game) -> List<Outcome> {
 pub spec fn are_right(outcomes: [Outcome], db: State, id: Str, game: Game) -> Bool {
   if game.stage() is not :crashed { return outcomes.is_empty() }
   bumped = game.floor.target else return false
-  racks = moves.racks_after(game.floor, game.moves, game.players.size)
+  racks = moves.racks_after(game.floor, game.moves, game.players.size, game.earlier.size)
   falls = collapse.trace(racks, bumped)
   outcomes.size == game.players.size and every seat, own in outcomes {
     own.seat == seat

@@ -41,7 +41,7 @@ pub fn act(edit db: State, edit tx: Tx, id: Str) {
   // A robot plays by its own policy and no other, and a stand-in by none.
   claim before strategy.choose_move(game, insured, _) {
     (old db).games.row(id) == game
-      and insured == access.robots_policy_of(old db, id, game.moves.size % game.players.size)
+      and insured == access.robots_policy_of(old db, id, game.seat_to_move())
   }
 
   var game = db.games.get(id) else panic("a row that's due is there")

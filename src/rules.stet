@@ -107,7 +107,7 @@ pub fn moves_in_turn(was: Game?, now: Game?, user_id: Str) -> Bool {
   after.moves.size == count + 1
     and after.moves[..count] == before.moves
     and before.stage() is :playing
-    and before.players[count % before.players.size].is_played_by(user_id)
+    and before.players[(before.earlier.size + count) % before.players.size].is_played_by(user_id)
     and moves.is_legal(before.racks(), after.moves[count])
 }
 

@@ -49,8 +49,9 @@ pub fn Party.insure(self, seat: Int) {
 
 // Plays the next turn, as whoever's it is.
 pub fn Party.play(self, move: Move) {
-  turn = @shown(0).moves.size
-  @players[turn % @players.size].send(Server.turns.take_turn(@id, turn, move))
+  shown = @shown(0)
+  mover = @players[(shown.first_seat + shown.moves.size) % @players.size]
+  mover.send(Server.turns.take_turn(@id, shown.moves.size, move))
 }
 
 // Plays the whole game, with every crate going on B2.

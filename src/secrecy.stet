@@ -345,7 +345,7 @@ pub fn robot(edit db: State, tx: Tx, swap: Swap, id: Text) -> ProofOnly<Bool> {
   claim result
 
   game = db.games.get(id) else return proof_only(true)
-  mover = game.players[game.moves.size % game.players.size]
+  mover = game.players[game.seat_to_move()]
   is_own = swap.id == id and swap.player_id == mover.id
   if is_own and mover.control is :robot and game.stage() is :playing { return proof_only(true) }
   mutation_hides(edit db, tx, swap, (world, call) => robots.act(edit world, edit call, id))

@@ -279,6 +279,15 @@ test "moves are made in turn, and never taken back" {
   expect broken_in(each("new", "dealt", "over"), "ann", game => game.moves.push(stack)) == rule
 }
 
+test "in a match's second game, the turns begin from the second seat" {
+  var before = sample_state()
+  before.games.put("going", Game { ..game_after(4), is_match: true, earlier: ["over"] })
+  (user_id, expected) = each(("bo", ""), ("ann", "moves are made in turn, and never taken back"))
+  expect broken_after(before, user_id, current => {
+    _ = current.games.update("going", game => game.moves.push(:stack(at("B1"))))
+  }) == expected
+}
+
 test "only the robots' job moves for a robot or a stand-in" {
   (control, user_id) =
     (each(Control.robot, Control.stand_in), each(robots_job, "", "ann", "bo", "cy"))

@@ -44,3 +44,17 @@ test "with the last move, a robot topples its insured rack" (seed: u8) {
   game.moves = [Move.stack(at("C3"))] + List.filled(18, Move.stack(at("B3")))
   expect choose_move(game, at("B3"), edit luck) == Move.turn(at("C3"), :west)
 }
+
+// A later game of a match is like the first with its colors passed round, so no move should differ.
+test "a robot plays just the same, whichever seat moves first" {
+  var first = new_game(:stockroom, 3), luck = random.new(1)
+  var later = Game { ..first, is_match: true, earlier: List.filled(each(1, 2), Text("an id")) }
+  var same_luck = random.new(1)
+  insured = [at("B3"), at("E3"), at("C5")]
+  for turn in 0..30 {
+    first.moves.push(choose_move(first, insured[turn % 3], edit luck))
+    later.moves.push(choose_move(later, insured[turn % 3], edit same_luck))
+  }
+
+  expect later.moves == first.moves and later.racks() != first.racks()
+}

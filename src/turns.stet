@@ -32,7 +32,7 @@ export mutation take_turn(edit db: State, edit tx: Tx, id: Text, turn: Int, move
 }
 
 spec fn is_fair(game: Game, user_id: Str, turn: Int, move: Move) -> Bool {
-  mover = game.players[game.moves.size % game.players.size]
+  mover = game.players[(game.earlier.size + game.moves.size) % game.players.size]
   game.stage() is :playing
     and turn == game.moves.size
     and mover.id == user_id
@@ -42,7 +42,9 @@ spec fn is_fair(game: Game, user_id: Str, turn: Int, move: Move) -> Bool {
 
 fn check_turn(game: Game, seat: Seat, turn: Int) {
   claim succeeds
-    == (game.stage() is :playing and turn == game.moves.size and seat == turn % game.players.size)
+    == (game.stage() is :playing
+      and turn == game.moves.size
+      and seat == (game.earlier.size + turn) % game.players.size)
 
   match game.stage() {
     :setting_up => fail calls.invalid("The game hasn't started yet.")

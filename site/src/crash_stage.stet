@@ -15,7 +15,7 @@ import ./words
 
 // Someone who was there for the last move watches the crash before they're told who won.
 pub view CrashStage(game: ShownGame, is_fresh: Bool) {
-  live racks = racks_after(game.floor, game.moves, game.players.size)
+  live racks = racks_after(game.floor, game.moves, game.players.size, game.first_seat)
   live falls: List<Fall> = if game.floor.target is some(bumped) {
     collapse.trace(@racks, bumped)
   } else {

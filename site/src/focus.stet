@@ -1,9 +1,9 @@
 // Keeps the keyboard's place when a change to the game removes or disables what had the focus.
 import browser { document }
 import ../../share/grid { Square }
-import ../../share/moves
 import ../../src/games { ShownGame }
 import ./board
+import ./order
 
 pub view FocusKeeper(game: ShownGame) {
   var is_drawn = false
@@ -35,7 +35,7 @@ fn is_anything_focused() -> Bool { document.active_element?.matches("body, :disa
 fn home(game: ShownGame) -> Square? {
   if game.stage is :setting_up { return none }
   for turn in reverse 0..game.moves.size {
-    if moves.seat_at(turn, game.players.size) == game.my_seat { return game.moves[turn].square() }
+    if order.mover_at(game, turn).seat == game.my_seat { return game.moves[turn].square() }
   }
 
   game.floor.target

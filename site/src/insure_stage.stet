@@ -7,6 +7,7 @@ import ../../src/insurance
 import ./absences { Absences, StepAwayButton }
 import ./banner { Banner }
 import ./board { Board, Scene }
+import ./order
 import ./secret
 import ./secret { OwnPolicy }
 import ./seat_label { SeatLabel }
@@ -43,7 +44,7 @@ pub view InsureStage(game: ShownGame) {
       <section class="card stack" aria-label="Players">
         <h2>"Players"</h2>
         <ul class="players">
-          for player in game.players {
+          for player in order.of_play(game) {
             <li>
               <SeatLabel game={game} player={player}/>
               <span class="status end" class.success={player.is_insured}>

@@ -1,15 +1,15 @@
 // Every move so far, with the newest first.
-import ../../share/moves
 import ../../share/moves { Move }
 import ../../src/games { ShownGame }
 import ./crate { Crate }
+import ./order
 
 pub view MoveLog(game: ShownGame) {
   if not game.moves.is_empty() {
     <section class="card stack" aria-label="Moves">
       <ol class="log" reversed tabindex="0" aria-label="Moves, newest first">
         for turn in reverse 0..game.moves.size {
-          player = game.players[moves.seat_at(turn, game.players.size)]
+          player = order.mover_at(game, turn)
           <li>
             <Crate seat={player.seat}/>
             <span>"{player.name} {deed(game.moves[turn])}"</span>

@@ -11,6 +11,7 @@ import ./banner { Banner }
 import ./board { Board, Scene }
 import ./move_card { MoveCard }
 import ./move_log { MoveLog }
+import ./order
 import ./secret
 import ./secret { OwnPolicy }
 import ./standings { Standings }
@@ -19,7 +20,7 @@ pub view PlayStage(game: ShownGame) {
   var selected: Square? = none
   var turning: Direction? = none
 
-  live mover = game.players[moves.seat_at(game.moves.size, game.players.size)]
+  live mover = order.mover_at(game, game.moves.size)
   live is_my_turn = @mover.seat == game.my_seat and @mover.control is :person
   live rack: Rack? = if @selected is some(square) { rack_on(@now.racks, square) } else { none }
   live draft: Move? = if @is_my_turn and @rack is some(rack) {
@@ -78,7 +79,7 @@ fn draft_on(rack: Rack, turning: Direction?) -> Move {
 fn scene_of(game: ShownGame, draft: Move?) -> Scene {
   var played = copy game.moves
   if draft is some(move) { played.push(move) }
-  racks = moves.racks_after(game.floor, played, game.players.size)
+  racks = moves.racks_after(game.floor, played, game.players.size, game.first_seat)
   Scene {
     racks,
     target: game.floor.target,

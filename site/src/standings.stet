@@ -1,10 +1,10 @@
 // What each player would score if the forklift came now, as far as this player can know.
-import ../../share/moves
 import ../../share/racks { Seat }
 import ../../share/scoring
 import ../../share/scoring { Score }
 import ../../src/games { ShownGame }
 import ./board { Scene }
+import ./order
 import ./seat_label { SeatLabel }
 import ./secret
 
@@ -13,10 +13,10 @@ pub view Standings(game: ShownGame, now: Scene, preview: Scene) {
   <section class="card stack" aria-label="Standings">
     <h2>"If the forklift came now"</h2>
     <ul class="players">
-      for player in game.players {
+      for player in order.of_play(game) {
         before = known_score(game, now, player.seat)
         after = known_score(game, preview, player.seat)
-        <li aria-current={player.seat == moves.seat_at(game.moves.size, game.players.size)}>
+        <li aria-current={player.seat == order.mover_at(game, game.moves.size).seat}>
           <SeatLabel game={game} player={player}/>
           <span class="points end">
             <Figure before={before.standing} after={after.standing}/>
