@@ -9,6 +9,7 @@ import ./main { play }
 import ./people { invited }
 import ./seats { Party, gather, seat_all }
 import ./insurance
+import ./matches
 import ./rematch
 import ./stand_ins
 import ./robots
@@ -131,6 +132,7 @@ test "nobody outside a game can tell how it was dealt, or what its robots insure
 // Makes the calls that two_worlds can't find arguments for. It compares their replies.
 fn pry(outsider: TestClient, party: Party, player_id: Str) {
   _ = outsider.post_call(Server.rematch.play_again(party.id))
+  _ = outsider.post_call(Server.matches.next_game(party.id))
   _ = outsider.post_call(Server.robots.add(party.id))
   _ = outsider.post_call(Server.seats.change_code(party.id))
   _ = outsider.post_call(Server.seats.leave(party.id))
@@ -145,6 +147,17 @@ fn play_elsewhere(pair: Party) {
   pair.players[0].send(Server.robots.add(waiting.id))
   finished.play_through()
   _ = pair.players[0].send(Server.rematch.play_again(finished.id))
+  go_on_to_game_2(pair.another())
+}
+
+fn play_game_1(pair: Party) {
+  pair.players[0].send(Server.setup.set_match(pair.id, true))
+  pair.play_through()
+}
+
+fn go_on_to_game_2(pair: Party) {
+  play_game_1(pair)
+  _ = pair.players[0].send(Server.matches.next_game(pair.id))
 }
 
 // The first test lets staff see anything.
@@ -175,6 +188,7 @@ test "an admin has no more rights in a game than any stranger" with scenarios {
 
       expect admin.send(Server.games.show(id)) fails e and e.kind is :not_found
       expect admin.send(Server.stand_ins.overdue(id)) fails e and e.kind is :not_found
+      expect admin.send(Server.matches.next_game(id)) fails e and e.kind is :not_found
       expect admin.send(Server.rematch.play_again(id)) fails e and e.kind is :not_found
     }
 
@@ -214,6 +228,10 @@ fn set_up_users(name: Str) -> Customer {
   started.players[1].send(Server.stand_ins.take_back(started.id))
   started.play(:stack(at("C3")))
   for lean in Direction.all { started.play(:turn(at("C3"), lean)) }
+
+  // A replay can't get a game to its crash, so one match is left between games for the search.
+  go_on_to_game_2(party.another())
+  play_game_1(party.another())
   finished = party.another()
   finished.play_through()
   _ = party.players[0].send(Server.rematch.play_again(finished.id))

@@ -33,8 +33,10 @@ pub data Game {
   moves: List<Move> = [],
   waiting_since: Moment = Moment.epoch(),  // when the insuring, or this turn, began
 
-  // Each game of a match is saved by itself, with the ids of those before it, in order.
+  // Each game of a match is saved by itself. It has the ids of those before it, in order, and of the
+  // next once that has started.
   earlier: List<Text> = [],
+  next: Text? = none,
 
   // A rematch has the id of the game before it, whose people need no code unless they're removed.
   follows: Text? = none,
@@ -74,6 +76,14 @@ pub fn Game.stage(self) -> Stage {
   } else {
     :crashed
   }
+}
+
+// A match has a game for each player, and a single game is its own last.
+pub fn Game.is_last(self) -> Bool { not @is_match or @earlier.size + 1 == @players.size }
+
+// Whether a match is waiting for someone to start the game after this one.
+pub fn Game.is_between_games(self) -> Bool {
+  @stage() is :crashed and not @is_last() and @next is none
 }
 
 // The first move passes on by one seat with each game of a match.

@@ -14,9 +14,6 @@ import ./state { Offers, Policy, State }
 import ./validity
 
 export mutation start(edit db: State, edit tx: Tx, id: Text) {
-  // The shuffle goes by a new id, and not by anything that a player could know.
-  claim before shuffled(_, secret) { last Tx.new_id returned fresh and secret == fresh }
-
   // The host can start any game that's ready.
   claim succeeds
     == ((old db).games.row(id) is some(was)
@@ -42,6 +39,19 @@ export mutation start(edit db: State, edit tx: Tx, id: Text) {
   if offers.reason_not_to_start(game.floor, game.players.size) is some(reason) {
     fail calls.invalid(reason)
   }
+
+  deal(edit db, edit tx, id, game)
+  game.is_started = true
+  game.waiting_since = tx.now
+  db.games.put(id, game)
+}
+
+// Saves each player's offers for a game that's starting.
+pub fn deal(edit db: State, edit tx: Tx, id: Str, game: Game) {
+  require offers.reason_not_to_start(game.floor, game.players.size) is none
+
+  // The shuffle goes by a new id, and not by anything that a player could know.
+  claim before shuffled(_, secret) { last Tx.new_id returned fresh and secret == fresh }
 
   deck = shuffled(offers.insurable(game.floor), secret: tx.new_id())
   hands = offers.deal(deck, game.players.size)
@@ -69,10 +79,6 @@ export mutation start(edit db: State, edit tx: Tx, id: Text) {
     player_id = game.players[seat].id
     db.offers.put((id, player_id), Private(player_id, Offers { squares: hand }))
   }
-
-  game.is_started = true
-  game.waiting_since = tx.now
-  db.games.put(id, game)
 }
 
 // Nobody can work out the order without `secret`, which is never shown or saved.

@@ -10,7 +10,10 @@ import ./validity
 // The first to ask hosts the new game, and the others join it. Returns its id.
 export mutation play_again(edit db: State, edit tx: Tx, id: Text) -> Text {
   claim if succeeds {
-    access.is_player(old db, tx.user_id, id) and (old db).games.row(id)?.stage() == :crashed
+    access.is_player(old db, tx.user_id, id)
+      and (old db).games.row(id) is some(last)
+      and last.stage() is :crashed
+      and (not last.is_match or last.earlier.size == last.players.size - 1)
   }
 
   claim if succeeds and not (old db).games.has(result) {
@@ -31,12 +34,17 @@ export mutation play_again(edit db: State, edit tx: Tx, id: Text) -> Text {
 
   (last, _) = access.seated(db, tx.user_id, id)
   if last.stage() is not :crashed { fail calls.invalid("This game isn't over yet.") }
+  if not last.is_last() {
+    fail calls.invalid("Only a match's last game has a rematch.")
+  }
+
   if access.rematch_of(db, tx.user_id, id, last) is some((planned_id, planned)) {
     seats.sit_down(edit db, tx, planned_id, planned)
     return planned_id
   }
 
   var next = seats.new_game(db, edit tx, last.name, last.pace)
+  next.is_match = last.is_match
   next.floor = copy last.floor
   next.follows = id
   next.invited =
@@ -60,13 +68,14 @@ spec fn is_theirs(db: State, next_id: Str, id: Str, user_id: Str) -> Bool {
   (next.follows == id or has_its_code) and (access.is_player(db, user_id, next_id) or is_invited)
 }
 
-// It has the same floor, time limit and robots. The same people are invited, and only its host is
-// seated yet.
+// It has the same floor, time limit and robots, and is a match if the last was. The same people are
+// invited, and only its host is seated yet.
 spec fn is_rematch(next: Game, last: Game, host_id: Str) -> Bool {
   robots = last.players.filter(player => player.control is :robot)
   next.name == last.name
     and next.floor == last.floor
     and next.pace == last.pace
+    and next.is_match == last.is_match
     and not next.is_started
     and next.players[0].id == host_id
     and next.players[1..] == robots.map(robot => Player { ..robot, is_insured: false })

@@ -6,6 +6,7 @@ import ./account_mail
 import ./game_lists
 import ./games
 import ./insurance
+import ./matches
 import ./people
 import ./rematch
 import ./reset
@@ -29,6 +30,7 @@ pub fn add(edit router: backend.Router) {
   game_lists.add_routes(edit router)
   games.add_routes(edit router)
   insurance.add_routes(edit router)
+  matches.add_routes(edit router)
   people.add_routes(edit router)
   rematch.add_routes(edit router)
   reset.add_routes(edit router)

@@ -10,7 +10,23 @@ pub fn is_by_a_player(was: Game?, now: Game?, user_id: Str) -> Bool {
     or (user_id == robots_job and was?.awaited_robot() is not none)
 }
 
+// A match's later games aren't set up by anyone, and have to pass `carries_on` instead.
+fn is_next_game(was: Game?, now: Game?) -> Bool {
+  was is none and now?.earlier.is_empty() == false
+}
+
+// Once a match's latest game has crashed, one of its players may start another that's just like it.
+pub fn carries_on(last_id: Str, last: Game, next: Game, user_id: Str) -> Bool {
+  last.is_between_games()
+    and last.seat_of(user_id) is not none
+    and next.earlier == last.earlier + [Text(last_id)]
+    and (next.name, next.pace, next.floor) == (last.name, last.pace, last.floor)
+    and next.follows is none
+    and next.players == last.players.map(player => Player { ..player, is_insured: false })
+}
+
 pub fn host_sets_up(was: Game?, now: Game?, user_id: Str) -> Bool {
+  if is_next_game(was, now) { return true }
   before = was else return now?.host().id == user_id
   after = now else return before.host().id == user_id
   is_set_up_alike = (after.name, after.code, after.pace, after.floor, after.is_started)
@@ -22,7 +38,7 @@ pub fn host_sets_up(was: Game?, now: Game?, user_id: Str) -> Bool {
 // Until the start, people seat and unseat themselves, and the host seats robots and unseats anyone.
 // Newcomers sit last, and the others keep their order.
 pub fn seating_is_fair(was: Game?, now: Game?, user_id: Str) -> Bool {
-  if was?.is_started == true { return true }
+  if was?.is_started == true or is_next_game(was, now) { return true }
   after = now else return true
   before = was?.players else []
   is_host = after.host().id == user_id
@@ -60,7 +76,7 @@ fn seats_held(game: Game, person: Str) -> Int { game.players.count(player => pla
 pub fn starts_when_ready(was: Game?, now: Game?) -> Bool {
   after = now else return true
   if not after.is_started or was?.is_started == true { return true }
-  was is not none
+  (was is not none or is_next_game(was, now))
     and after.floor.target is not none
     and after.players.size >= 2
     and after.floor.spots.size > 2 * after.players.size
@@ -145,8 +161,8 @@ pub fn nobody_stalls(was: Game?, now: Game?, time: Moment) -> Bool {
 // The insuring and each turn get their full time, and no more. So the clock restarts when the game
 // starts, when the last player insures and at each move, and at no other time.
 pub fn clock_is_fair(was: Game?, now: Game?, time: Moment) -> Bool {
-  before = was else return true
   after = now else return true
+  before = was else return not after.is_started or after.waiting_since == time
   is_new_wait = after.is_started != before.is_started
     or (before.stage() is :insuring and after.stage() is :playing)
     or after.moves.size != before.moves.size

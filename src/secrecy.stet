@@ -15,6 +15,7 @@ import ./game { Game, GameName }
 import ./game_lists
 import ./games
 import ./insurance
+import ./matches
 import ./rematch
 import ./robots
 import ./seats
@@ -308,6 +309,12 @@ pub fn take_back(edit db: State, tx: Tx, swap: Swap, id: Text) -> ProofOnly<Bool
   claim result
 
   mutation_hides(edit db, tx, swap, (world, call) => stand_ins.take_back(edit world, edit call, id))
+}
+
+pub fn next_game(edit db: State, tx: Tx, swap: Swap, id: Text) -> ProofOnly<Bool> {
+  claim result
+
+  mutation_hides(edit db, tx, swap, (world, call) => matches.next_game(edit world, edit call, id))
 }
 
 pub fn play_again(edit db: State, tx: Tx, swap: Swap, id: Text) -> ProofOnly<Bool> {

@@ -42,9 +42,13 @@ pub GameIndexes is store.Indexes<Text, Game> {
     if game.follows is some(last_id) { @follows.add(last_id) }
     if game.rematch_code is some(code) { @rematch_code.add_unique(code) }
     @robot_due.add(game.robot_due())
+
+    // A match is listed and counted once, by its latest game.
+    if game.next is not none { return }
+    is_finished = game.stage() is :crashed and game.is_last()
     for player in game.players {
       if player.control is :robot { continue }
-      if game.stage() is :crashed { @finished.add(player.id) } else { @open.add(player.id) }
+      if is_finished { @finished.add(player.id) } else { @open.add(player.id) }
     }
   }
 }
@@ -158,6 +162,32 @@ pub State is saved_state.Stored {
     kept_by_player = tx.keeps_rule("only its players change a game", by_player)
     proved require kept_by_player
 
+    // ## Matches
+
+    in_order = games.all_changes(before.games, (id, was, now) => {
+      if was is not none or now is not some(game) { return true }
+      last_id = game.earlier.last() else return true
+      before.games.get(last_id) is some(last)
+        and rules.carries_on(last_id, last, game, tx.user_id)
+        and games.get(last_id)?.next == id
+    })
+
+    kept_in_order = tx.keeps_rule("a match's next game carries on from its latest", in_order)
+    proved require kept_in_order
+
+    stays_linked = games.all_changes(before.games, (id, was, now) => {
+      game = now else return true
+      if was is some(saved) and game.earlier != saved.earlier { return false }
+      game.next == was?.next
+        or (was is not none
+          and game.next is some(next_id)
+          and not before.games.has(next_id)
+          and games.get(next_id)?.earlier.last() == id)
+    })
+
+    kept_stays_linked = tx.keeps_rule("a game keeps its place in its match", stays_linked)
+    proved require kept_stays_linked
+
     // ## Insurance
 
     has_policies = games.all_changes(before.games, (id, was, now) => {
@@ -169,7 +199,7 @@ pub State is saved_state.Stored {
     proved require kept_has_policies
 
     dealt_at_start = offers.all_changes(before.offers, ((id, _), _, _) => {
-      before.games.get(id)?.is_started == false and games.get(id)?.is_started == true
+      before.games.get(id)?.is_started != true and games.get(id)?.is_started == true
     })
 
     kept_dealt_at_start =

@@ -310,6 +310,63 @@ test "only the robots' job insures for a robot or a stand-in" {
     == if user_id == robots_job { "" } else { "nobody chooses another's insurance" }
 }
 
+// Ann's and Bo's match "over" has had its first game. This starts a second, with an edit to it.
+fn broken_in_game_2(
+  user_id: Str,
+  first: Game = Game { ..game_after(20), is_match: true },
+  make_edit: fn(edit Game),
+) -> Text {
+  var before = sample_state()
+  before.games.put("over", first)
+  var second = Game { ..sample_game("second"), is_match: true, is_started: true, earlier: ["over"] }
+  make_edit(edit second)
+  broken_after(before, user_id, current => {
+    current.games.put("over", Game { ..first, next: "second" })
+    current.games.put("second", second)
+    deal(edit current, "second")
+  })
+}
+
+test "a match's next game carries on from its latest" {
+  rule = "a match's next game carries on from its latest"
+  expect broken_in_game_2(each("ann", "bo"), _ => {}) == ""
+  expect broken_in_game_2("cy", _ => {}) == "only its players change a game"
+  expect broken_in_game_2("bo", game => game.players.reverse()) == rule
+  expect broken_in_game_2("bo", game => { game.players[0].control = :stand_in }) == rule
+  expect broken_in_game_2("bo", game => { game.players[0].is_insured = true }) == rule
+  expect broken_in_game_2("bo", game => { game.floor.target = at("B1") }) == rule
+  expect broken_in_game_2("bo", game => { game.pace = :relaxed }) == rule
+  expect broken_in_game_2("bo", game => { game.follows = "over" }) == rule
+  expect broken_in_game_2("bo", game => { game.waiting_since -= 2m })
+    == "the clock restarts just when a new wait begins"
+
+  // These aren't a match, haven't crashed, have a next game already, and are the match's last.
+  crashed = Game { ..game_after(20), is_match: true }
+  first = each(
+    game_after(20),
+    Game { ..game_after(19), is_match: true },
+    Game { ..crashed, next: "going" },
+    Game { ..crashed, earlier: ["going"] },
+  )
+
+  expect broken_in_game_2("bo", first: first, _ => {}) == rule
+}
+
+test "a game keeps its place in its match" {
+  rule = "a game keeps its place in its match"
+  var before = sample_state()
+  before.games.put("over", Game { ..game_after(20), is_match: true, next: "going" })
+  before.games.put("going", Game { ..game_after(3), is_match: true, earlier: ["over"] })
+  next = each(none, some(Text("dealt")), some(Text("nowhere")))
+  expect broken_after(before, "ann", current => {
+    _ = current.games.update("over", game => { game.next = next })
+  }) == rule
+
+  expect broken_after(before, "ann", current => {
+    _ = current.games.update("going", game => game.earlier.clear())
+  }) == rule
+}
+
 // A route that's open to visitors makes its changes for no user, and so does any other job.
 test "a change that's made for nobody can't play a robot's seat" {
   var before = sample_state()

@@ -1,0 +1,154 @@
+import tasks
+import server/scenarios { becomes_true, kill, start, wait }
+import ../share/grid { at }
+import ../share/moves { Move }
+import ./account { joined }
+import ./game_lists
+import ./main { play }
+import ./rematch
+import ./robots
+import ./seats { Party, gather }
+import ./setup
+import ./stand_ins
+import ./turns
+
+with scenarios
+
+// The first game of a match on the Stockroom floor, which nobody has insured in yet.
+pub fn start_match(names: [Str]) -> Party {
+  party = gather(names)
+  party.players[0].send(Server.setup.set_match(party.id, true))
+  party.start()
+  party
+}
+
+// The game that this player's press of "Next game" leads to.
+pub fn go_on(party: Party, seat: Int) -> Party {
+  Party { ..party, id: party.players[seat].send(Server.matches.next_game(party.id)) }
+}
+
+pub fn insure_all(party: Party) {
+  for seat in 0..party.players.size { party.insure(seat) }
+}
+
+// Plays on until there have been `turns` moves. Each seat is to score its `points`, by stacking
+// that many crates on B5 and the rest on C3, which is worth the same whatever was insured.
+pub fn play_for(party: Party, points: [Int], turns: Int) {
+  shown = party.shown(0)
+  for turn in shown.moves.size..turns {
+    seat = (shown.first_seat + turn) % points.size
+    square = at(if turn / points.size < points[seat] { "B5" } else { "C3" })
+    party.players[seat].send(Server.turns.take_turn(party.id, turn, :stack(square)))
+  }
+}
+
+// Plays a whole game, from the insuring to the crash.
+pub fn score(party: Party, points: [Int]) {
+  insure_all(party)
+  play_for(party, points, turns: 10 * points.size)
+}
+
+test "in each later game, whoever moved first moves last, and everyone keeps their seat" {
+  play(() => {
+    var party = start_match(["ann", "bo", "cy"])
+    for number, order in [[0, 1, 2], [1, 2, 0], [2, 0, 1]] {
+      if number > 0 { party = go_on(party, 0) }
+      expect party.shown(1).players.map(player => player.name) == ["ann", "bo", "cy"]
+      insure_all(party)
+      for turn in 0..30 {
+        moving = Server.turns.take_turn(party.id, turn, :stack(at("B5")))
+        for seat, client in party.players {
+          if seat != order[turn % 3] {
+            expect client.send(moving) fails e and e.message.ends_with("'s turn.")
+          }
+        }
+
+        party.players[order[turn % 3]].send(moving)
+      }
+    }
+
+    expect go_on(party, 0) fails e and e.message == "That was the last game."
+  })
+}
+
+test "a single game has no next game" {
+  play(() => {
+    party = gather(["ann", "bo"])
+    expect go_on(party, 0) fails e and e.message == "This game isn't over yet."
+    party.play_through()
+    expect go_on(party, 0) fails e and e.message == "That was the last game."
+  })
+}
+
+test "the next game starts once, after the crash, for a player, on the floor as it was set out" {
+  play(() => {
+    first = start_match(["ann", "bo", "cy"])
+    insure_all(first)
+    first.play(:turn(at("C3"), :north))
+    expect go_on(first, 1) fails e and e.message == "This game isn't over yet."
+    play_for(first, [7, 5, 3], turns: 30)
+    expect first.players[0].send(Server.rematch.play_again(first.id)) fails e
+      and e.message == "Only a match's last game has a rematch."
+    di = joined("di")
+    expect di.send(Server.matches.next_game(first.id)) fails e and e.kind is :not_found
+
+    kill()
+    start([])
+    simulate(only: [], () => {
+      reached = tasks.map_index(2, seat => go_on(first, seat))
+      expect reached[0].id == reached[1].id and reached[0].id != first.id
+    })
+
+    second = go_on(first, 2)
+    (was, now) = (first.shown(2), second.shown(2))
+    expect was.stage is :crashed and now.stage is :insuring and now.first_seat == 1
+    expect now.floor == was.floor and now.moves.is_empty() and now.my_policy is none
+    expect di.send(Server.matches.next_game(first.id)) fails e and e.kind is :not_found
+
+    // An earlier game leads to the latest, and never starts another.
+    score(second, [2, 6, 9])
+    expect go_on(first, 0).id == second.id
+    third = go_on(second, 0)
+    expect third.id != second.id and go_on(first, 1).id == third.id
+  })
+}
+
+test "a next game is saved whole and once, even if the server crashes or its disk fails" {
+  play(() => {
+    first = start_match(["ann", "bo"])
+    score(first, [7, 5])
+    _ = simulate(() => first.players[0].post_call(Server.matches.next_game(first.id)))
+    second = go_on(first, 1)
+    expect second.shown(0).my_offers.size == 4 and second.shown(0).first_seat == 1
+    expect first.players[0].send(Server.game_lists.unfinished()).map(game => game.id) == [second.id]
+  })
+}
+
+test "each game's offers are dealt afresh" {
+  play(() => {
+    first = gather(["ann", "bo"], :relaxed)
+    first.players[0].send(Server.setup.set_match(first.id, true))
+    first.start(:aisles)
+    insure_all(first)
+    for _ in 0..20 { first.play(:stack(at("B2"))) }
+    second = go_on(first, 0).shown(0)
+    expect second.my_offers != first.shown(0).my_offers and second.pace is :relaxed
+  })
+}
+
+test "only the last game has a rematch, which is set to a match" {
+  play(() => {
+    first = start_match(["ann", "bo"])
+    score(first, [7, 5])
+    second = go_on(first, 0)
+    score(second, [5, 7])
+    expect go_on(second, 0) fails e and e.message == "That was the last game."
+    expect first.players[1].send(Server.rematch.play_again(first.id)) fails e and e.kind is :invalid
+
+    (ann, bo) = (first.players[0], first.players[1])
+    again = Party { id: bo.send(Server.rematch.play_again(second.id)), players: [bo, ann] }
+    expect ann.send(Server.rematch.play_again(second.id)) == again.id
+    expect again.shown(0).is_match and again.shown(1).my_seat == 1
+    expect again.shown(0).first_seat == 0 and first.shown(0).rematch_host is none
+  })
+}
