@@ -20,7 +20,7 @@ export mutation next_game(edit db: State, edit tx: Tx, id: Text) -> Text {
     code: codes.from_secret(tx.new_id()),
     pace: last.pace,
     is_match: true,
-    players: last.players.map(player => Player { ..player, is_insured: false }),
+    players: last.players.map(player => reseated(player, tx.user_id)),
     floor: last.floor,
     is_started: true,
     waiting_since: tx.now,
@@ -33,4 +33,10 @@ export mutation next_game(edit db: State, edit tx: Tx, id: Text) -> Text {
   db.games.insert(next_id, next)
   db.games.put(id, Game { ..last, next: next_id })
   next_id
+}
+
+// A stand-in stays on, unless it's for the player who is starting the game.
+fn reseated(player: Player, starter_id: Str) -> Player {
+  is_back = player.control is :stand_in and player.id == starter_id
+  Player { ..player, control: if is_back { :person } else { player.control }, is_insured: false }
 }

@@ -16,13 +16,18 @@ fn is_next_game(was: Game?, now: Game?) -> Bool {
 }
 
 // Once a match's latest game has crashed, one of its players may start another that's just like it.
+// They take their own seat back by doing so, and nobody else's changes hands.
 pub fn carries_on(last_id: Str, last: Game, next: Game, user_id: Str) -> Bool {
   last.is_between_games()
     and last.seat_of(user_id) is not none
     and next.earlier == last.earlier + [Text(last_id)]
     and (next.name, next.pace, next.floor) == (last.name, last.pace, last.floor)
     and next.follows is none
-    and next.players == last.players.map(player => Player { ..player, is_insured: false })
+    and next.players == last.players.map(player => Player {
+      ..player,
+      control: if (player.id, player.control) == (user_id, :stand_in) { :person } else { player.control },
+      is_insured: false,
+    })
 }
 
 pub fn host_sets_up(was: Game?, now: Game?, user_id: Str) -> Bool {

@@ -59,11 +59,19 @@ export mutation take_back(edit db: State, edit tx: Tx, id: Text) {
   db.games.put(id, game)
 }
 
-spec fn is_under_way(game: Game) -> Bool { game.stage() is :insuring | :playing }
+// Between games, a match's latest game says who will play each seat in the next.
+spec fn is_under_way(game: Game) -> Bool {
+  game.stage() is :insuring | :playing or game.is_between_games()
+}
 
 fn check_under_way(game: Game) {
   if game.stage() is :setting_up { fail calls.invalid("The game hasn't started yet.") }
-  if game.stage() is :crashed {
+  if game.stage() is not :crashed { return }
+  if game.is_last() {
     fail calls.invalid("The forklift has been, and the game is over.")
+  }
+
+  if game.next is not none {
+    fail calls.invalid("The next game has started. Go to it first.")
   }
 }

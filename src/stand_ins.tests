@@ -4,6 +4,7 @@ import ../share/grid { at }
 import ../share/moves { Move }
 import ./account { joined }
 import ./main { play }
+import ./matches { go_on, insure_all, score, start_match }
 import ./seats { Party, gather }
 import ./turns
 import ./turns { under_way }
@@ -124,6 +125,90 @@ test "a late move that crosses with a request for a stand-in makes one move, and
       } else {
         expect replacing.status() == 200 and moving.contains("Take your seat back first")
         expect shown.players[0].control is :stand_in
+      }
+    })
+  })
+}
+
+// ## Between the games of a match
+
+// Game 1 of Ann's and Bo's match, an hour after its crash. A robot played it for Bo.
+fn played_without_bo() -> Party {
+  party = start_match(["ann", "bo"])
+  insure_all(party)
+  party.stand_in(1, 1)
+  for _ in 0..10 {
+    party.play(:stack(at("B5")))
+    wait(2s)
+  }
+
+  wait(1h)
+  party
+}
+
+test "no clock runs between games, and a stand-in stays on to insure and move first" {
+  play(() => {
+    first = played_without_bo()
+    expect first.overdue(1).is_empty()
+    expect first.stand_in(1, 0) fails e and e.message.starts_with("ann isn't out of time")
+    second = go_on(first, 0)
+    wait(110s)
+    expect second.overdue(1).is_empty()
+    expect second.shown(0).players.map(player => player.is_insured) == [false, true]
+    second.insure(0)
+    wait(1m)
+    expect second.shown(0).moves.size == 1
+    second.play(:stack(at("B5")))
+
+    // Bo is too late to take his seat back between games, and pressing the button now starts
+    // nothing.
+    expect first.players[1].send(Server.stand_ins.take_back(first.id)) fails e
+      and e.message == "The next game has started. Go to it first."
+    expect go_on(first, 1).shown(1).players[1].control is :stand_in
+  })
+}
+
+test "a player who starts the next game, or comes back before it, insures and is timed as usual" {
+  starter = each(0, 1)
+  play(() => {
+    first = played_without_bo()
+    if starter == 0 { first.players[1].send(Server.stand_ins.take_back(first.id)) }
+    second = go_on(first, starter)
+    wait(1m)
+    expect second.shown(1).my_policy is none
+    insure_all(second)
+    wait(110s)
+    expect second.stand_in(0, 1) fails e and e.message.starts_with("bo isn't out of time")
+    wait(10s)
+    expect second.stand_in(1, 0) fails e and e.message.starts_with("ann isn't out of time")
+    second.stand_in(0, 1)
+    expect becomes_true(5s, () => second.shown(0).moves.size == 1)
+  })
+}
+
+test "a player can step away between games" {
+  play(() => {
+    first = start_match(["ann", "bo"])
+    score(first, [7, 5])
+    first.stand_in(1, 1)
+    expect go_on(first, 0).shown(0).players[1].control is :stand_in
+  })
+}
+
+test "someone who comes back as the next game starts either has their seat in it, or is told" {
+  play(() => {
+    first = played_without_bo()
+    simulate(only: [], () => {
+      (second, returning) = tasks.all(
+        () => go_on(first, 0),
+        () => first.players[1].post_call(Server.stand_ins.take_back(first.id)),
+      )
+
+      if returning.status() == 200 {
+        expect second.shown(1).players[1].control is :person
+      } else {
+        expect returning.contains("The next game has started.")
+        expect second.shown(1).players[1].control is :stand_in
       }
     })
   })

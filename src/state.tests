@@ -352,6 +352,15 @@ test "a match's next game carries on from its latest" {
   expect broken_in_game_2("bo", first: first, _ => {}) == rule
 }
 
+test "a stand-in stays on for the next game, unless its player starts it" {
+  var first = Game { ..game_after(20), is_match: true }
+  first.players[1].control = :stand_in
+  (user_id, control) = (each("ann", "bo"), each(Control.person, Control.stand_in))
+  verdict = broken_in_game_2(user_id, first: first, game => { game.players[1].control = control })
+  is_fair = (user_id == "bo") == (control is :person)
+  expect verdict == if is_fair { "" } else { "a match's next game carries on from its latest" }
+}
+
 test "a game keeps its place in its match" {
   rule = "a game keeps its place in its match"
   var before = sample_state()
