@@ -98,6 +98,35 @@ test "not even the host or an admin can tell which rack a player has insured" wi
   })
 }
 
+test "a match's finished game tells nobody what has been insured in its next" with scenarios {
+  set_time_limit(10m)
+  two_worlds.run(play, worlds => {
+    first = gather(["ann", "bo"])
+    play_game_1(first)
+    (ann, bo) = (first.players[0], first.players[1])
+    second = Party { ..first, id: bo.send(Server.matches.next_game(first.id)) }
+    offered = second.shown(0).my_offers
+    _ = worlds.secretly_either(
+      owner: ann,
+      outsiders: [copy bo],
+      () => ann.post_call(Server.insurance.insure(second.id, offered[0])),
+      () => ann.post_call(Server.insurance.insure(second.id, offered[1])),
+    )
+
+    // The scene ends one move before the crash, with crates on a rack that Ann may have insured.
+    second.insure(1)
+    for party in [first, second] { pry(bo, party, first.shown(0).players[0].id) }
+    play_elsewhere(first)
+    bo.send(Server.stand_ins.hand_over(second.id, 1))
+    bo.send(Server.stand_ins.take_back(second.id))
+    for turn in 0..19 {
+      second.play(:stack(if turn % 2 == 0 { at("C3") } else { offered[0] }))
+    }
+
+    for party in [first, second] { _ = bo.post_call(Server.games.show(party.id)) }
+  })
+}
+
 // The server's luck can't be set, so the second world uses some up before the deal.
 test "nobody outside a game can tell how it was dealt, or what its robots insured" with scenarios {
   set_time_limit(10m)

@@ -78,6 +78,9 @@ pub fn Game.stage(self) -> Stage {
   }
 }
 
+// Which game of its match this is, counting from 1.
+pub fn Game.number(self) -> Int { @earlier.size + 1 }
+
 // A match has a game for each player, and a single game is its own last.
 pub fn Game.is_last(self) -> Bool { not @is_match or @earlier.size + 1 == @players.size }
 

@@ -2,6 +2,7 @@
 import server/backend { User }
 import ../share/floor { Floor }
 import ../share/grid { Square }
+import ../share/match_table { Result }
 import ../share/moves { Move }
 import ../share/pace { Pace }
 import ../share/racks { Seat }
@@ -29,6 +30,11 @@ pub data ShownGame {
   moves: List<Move>,
   outcomes: List<Outcome>,  // This is empty until the crash.
   rematch_host: Text?,
+
+  // A match's games are numbered from 1. The results are those of all that have finished.
+  number: Int,
+  latest_number: Int,
+  results: List<Result>,
 }
 
 export query show(user: User, db: State, id: Text) -> ShownGame {
@@ -86,5 +92,8 @@ export query show(user: User, db: State, id: Text) -> ShownGame {
     moves: game.moves,
     outcomes: results.outcomes(db, id, game),
     rematch_host: access.rematch_of(db, user.id, id, game)?.1.host().name,
+    number: game.number(),
+    latest_number: access.latest_in_match(db.games, id).1.number(),
+    results: results.of_match(db, id),
   }
 }

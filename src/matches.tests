@@ -4,6 +4,7 @@ import ../share/grid { at }
 import ../share/moves { Move }
 import ./account { joined }
 import ./game_lists
+import ./games { ShownGame }
 import ./main { play }
 import ./rematch
 import ./robots
@@ -133,6 +134,68 @@ test "each game's offers are dealt afresh" {
     for _ in 0..20 { first.play(:stack(at("B2"))) }
     second = go_on(first, 0).shown(0)
     expect second.my_offers != first.shown(0).my_offers and second.pace is :relaxed
+  })
+}
+
+// The points of each finished game, as this player's screen has them.
+fn points_shown(party: Party, seat: Int) -> List<List<Int>> {
+  party.shown(seat).results.map(result => result.points)
+}
+
+test "every game of a match has the points of all that have finished" {
+  play(() => {
+    first = start_match(["ann", "bo", "cy"])
+    expect points_shown(first, 0).is_empty()
+    score(first, [7, 5, 3])
+    second = go_on(first, 2)
+    score(second, [2, 6, 9])
+    third = go_on(second, 1)
+    for party in [first, second, third] { expect points_shown(party, 0) == [[7, 5, 3], [2, 6, 9]] }
+
+    score(third, [6, 5, 2])
+    for i, party in [first, second, third] {
+      shown = party.shown(i)
+      expect points_shown(party, i) == [[7, 5, 3], [2, 6, 9], [6, 5, 2]]
+      expect shown.results.map(result => (result.number, result.id))
+        == [(1, first.id), (2, second.id), (3, third.id)]
+      expect shown.number == i + 1 and shown.latest_number == 3
+    }
+  })
+}
+
+test "each game is scored by its own insurance, which is secret until its own crash" {
+  play(() => {
+    first = gather(["ann", "bo"])
+    ann = first.players[0]
+    for name in ["A1", "B1", "C1", "D1", "E1"] {
+      ann.send(Server.setup.place_rack(first.id, at(name), :east))
+    }
+
+    ann.send(Server.setup.aim_forklift(first.id, at("A1")))
+    ann.send(Server.setup.set_match(first.id, true))
+    ann.send(Server.insurance.start(first.id))
+    insure_all(first)
+    for _ in 0..10 {
+      for square in [at("A1"), first.shown(1).my_offers[0]] { first.play(:stack(square)) }
+    }
+
+    second = go_on(first, 0)
+    second.insure(1)
+    (bos_first, bos_second) = (first.shown(1), second.shown(1))
+    second.insure(0)
+    anns = second.shown(0).my_offers[0]
+    for turn in 0..20 {
+      for seat in 0..2 { expect points_shown(second, seat) == [[0, 10]] }
+
+      // Bo's screens change by nothing but the moves, and that Ann has insured.
+      now = second.shown(1)
+      expect first.shown(1) == bos_first
+      expect now
+        == ShownGame { ..bos_second, players: now.players, stage: :playing, moves: now.moves }
+      second.play(:stack(if turn % 2 == 1 and turn < 12 { anns } else { at("A1") }))
+    }
+
+    for seat in 0..2 { expect points_shown(second, seat) == [[0, 10], [6, 0]] }
   })
 }
 

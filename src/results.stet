@@ -1,6 +1,7 @@
 // How a game came out, which is when everyone's insurance is revealed.
 import ../share/collapse
 import ../share/grid { Square }
+import ../share/match_table { Result }
 import ../share/moves
 import ../share/racks { Seat }
 import ../share/scoring
@@ -43,3 +44,17 @@ pub spec fn are_right(outcomes: [Outcome], db: State, id: Str, game: Game) -> Bo
 }
 
 spec fn points(outcome: Outcome) -> Int { outcome.score.standing + outcome.score.payout }
+
+// The finished games of the match that this one is in, in order. A single game has none.
+pub fn of_match(db: State, id: Str) -> List<Result> {
+  (latest_id, latest) = access.latest_in_match(db.games, id)
+  if not latest.is_match { return [] }
+  (latest.earlier + [latest_id]).filter_map(game_id => result_of(db, game_id))
+}
+
+fn result_of(db: State, id: Str) -> Result? {
+  game = db.games.get(id) else panic("a game that has started is never deleted")
+  if game.stage() is not :crashed { return none }
+  points = outcomes(db, id, game).map(outcome => outcome.score.total())
+  Result { id, number: game.number(), points }
+}
