@@ -28,15 +28,33 @@ pub view Absences(game: ShownGame) {
   }
 }
 
-pub view StepAwayButton(game: ShownGame) {
-  fn step_away() {
-    detail = "It takes your turns until you come back. It isn't told what you've insured."
-    if await dialog.confirm("Let a robot play for you?", detail, accept: "Step away") {
-      await Server.stand_ins.hand_over(game.id, game.my_seat)
-    }
+fn step_away(game: ShownGame) {
+  detail = "It takes your turns until you come back. It isn't told what you've insured."
+  if await dialog.confirm("Let a robot play for you?", detail, accept: "Step away") {
+    await Server.stand_ins.hand_over(game.id, game.my_seat)
   }
+}
 
+pub view StepAwayButton(game: ShownGame) {
   if game.players[game.my_seat].control is :person {
-    <button class="ghost small" on.click={await step_away()}>"Let a robot play for me"</button>
+    <button class="ghost small" on.click={await step_away(game)}>"Let a robot play for me"</button>
   }
+}
+
+// One button does both, since the crash screen has nowhere to send the focus if it went away.
+pub view SeatBetweenGames(game: ShownGame) {
+  live is_away = game.players[game.my_seat].control is :stand_in
+
+  <div class={if @is_away { "alert primary" } else { "stack" }}>
+    if @is_away { <p>"If someone else starts the next game, a robot will play it for you."</p> }
+    <button
+      class="small"
+      class.ghost={not @is_away}
+      on.click={
+        if @is_away { await Server.stand_ins.take_back(game.id) } else { await step_away(game) }
+      }
+    >
+      if @is_away { "Take my seat back" } else { "Let a robot play for me" }
+    </button>
+  </div>
 }

@@ -33,6 +33,12 @@
 .lane .done { background: var(--beam) }
 .lane .now { height: 100%; border-radius: 5px; background: var(--hazard); color: var(--ink) }
 
+.order, .order ol, .order li { display: flex; align-items: center; gap: .25rem .375rem }
+.order { grid-column: 1 / -1; flex-wrap: wrap; column-gap: 1rem; font-size: .875rem }
+.order ol { flex-wrap: wrap; margin: 0; padding: 0; list-style: none }
+.order li:not(:last-child)::after { content: "→" / ""; color: var(--muted-foreground) }
+.order span { max-width: 7rem; overflow: hidden; text-overflow: ellipsis; white-space: nowrap }
+
 @media (max-width: 52rem) {
   .banner { grid-template-columns: minmax(0, 1fr) }
   .headline { font-size: 1.25rem }

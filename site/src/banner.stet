@@ -2,6 +2,8 @@
 import icons { Icon }
 import ../../share/moves { rounds }
 import ../../src/games { ShownGame }
+import ./crate { Crate }
+import ./order
 
 pub view Banner(game: ShownGame, headline: Str, is_up_to_me: Bool = false) {
   <title>"{headline} · {game.name}"</title>
@@ -13,7 +15,19 @@ pub view Banner(game: ShownGame, headline: Str, is_up_to_me: Bool = false) {
     if game.floor.target is some(target) and game.stage is not :crashed {
       <Countdown game={game} target={target.name()}/>
     }
+    if game.is_match and game.stage is not :setting_up { <OrderOfPlay game={game}/> }
   </header>
+}
+
+view OrderOfPlay(game: ShownGame) {
+  <div class="order">
+    <strong>"Game {game.number} of {game.players.size}"</strong>
+    <ol aria-label="Order of play">
+      for player in order.of_play(game) {
+        <li><Crate seat={player.seat}/><span>{player.name}</span></li>
+      }
+    </ol>
+  </div>
 }
 
 // The forklift creeps along a lane, by one mark for each round.

@@ -9,6 +9,7 @@ import ../../src/rematch
 import ./banner { Banner }
 import ./board { Board, Insured, Scene }
 import ./move_log { MoveLog }
+import ./next_game { NextGame }
 import ./playback { playback }
 import ./score_table { ScoreTable }
 import ./words
@@ -45,7 +46,11 @@ pub view CrashStage(game: ShownGame, is_fresh: Bool) {
     <aside>
       if @is_revealed {
         <ScoreTable game={game} falls={@falls}/>
-        <RematchButton game={game}/>
+        if game.is_match and game.number < game.players.size {
+          <NextGame game={game}/>
+        } else {
+          <RematchButton game={game}/>
+        }
       }
       <Trace falls={@falls} rack_count={@racks.size} film={@film}/>
       <MoveLog game={game}/>
@@ -59,15 +64,8 @@ fn everyones_insurance(game: ShownGame) -> List<Insured> {
 
 fn verdict(game: ShownGame) -> Text {
   winners = game.outcomes.filter(outcome => outcome.place == 1)
-  names = winners.map(winner => game.players[winner.seat].name)
-  points = winners[0].score.total().with_noun("point", "points")
-  if winners.size > 1 {
-    "{words.list(names)} share the win with {points}"
-  } else if winners[0].seat == game.my_seat {
-    "You win with {points}!"
-  } else {
-    "{names[0]} wins with {points}"
-  }
+  contest: Text? = if game.is_match { "game {game.number}" } else { none }
+  words.victory(game, winners.map(winner => winner.seat), winners[0].score.total(), contest)
 }
 
 view RematchButton(game: ShownGame) {

@@ -1,0 +1,105 @@
+import test_tabs { BrowserTab, css }
+import server/scenarios { becomes_true, wait }
+import ../../share/grid { at }
+import ../main { play }
+import ../matches { go_on, insure_all, play_for, score, start_match }
+import ../seats { Party }
+import ../stand_ins
+import ./reading { racks_shown, racks_that, square }
+
+with scenarios, test_tabs
+
+fn order_shown(tab: BrowserTab) -> Text {
+  tab.texts(css("[aria-label='Order of play'] li")).join(" ")
+}
+
+test "each game shows its number and its order of play, and everyone keeps their color" {
+  set_time_limit(2m)
+  play(() => {
+    var party = start_match(["ann", "bo", "cy"])
+    for i, (order, color) in [
+      ("ann bo cy", "red"), ("bo cy ann", "blue"), ("cy ann bo", "yellow"),
+    ] {
+      if i > 0 { party = go_on(party, 0) }
+      (ann, first) = (party.tab(0), order.cut(' ').0)
+      expect ann.is_visible("Game {i + 1} of 3") and order_shown(ann) == order
+      expect ann.texts(css("[aria-label=Players] .name")).join(" ") == order
+
+      insure_all(party)
+      wait(2s)
+      expect ann.is_visible(if i == 0 { "Your turn" } else { "{first}'s turn" })
+      expect ann.texts(css(".players [aria-current=true] .name")) == [first]
+      party.play(:stack(at("E5")))
+      wait(2s)
+      expect racks_that(ann, "1 {color}") == ["E5"] and order_shown(ann) == order
+      expect ann.texts(css(".log span")) == ["{first} stacked on E5"]
+      ann.close()
+
+      // Only Ann stacks on B5.
+      play_for(party, [10, 0, 0], turns: 30)
+      bo = party.tab(1)
+      expect racks_that(bo, ": {if i == 0 { 9 } else { 10 }} red, leans") == ["B5"]
+      expect bo.is_visible("Game {i + 1} of 3") and order_shown(bo) == order
+      bo.close()
+    }
+  })
+}
+
+test "one player goes on to the next game, and the others stay with the crash until they follow" {
+  set_time_limit(2m)
+  play(() => {
+    first = start_match(["ann", "bo", "cy"])
+    insure_all(first)
+    first.play(:turn(at("C3"), :north))
+    play_for(first, [8, 5, 3], turns: 30)
+    (ann, cy) = (first.tab(0), first.tab(2))
+    expect cy.is_visible("ann wins game 1 with 7 points") and not cy.is_visible("Play again")
+    cy.focus("Next game")
+    ann.click("Next game")
+    expect ann.is_visible("Game 2 of 3") and ann.is_visible("Insure a rack")
+    expect racks_shown(ann).all(label => label.contains("empty"))
+    expect racks_shown(ann).has("C3: empty, leans east, the forklift's")
+    expect becomes_true(2s, () => cy.is_visible("Go to game 2"))
+    expect cy.is_visible("Game 1 of 3") and cy.is_focused("Go to game 2")
+    expect not cy.is_visible("Let a robot play for me")
+    ann.close()
+
+    second = go_on(first, 1)
+    score(second, [2, 6, 9])
+    wait(2s)
+    cy.click("Go to game 2")
+    expect cy.is_visible("You win game 2 with 9 points!") and cy.is_visible("Next game")
+    expect second.shown(2).latest_number == 2
+  })
+}
+
+test "between games, a player can step away and take their seat back, without losing the focus" {
+  set_time_limit(2m)
+  play(() => {
+    first = start_match(["ann", "bo"])
+    score(first, [7, 5])
+    bo = first.tab(1)
+    for label in ["Let a robot play for me", "Step away"] { bo.press_in(label, "enter") }
+    expect first.shown(0).players[1].control is :stand_in
+    wait(1s)
+    expect bo.is_focused("Take my seat back")
+    bo.press("enter")
+    expect bo.is_focused("Let a robot play for me")
+    expect go_on(first, 0).shown(0).players[1].control is :person
+  })
+}
+
+test "in a later game, the keyboard goes back to the player's own last square" {
+  set_time_limit(2m)
+  play(() => {
+    first = start_match(["ann", "bo"])
+    score(first, [7, 5])
+    second = go_on(first, 0)
+    insure_all(second)
+    bo = second.tab(1)
+    bo.press_in(square("B2"), "enter")
+    wait(1s)
+    bo.press_in("Stack on B2", "enter")
+    expect bo.is_focused(square("B2"))
+  })
+}
