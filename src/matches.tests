@@ -49,6 +49,17 @@ pub fn score(party: Party, points: [Int]) {
   play_for(party, points, turns: 10 * points.size)
 }
 
+// Plays a game for each list of points, and returns the last.
+pub fn score_games(first: Party, games: [List<Int>]) -> Party {
+  var party = copy first
+  for i, points in games {
+    if i > 0 { party = go_on(party, 0) }
+    score(party, points)
+  }
+
+  party
+}
+
 test "in each later game, whoever moved first moves last, and everyone keeps their seat" {
   play(() => {
     var party = start_match(["ann", "bo", "cy"])

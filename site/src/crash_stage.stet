@@ -8,6 +8,7 @@ import ../../src/games { ShownGame }
 import ../../src/rematch
 import ./banner { Banner }
 import ./board { Board, Insured, Scene }
+import ./match_card { MatchCard }
 import ./move_log { MoveLog }
 import ./next_game { NextGame }
 import ./playback { playback }
@@ -52,6 +53,7 @@ pub view CrashStage(game: ShownGame, is_fresh: Bool) {
           <RematchButton game={game}/>
         }
       }
+      <MatchCard game={game} is_collapsing={not @is_revealed}/>
       <Trace falls={@falls} rack_count={@racks.size} film={@film}/>
       <MoveLog game={game}/>
     </aside>

@@ -7,6 +7,7 @@ import ../../src/insurance
 import ./absences { Absences, StepAwayButton }
 import ./banner { Banner }
 import ./board { Board, Scene }
+import ./match_card { MatchCard }
 import ./order
 import ./secret
 import ./secret { OwnPolicy }
@@ -54,6 +55,7 @@ pub view InsureStage(game: ShownGame) {
           }
         </ul>
       </section>
+      <MatchCard game={game}/>
       <StepAwayButton game={game}/>
     </aside>
   </div>

@@ -9,6 +9,7 @@ import ../../src/turns
 import ./absences { Absences, StepAwayButton }
 import ./banner { Banner }
 import ./board { Board, Scene }
+import ./match_card { MatchCard }
 import ./move_card { MoveCard }
 import ./move_log { MoveLog }
 import ./order
@@ -61,6 +62,7 @@ pub view PlayStage(game: ShownGame) {
       />
       <OwnPolicy game={game}/>
       <Standings game={game} now={@now} preview={@preview}/>
+      <MatchCard game={game}/>
       <MoveLog game={game}/>
       <StepAwayButton game={game}/>
     </aside>
