@@ -1,7 +1,9 @@
 // The lists of a player's games.
 import server/backend { User }
 import ../share/grid { Square }
-import ../share/racks { Rack }
+import ../share/match_table
+import ../share/match_table { Standing }
+import ../share/racks { Rack, Seat }
 import ./access
 import ./game { Game, Stage }
 import ./results
@@ -19,6 +21,11 @@ pub data ListedGame {
   round: Int,
   is_waiting_for_me: Bool,
   my_outcome: results.Outcome?,
+
+  // A match is listed by its latest game. It has a standing once the last has crashed.
+  is_match: Bool,
+  number: Int,
+  my_standing: Standing?,
 }
 
 // `next` is what to pass as `before` for the following page, if there is one.
@@ -60,7 +67,16 @@ fn listed(db: State, user: User, id: Str, game: Game) -> ListedGame {
     target: game.floor.target,
     stage: game.stage(),
     round: game.moves.size / game.players.size + 1,
-    is_waiting_for_me: game.awaits(seat) and not game.awaits_robot(seat),
+    is_waiting_for_me: (game.awaits(seat) or game.is_between_games())
+      and game.players[seat].control is :person,
     my_outcome: results.outcomes(db, id, game).get(seat),
+    is_match: game.is_match,
+    number: game.number(),
+    my_standing: final_standing(db, id, game, seat),
   }
+}
+
+fn final_standing(db: State, id: Str, game: Game, seat: Seat) -> Standing? {
+  if not game.is_match or not game.is_last() or game.stage() is not :crashed { return none }
+  match_table.standings(results.of_match(db, id), game.players.size)[seat]
 }

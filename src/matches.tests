@@ -210,6 +210,42 @@ test "each game is scored by its own insurance, which is secret until its own cr
   })
 }
 
+test "a match is one unfinished game until its last crash, so the limit never stops it" {
+  play(() => {
+    first = gather(["ann"])
+    (ann, hosting) = (first.players[0], Server.seats.host("Again"))
+    for _ in 0..29 { _ = ann.send(hosting) }
+    ann.send(Server.robots.add(first.id))
+    ann.send(Server.setup.set_match(first.id, true))
+    first.start()
+    play_against_robot(first)
+
+    listed = ann.send(Server.game_lists.unfinished())
+    expect listed.size == 30
+    expect listed.filter(game => game.is_match).map(game => (game.id, game.is_waiting_for_me))
+      == [(first.id, true)]
+    expect ann.send(hosting) fails e and e.message.contains("30 games")
+
+    second = go_on(first, 0)
+    expect ann.send(hosting) fails e and e.message.contains("30 games")
+    play_against_robot(second)
+    _ = ann.send(hosting)
+    expect ann.send(Server.game_lists.finished(none)).games.map(game => game.id) == [second.id]
+  })
+}
+
+// Ann takes her ten turns. The robot moves after her in game 1, and before her in game 2.
+fn play_against_robot(party: Party) {
+  party.insure(0)
+  for round in 0..10 {
+    wait(5s)
+    expect party.shown(0).moves.size == 2 * round + party.shown(0).number - 1
+    party.play(:stack(at("B5")))
+  }
+
+  expect becomes_true(5s, () => party.shown(0).stage is :crashed)
+}
+
 test "only the last game has a rematch, which is set to a match" {
   play(() => {
     first = start_match(["ann", "bo"])

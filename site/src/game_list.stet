@@ -17,11 +17,12 @@ pub view GameList(games: [ListedGame], ...ul) {
           <span class="about">
             <strong>{game.name}</strong>
             <small class="muted">{words.list(game.players)}</small>
+            if game.is_match { <small class="progress">{progress(game)}</small> }
           </span>
           <span
             class="badge"
             class.primary={game.is_waiting_for_me}
-            class.success={game.my_outcome?.place == 1}
+            class.success={place_and_points(game)?.0 == 1}
           >
             {status(game)}
           </span>
@@ -39,15 +40,31 @@ fn wreckage(game: ListedGame) -> List<Fall> {
   }
 }
 
+fn progress(game: ListedGame) -> Text {
+  if game.stage is :setting_up or game.my_standing is not none {
+    words.format_name(true)
+  } else {
+    "Game {game.number} of {game.players.size}"
+  }
+}
+
+// It's none until the game is finished, or the whole match if it's in one.
+fn place_and_points(game: ListedGame) -> (Int, Int)? {
+  if game.is_match { return game.my_standing.map(own => (own.place, own.total)) }
+  game.my_outcome.map(own => (own.place, own.score.total()))
+}
+
 fn status(game: ListedGame) -> Text {
-  if game.my_outcome is some(outcome) {
-    return "{place_name(outcome.place)} · {outcome.score.total().with_noun("point", "points")}"
+  if place_and_points(game) is some((place, points)) {
+    return "{place_name(place)} · {points.with_noun("point", "points")}"
   }
 
   match (game.stage, game.is_waiting_for_me) {
     (:setting_up, _) => "Setting up"
     (:insuring, true) => "Insure a rack"
     (:insuring, false) => "Others are insuring"
+    (:crashed, true) => "Start game {game.number + 1}"
+    (:crashed, false) => "Between games"
     (_, true) => "Your turn"
     (_, false) => "Round {game.round} of {rounds}"
   }

@@ -1,7 +1,8 @@
-import test_tabs { css, open_tab }
+import test_tabs { BrowserTab, css, open_tab }
 import server/scenarios { wait }
 import ../../share/grid { at }
 import ../main { play }
+import ../matches { go_on, score, score_games, start_match }
 import ../seats { gather }
 import ../stand_ins
 import ../turns { on_a_cross, play_to_the_brink, under_way }
@@ -33,6 +34,41 @@ test "a finished game is listed with the player's own place and score" {
     expect ann.texts(css(".games .badge")) == ["Won · 11 points"] and ann.count(css(".wreck")) == 2
     expect bo.texts(css(".games .badge")) == ["2nd · 6 points"]
     expect bo.is_visible("You have no games going. Host one, or join a friend's.")
+  })
+}
+
+// What the "Unfinished" or the "Finished" list says of its matches.
+fn matches_in(tab: BrowserTab, list: Str) -> List<Text> {
+  tab.texts(css("[aria-label='{list} games'] :is(.progress, .badge)"))
+}
+
+test "a match is listed once, by its latest game, and then with the player's place and total" {
+  set_time_limit(2m)
+  play(() => {
+    first = start_match(["ann", "bo", "cy"])
+    (ann, bo) = (first.players[0].open_tab("/"), first.players[1].open_tab("/"))
+    expect matches_in(ann, "Unfinished") == ["Game 1 of 3", "Insure a rack"]
+    score(first, [7, 5, 3])
+    first.players[1].send(Server.stand_ins.hand_over(first.id, 1))
+    wait(2s)
+    expect matches_in(ann, "Unfinished") == ["Game 1 of 3", "Start game 2"]
+    expect matches_in(bo, "Unfinished") == ["Game 1 of 3", "Between games"]
+    expect ann.count(css(".games .primary")) == 1 and bo.count(css(".games .primary")) == 0
+    expect ann.count(css(".games .success")) == 0 and matches_in(ann, "Finished").is_empty()
+
+    second = go_on(first, 1)
+    wait(2s)
+    expect matches_in(bo, "Unfinished") == ["Game 2 of 3", "Insure a rack"]
+    expect bo.attribute(css(".games a"), "href") == "/games/{second.id}"
+
+    // Ann wins the last game, and Bo the match.
+    third = score_games(second, [[2, 6, 9], [6, 5, 2]])
+    wait(2s)
+    expect matches_in(bo, "Finished") == ["A match", "Won · 16 points"]
+    expect matches_in(ann, "Finished") == ["A match", "2nd · 15 points"]
+    expect ann.count(css(".games .success")) == 0 and bo.count(css(".games .success")) == 1
+    expect matches_in(bo, "Unfinished").is_empty()
+    expect bo.attribute(css(".games a"), "href") == "/games/{third.id}"
   })
 }
 
