@@ -15,6 +15,7 @@ import ./seat_label { SeatLabel }
 import ./words
 
 pub view Lobby(game: ShownGame) {
+  <Format game={game}/>
   <section class="card stack" aria-label="Players">
     <h2>"Players " <small class="muted">"{game.players.size} of {max_players}"</small></h2>
     <ul class="players" tabindex="-1">
@@ -30,7 +31,6 @@ pub view Lobby(game: ShownGame) {
       <Invite game={game}/>
     }
   </section>
-  <Format game={game}/>
   if game.my_seat == 0 {
     <StartButton game={game}/>
   } else {
