@@ -1,6 +1,6 @@
 .steps {
   display: grid;
-  grid-template-columns: repeat(auto-fit, minmax(min(100%, var(--step-width, 11rem)), 1fr));
+  grid-template-columns: repeat(auto-fit, minmax(min(100%, var(--step-width, 17rem)), 1fr));
   gap: 1.25rem;
   margin: 0;
   padding: 0;

@@ -38,5 +38,12 @@ pub view HowToPlay() {
         "Score a point for each of your crates still standing. If your insured rack fell, add one for every crate on it."
       </p>
     </li>
+    <li>
+      <Icon name={icons.repeat}/>
+      <h3>"Play a match"</h3>
+      <p>
+        "A match has a game for each player, on the same floor. Whoever moved first moves last in the next. The highest total wins, and a tie goes by games won."
+      </p>
+    </li>
   </ol>
 }

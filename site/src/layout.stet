@@ -47,7 +47,8 @@ pub view Shell(children: view()) in Layout {
   if @shows_rules {
     <dialog.Dialog class="rules" aria-label="The rules" on.close={@shows_rules = false}>
       <div class="stack">
-        <h2>"How to play"</h2>
+        // With the focus on its button, a short screen would open it scrolled to the end.
+        <h2 tabindex="-1" autofocus>"How to play"</h2>
         <HowToPlay/>
         <button on.click={@shows_rules = false}>"Got it"</button>
       </div>

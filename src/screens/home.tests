@@ -100,8 +100,18 @@ test "a visitor can set off the sample crash, and a player can reread the rules"
 
     ann = gather(["ann"]).tab(0)
     ann.click("How to play")
-    expect ann.is_visible("Stack or turn")
+    expect ann.is_visible("Stack or turn") and ann.is_visible("Play a match")
     ann.click("Got it")
     expect not ann.is_visible("Stack or turn")
+  })
+}
+
+test "on a short screen, the rules open at their beginning" {
+  set_time_limit(2m)
+  play(() => {
+    ann = gather(["ann"]).tab(0)
+    ann.resize(360, 600)
+    ann.click("How to play")
+    expect ann.bounding_box(css(".rules h2")).y > 0.0
   })
 }
