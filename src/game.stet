@@ -33,8 +33,8 @@ pub data Game {
   moves: List<Move> = [],
   waiting_since: Moment = Moment.epoch(),  // when the insuring, or this turn, began
 
-  // Each game of a match is saved by itself. It has the ids of those before it, in order, and of the
-  // next once that has started.
+  // Each game of a match is saved by itself. It has the ids of those before it, in order, and of
+  // the next once that has started.
   earlier: List<Text> = [],
   next: Text? = none,
 
@@ -45,8 +45,9 @@ pub data Game {
   // Older releases saved the rematch's code in the game before it instead. Now this is only kept in
   // step when that rematch's host asks for a new code.
   rematch_code: Text? = none,
-} where 1 <= players.size <= max_players,
-  earlier.is_empty() or (is_match and is_started and earlier.size < players.size)
+}
+  where 1 <= players.size <= max_players,
+    earlier.is_empty() or (is_match and is_started and earlier.size < players.size)
 
 pub fn Game.host(self) -> read Player { @players[0] }
 

@@ -1,7 +1,6 @@
 import tasks
 import server/scenarios { becomes_true, kill, start, wait }
 import ../share/grid { at }
-import ../share/moves { Move }
 import ./account { joined }
 import ./game_lists
 import ./games { ShownGame }
@@ -10,7 +9,6 @@ import ./rematch
 import ./robots
 import ./seats { Party, gather }
 import ./setup
-import ./stand_ins
 import ./turns
 
 with scenarios

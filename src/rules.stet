@@ -11,9 +11,7 @@ pub fn is_by_a_player(was: Game?, now: Game?, user_id: Str) -> Bool {
 }
 
 // A match's later games aren't set up by anyone, and have to pass `carries_on` instead.
-fn is_next_game(was: Game?, now: Game?) -> Bool {
-  was is none and now?.earlier.is_empty() == false
-}
+fn is_next_game(was: Game?, now: Game?) -> Bool { was is none and now?.earlier.is_empty() == false }
 
 // Once a match's latest game has crashed, one of its players may start another that's just like it.
 // They take their own seat back by doing so, and nobody else's changes hands.
@@ -25,7 +23,11 @@ pub fn carries_on(last_id: Str, last: Game, next: Game, user_id: Str) -> Bool {
     and next.follows is none
     and next.players == last.players.map(player => Player {
       ..player,
-      control: if (player.id, player.control) == (user_id, :stand_in) { :person } else { player.control },
+      control: if (player.id, player.control) == (user_id, :stand_in) {
+        :person
+      } else {
+        player.control
+      },
       is_insured: false,
     })
 }

@@ -46,7 +46,9 @@ pub view SeatBetweenGames(game: ShownGame) {
   live is_away = game.players[game.my_seat].control is :stand_in
 
   <div class={if @is_away { "alert primary" } else { "stack" }}>
-    if @is_away { <p>"If someone else starts the next game, a robot will play it for you."</p> }
+    if @is_away {
+      <p>"If someone else starts the next game, a robot will play it for you."</p>
+    }
     <button
       class="small"
       class.ghost={not @is_away}
