@@ -24,6 +24,11 @@ pub fn standings(results: [Result], players: PlayerCount) -> List<Standing> {
       and own.place == 1 + result.count(other => is_ahead(other, own))
   }
 
+  // However many games they've won, nobody is placed with or above someone who has more points.
+  claim every own in result {
+    every other in result { own.total <= other.total or own.place < other.place }
+  }
+
   tallies = List.filled_by(players, seat => {
     (results.sum(game => game.points[seat]), results.count(game => game.is_won_by(seat)))
   })
@@ -43,11 +48,4 @@ spec fn is_ahead(one: Standing, other: Standing) -> Bool {
 // Those who share a place are in seating order.
 pub fn best_first(standings: [Standing]) -> List<Standing> {
   standings.sorted_by(standing => (standing.place, standing.seat))
-}
-
-// However many games they won, nobody takes a match from someone who has more points.
-pub proof fn points_come_first(results: [Result], players: PlayerCount, seat: Seat, rival: Seat) {
-  require seat < players and rival < players
-  require results.sum(game => game.points[seat]) > results.sum(game => game.points[rival])
-  claim standings(results, players)[seat].place < standings(results, players)[rival].place
 }

@@ -132,3 +132,13 @@ pub fn changes_racks_if_legal(racks: [Rack], seat: Seat, move: Move) -> Bool fai
   play(edit played, seat, move)
   is_legal(racks, move) == (played != racks)
 }
+
+// Over a match's games, each of which begins from another seat, everyone has the first move in just
+// one and the last move in just one.
+pub proof fn everyone_is_first_and_last_once(players: PlayerCount, seat: Seat) {
+  require seat < players
+  claim range_list(0, players).count(first => seat_at(0, players, Seat(first)) == seat) == 1
+  claim range_list(0, players)
+      .count(first => seat_at(10 * players - 1, players, Seat(first)) == seat)
+    == 1
+}

@@ -9,7 +9,7 @@ import ../share/grid { Square }
 import ../share/racks { Seat }
 import ./codes
 import ./game { Game, Player, robots_job }
-import ./state { GameIndexes, State }
+import ./state { State }
 
 // The user's unfinished games, by id, with the newest first.
 pub fn open_games(db: State, user: User) -> List<(Text, Game)> {
@@ -70,17 +70,6 @@ pub fn invited_to(db: State, user_id: Str, code: Str) -> (Text, Game) {
     else fail calls.not_found("No game has that code. Ask the host for a new invitation.")
   if game.seat_of(user_id) is none { check_not_started(game) }
   (id, game)
-}
-
-// The latest game of the match that this one is in, and its id. It has the same players.
-pub fn latest_in_match(
-  games: store.Table<Text, Game, store.InMemory, GameIndexes>,
-  id: Str,
-) -> (Text, Game) {
-  game = games.get(id) else panic("a game that has started is never deleted")
-
-  // allow(may-not-terminate): each game leads to a newer one, and a match has six at most.
-  if game.next is some(next_id) { latest_in_match(games, next_id) } else { (id, game) }
 }
 
 // The user's rematch of a game, and its id. That's the one that they have a seat in, or else the
@@ -183,4 +172,15 @@ pub fn revealed_policies(db: State, id: Str) -> List<Square>? {
     stored = db.policies.get((id, player.id))
     stored?.read(private_rows.read_as(player.id))?.square else panic("everyone has insured")
   })
+}
+
+// The same for several games. The proofs in secrecy.stet need a match's to be fetched in one go.
+pub fn revealed_in_each(db: State, ids: [Text]) -> List<List<Square>?> {
+  claim identical(result, revealed_of_each(db, ids))
+
+  ids.map(id => revealed_policies(db, id))
+}
+
+pub spec fn revealed_of_each(db: State, ids: [Text]) -> List<List<Square>?> {
+  ids.map(id => revealed_of(db, id))
 }

@@ -50,10 +50,15 @@ export query finished(user: User, db: State, before: Text?) -> GamePage {
   GamePage { games: page.items.map(((id, game)) => listed(db, user, id, game)), next: page.next }
 }
 
-// A list only has games that the user is in, each with the user's own result.
+// A list only has games that the user is in, each with the user's own result, and a match with
+// their own standing.
 spec fn is_own(shown: ListedGame, db: State, user: User) -> Bool {
   db.games.row(shown.id) is some(game) and any seat, player in game.players {
-    player.id == user.id and shown.my_outcome == results.outcomes(db, shown.id, game).get(seat)
+    player.id == user.id
+      and shown.my_outcome == results.outcomes(db, shown.id, game).get(seat)
+      and (shown.my_standing is none
+        or shown.my_standing
+          == match_table.standings(results.of_match(db, shown.id), game.players.size).get(seat))
   }
 }
 

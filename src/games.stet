@@ -8,9 +8,11 @@ import ../share/pace { Pace }
 import ../share/racks { Seat }
 import ./access
 import ./game { Control, Player, Stage }
+import ./match_history
 import ./results
 import ./results { Outcome }
 import ./state { State }
+import ./validity
 
 pub data ShownPlayer { key id: Text, seat: Seat, name: Text, control: Control, is_insured: Bool }
 
@@ -43,12 +45,17 @@ export query show(user: User, db: State, id: Text) -> ShownGame {
   claim if succeeds and db.games.row(id) is some(game) {
     result.floor == game.floor
       and result.moves == game.moves
+      and result.is_match == game.is_match
       and result.first_seat == game.earlier.size
       and result.stage == game.stage()
       and game.players[result.my_seat].id == user.id
       and result.my_policy == access.policy_of(db, id, user.id)
       and is_permutation(result.my_offers, access.offers_of(db, id, user.id))
       and results.are_right(result.outcomes, db, id, game)
+  }
+
+  claim if succeeds and validity.is_valid(db) and result.is_match {
+    results.are_all_of_match(result.results, db, id)
   }
 
   // Moves and results only have a seat, so it's this list that says whose they are.
@@ -93,7 +100,7 @@ export query show(user: User, db: State, id: Text) -> ShownGame {
     outcomes: results.outcomes(db, id, game),
     rematch_host: access.rematch_of(db, user.id, id, game)?.1.host().name,
     number: game.number(),
-    latest_number: access.latest_in_match(db.games, id).1.number(),
+    latest_number: match_history.latest(db.games, id).1.number(),
     results: results.of_match(db, id),
   }
 }

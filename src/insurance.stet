@@ -50,6 +50,13 @@ export mutation start(edit db: State, edit tx: Tx, id: Text) {
 pub fn deal(edit db: State, edit tx: Tx, id: Str, game: Game) {
   require offers.reason_not_to_start(game.floor, game.players.size) is none
 
+  claim identical(db.games, (old db).games) and identical(db.names, (old db).names)
+  claim identical(db.policies, (old db).policies)
+  claim if validity.has_one_seat_each(game.players) { validity.is_well_dealt(db, id, game) }
+  claim every key: (Text, Text) {
+    key.0 == id or identical(db.offers.row(key), (old db).offers.row(key))
+  }
+
   // The shuffle goes by a new id, and not by anything that a player could know.
   claim before shuffled(_, secret) { last Tx.new_id returned fresh and secret == fresh }
 

@@ -5,13 +5,39 @@ import ./access
 import ./codes
 import ./game { Game, Player }
 import ./insurance
+import ./match_history
 import ./state { State }
+import ./validity
 
 // Returns the id of the game to go to. Only the first to ask starts one, and from then on this
 // leads to the match's latest.
 export mutation next_game(edit db: State, edit tx: Tx, id: Text) -> Text {
+  spec was = (old db).games.row(id)
+
+  // Any of its players can go on from any crash of a match but the last, and nobody else can.
+  claim if validity.is_valid(old db) {
+    succeeds
+      == (access.is_player(old db, tx.user_id, id)
+        and was is some(game)
+        and game.is_match
+        and game.stage() is :crashed
+        and game.earlier.size < game.players.size - 1)
+  }
+
+  // If there's a later game already, this starts nothing.
+  claim if succeeds and was?.next is not none { identical(db, old db) }
+  claim if succeeds and was?.next is none {
+    not (old db).games.has(result)
+      and db.games.row(id)?.next == result
+      and db.games.row(result) is some(next)
+      and next.earlier.last() == id
+      and next.stage() is :insuring
+  }
+
+  claim if succeeds and validity.is_valid(old db) { validity.is_valid(db) }
+
   (last, _) = access.seated(db, tx.user_id, id)
-  if last.next is not none { return access.latest_in_match(db.games, id).0 }
+  if last.next is not none { return match_history.latest(db.games, id).0 }
   if last.stage() is not :crashed { fail calls.invalid("This game isn't over yet.") }
   if last.is_last() { fail calls.invalid("That was the last game.") }
 

@@ -8,7 +8,9 @@ import ../share/scoring
 import ../share/scoring { Score }
 import ./access
 import ./game { Game }
+import ./match_history
 import ./state { State }
+import ./validity
 
 pub data Outcome { key seat: Seat, insured: Square, score: Score, place: Int }
 
@@ -16,7 +18,11 @@ pub data Outcome { key seat: Seat, insured: Square, score: Score, place: Int }
 pub fn outcomes(db: State, id: Str, game: Game) -> List<Outcome> {
   claim if db.games.row(id) == game { are_right(result, db, id, game) }
 
-  insured = access.revealed_policies(db, id) else return []
+  scored(game, access.revealed_policies(db, id))
+}
+
+fn scored(game: Game, revealed: List<Square>?) -> List<Outcome> {
+  insured = revealed else return []
   racks = game.racks()
   falls = collapse.trace(racks, game.bumped())
   scores = List.filled_by(insured.size, seat => scoring.score(racks, falls, seat, insured[seat]))
@@ -47,14 +53,44 @@ spec fn points(outcome: Outcome) -> Int { outcome.score.standing + outcome.score
 
 // The finished games of the match that this one is in, in order. A single game has none.
 pub fn of_match(db: State, id: Str) -> List<Result> {
-  (latest_id, latest) = access.latest_in_match(db.games, id)
-  if not latest.is_match { return [] }
-  (latest.earlier + [latest_id]).filter_map(game_id => result_of(db, game_id))
+  claim if validity.is_valid(db) and db.games.row(id)?.is_match == true {
+    are_all_of_match(result, db, id)
+  }
+
+  claim if validity.is_valid(db) and db.games.row(id)?.is_match == false { result.is_empty() }
+
+  finished = match_history.finished(db.games, id)
+  tallied(finished, access.revealed_in_each(db, finished.map(((game_id, _)) => game_id)))
 }
 
-fn result_of(db: State, id: Str) -> Result? {
-  game = db.games.get(id) else panic("a game that has started is never deleted")
-  if game.stage() is not :crashed { return none }
-  points = outcomes(db, id, game).map(outcome => outcome.score.total())
-  Result { id, number: game.number(), points }
+fn tallied(games: [(Text, Game)], revealed: [List<Square>?]) -> List<Result> {
+  List.filled_by(games.size, i => {
+    (id, game) = games[i]
+    Result {
+      id,
+      number: game.number(),
+      points: scored(game, revealed[i]).map(own => own.score.total()),
+    }
+  })
+}
+
+// These have each of the match's finished games once, with the points that it was scored, and no
+// other game.
+pub spec fn are_all_of_match(results: [Result], db: State, id: Str) -> Bool {
+  opaque
+
+  (every i, own in results {
+    match_history.is_game(db.games, id, own.id, i)
+      and own.number == i + 1
+      and db.games.row(own.id) is some(game)
+      and game.stage() is :crashed
+      and own.points == outcomes(db, own.id, game).map(outcome => points(outcome))
+  })
+    and every other_id: Text {
+      if db.games.row(other_id) is some(other)
+          and other.stage() is :crashed
+          and match_history.is_game(db.games, id, other_id, other.earlier.size) {
+        results.get(other.earlier.size)?.id == other_id
+      }
+    }
 }

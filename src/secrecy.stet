@@ -11,7 +11,7 @@ import ../share/moves { Move }
 import ../share/pace { Pace }
 import ../share/racks { Seat }
 import ./access
-import ./game { Game, GameName }
+import ./game { GameName }
 import ./game_lists
 import ./games
 import ./insurance
@@ -21,7 +21,7 @@ import ./robots
 import ./seats
 import ./setup
 import ./stand_ins
-import ./state { GameIndexes, Offers, Policy, State, UserName }
+import ./state { Games, Offers, Policy, State, UserName }
 import ./turns
 
 // Other offers and another policy, for one player in one game.
@@ -36,6 +36,12 @@ fn swap_in(edit db: State, swap: Swap) {
   claim if not changes_revealed_policy(old db, swap) {
     every id: Text {
       identical(access.revealed_of(db, id), access.revealed_of(old db, id))
+    }
+  }
+
+  claim if not changes_revealed_policy(old db, swap) {
+    every ids: List<Text> {
+      identical(access.revealed_of_each(db, ids), access.revealed_of_each(old db, ids))
     }
   }
 
@@ -101,11 +107,7 @@ pub fn overdue(edit db: State, user: User, swap: Swap, now: Now, id: Text) -> Pr
 // ## Mutations
 
 // What the caller is told, and the tables that anyone else could be shown something from.
-data Effect<T> {
-  answer: T,
-  names: store.Table<Text, UserName>,
-  games: store.Table<Text, Game, store.InMemory, GameIndexes>,
-}
+data Effect<T> { answer: T, names: store.Table<Text, UserName>, games: Games }
 
 fn dry_run<T, E>(db: State, tx: Tx, change: fn(edit State, edit Tx) -> T fails E) -> Effect<T> {
   var draft = copy db, draft_tx = copy tx

@@ -7,6 +7,7 @@ import server/saved_state
 import server/store
 import ../share/grid { Square }
 import ./game { Game }
+import ./match_history
 import ./roles { Role }
 import ./rules
 import ./validity
@@ -53,10 +54,12 @@ pub GameIndexes is store.Indexes<Text, Game> {
   }
 }
 
+pub type Games = store.Table<Text, Game, store.InMemory, GameIndexes>
+
 pub type State {
   // By user id. Show these to others, and not email addresses.
   pub names: store.Table<Text, UserName> = store.Table(),
-  pub games: store.Table<Text, Game, store.InMemory, GameIndexes> = store.Table(),  // by id
+  pub games: Games = store.Table(),  // by id
 
   // The secrets are by game and player, and are owned by that player. They're kept apart from the
   // games, so that a query can't send one by accident.
@@ -260,6 +263,12 @@ pub State is saved_state.Stored {
     })
 
     checks.guard_rule("a game that has started has a rack to bump", has_target)
+
+    are_linked = games.all_changes(before.games, (id, _, now) => {
+      now is not some(game) or match_history.is_linked(games, id, game)
+    })
+
+    checks.guard_rule("a match's games follow one another", are_linked)
 
     are_apart = games.all_changes(before.games, (id, _, now) => {
       now is not some(game) or validity.has_sound_insurance(after, id, game)

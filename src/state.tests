@@ -279,9 +279,16 @@ test "moves are made in turn, and never taken back" {
   expect broken_in(each("new", "dealt", "over"), "ann", game => game.moves.push(stack)) == rule
 }
 
+// Here "over" and "going" are the two games of a match.
+fn in_game_2(turns: Size) -> State {
+  var sample = sample_state()
+  sample.games.put("over", Game { ..game_after(20), is_match: true, next: "going" })
+  sample.games.put("going", Game { ..game_after(turns), is_match: true, earlier: ["over"] })
+  sample
+}
+
 test "in a match's second game, the turns begin from the second seat" {
-  var before = sample_state()
-  before.games.put("going", Game { ..game_after(4), is_match: true, earlier: ["over"] })
+  before = in_game_2(turns: 4)
   (user_id, expected) = each(("bo", ""), ("ann", "moves are made in turn, and never taken back"))
   expect broken_after(before, user_id, current => {
     _ = current.games.update("going", game => game.moves.push(:stack(at("B1"))))
@@ -363,9 +370,7 @@ test "a stand-in stays on for the next game, unless its player starts it" {
 
 test "a game keeps its place in its match" {
   rule = "a game keeps its place in its match"
-  var before = sample_state()
-  before.games.put("over", Game { ..game_after(20), is_match: true, next: "going" })
-  before.games.put("going", Game { ..game_after(3), is_match: true, earlier: ["over"] })
+  before = in_game_2(turns: 3)
   next = each(none, some(Text("dealt")), some(Text("nowhere")))
   expect broken_after(before, "ann", current => {
     _ = current.games.update("over", game => { game.next = next })
@@ -374,6 +379,16 @@ test "a game keeps its place in its match" {
   expect broken_after(before, "ann", current => {
     _ = current.games.update("going", game => game.earlier.clear())
   }) == rule
+}
+
+test "a match's games follow one another" {
+  var before = in_game_2(turns: 4)
+  _ = before.games.update("over", game => { game.next = none })
+  verdict = broken_after(before, "bo", current => {
+    _ = current.games.update("going", game => game.moves.push(:stack(at("B1"))))
+  })
+
+  expect verdict == "a match's games follow one another"
 }
 
 // A route that's open to visitors makes its changes for no user, and so does any other job.

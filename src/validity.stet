@@ -4,10 +4,11 @@ import server/private_rows
 import ../share/grid { Square }
 import ./access { offers_of, policy_of }
 import ./game { Game, Player }
+import ./match_history
 import ./state { State }
 
 pub spec fn is_valid(db: State) -> Bool {
-  every id: Text {
+  match_history.are_linked(db.games) and every id: Text {
     if db.games.row(id) is some(game) {
       has_one_seat_each(game.players) and has_rack_to_bump(game) and is_well_insured(db, id, game)
     }
