@@ -136,7 +136,11 @@ test "a click or a tap doesn't scroll back to the board, but a key does" {
           for key in ["shift+tab", "tab"] { ann.press(key) }
           ann.click(command)
         }
-        else => enter(ann, command)
+        else => {
+          // Giving it the focus scrolls, and the page would go by that if it heard of it last.
+          ann.focus(command)
+          enter(ann, command)
+        }
       }
 
       wait(1s)
