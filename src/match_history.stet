@@ -136,6 +136,8 @@ proof fn latest_has_them_all(games: Games, id: Text, game: Game, other_id: Text)
   require are_linked(games), games.row(id) == game, game.next is none
   claim is_listed(games, id, game, other_id)
 
+  // The later of the two has a game before it in the other's place, and only one game has that
+  // place.
   if games.row(other_id) is some(other) and is_game(games, id, other_id, other.earlier.size) {
     if other.earlier.size < game.earlier.size {
       none_is_skipped(games, id, game, other.earlier.size)
