@@ -59,7 +59,8 @@ Matches:
 - The floor is 6 squares by 6, and holds up to 20 racks. A rack leans north, east, south or west.
 - The host picks the forklift's rack while setting out the floor, and everyone sees it before they
   insure. It can't be insured, but can be stacked and turned like any other.
-- A game has 2 to 6 players, who move in the order that they sat down. The host plays, and is first.
+- A game has 2 to 6 players, who move in the order that they sat down. The host plays, and is first,
+  except in a match's later games.
 - At the start, the other racks are shuffled and dealt privately as *offers*, since refusing a rack
   because it's taken would give away a secret. No rack is offered to two players, and each player
   gets as many as go round evenly. A game can't start without enough racks to offer each two.

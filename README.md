@@ -3,7 +3,8 @@
 A chain-reaction board game for two to six, in the browser. The host sets out racks, everyone
 secretly insures one, and for ten rounds they stack crates or turn racks. Then a forklift bumps one,
 and the app traces the collapse. Friends join by a link or a code, and robots can fill seats or stand
-in for someone who is away. SPEC.md has the brief, and NOTES.md the rules and how we read it.
+in for someone who is away. Since the last move is an advantage, the host can choose a match, which has
+a game for each player, so that everyone moves last once. SPEC.md has the brief, and NOTES.md the rules and how we read it.
 
     stet run --watch    # serves it at http://127.0.0.1:8081, and needs Node 22.15 or later
     stet test           # checks the code and runs its tests
@@ -35,13 +36,23 @@ The proofs are about calls that return, and take Stet's store and sign-in on tru
   whose turns they were, and leans as it was last turned.
 - **The result** that the server sends gives each player their own crates on standing racks, plus all
   those on their own insured rack if it fell. Their place is behind just those who scored more.
+- **The match table.** Each game's screen is sent the points of every finished game of its match, once
+  each, and of no other game. A total is the sum of that player's points, and their place is behind
+  just those with a higher total, or the same total and more wins. A total in one's list is one's own,
+  from the same points. What the page passes to that sum, and draws of it, is only tested.
 
 **Every change that's saved,** by any route or job
 
 - **Setting up.** Only a game's players and robots, or someone who is joining, change it. Only the host
-  changes the floor or the code, adds robots, removes others, or starts or deletes it, and people only
-  seat themselves. It starts with a rack to bump, at least two players and enough racks. After that
-  its players, floor, code and time limit are fixed.
+  changes the floor or the code, chooses a match, adds robots, removes others, or starts or deletes
+  it, and people only seat themselves. It starts with a rack to bump, at least two players and enough
+  racks. After that its players, floor, code and time limit are fixed, and so is whether it's a match.
+- **Matches.** A later game isn't set up, but is started by one of the match's players, after the
+  crash of its latest game. It has the same players in the same seats, floor and time limit, and no
+  moves or policies. No seat changes hands, except that whoever starts it gets their own back. No game
+  is skipped or started twice, and there are never more games than players. The turns of game N begin
+  from seat N, so over a whole match everyone moves first once and last once. The rules below hold in
+  each game.
 - **Rematches.** While a rematch is being set up, a player from the last game loses their invitation
   just when the host removes them. This leaves out a rematch that an older release saved, which goes by
   its code alone.
@@ -61,18 +72,21 @@ The proofs are about calls that return, and take Stet's store and sign-in on tru
 
 - A game that's ready can be started, and a fair policy or move is saved as it was sent. A player who
   is out of time or steps away can be given a stand-in, and can take the seat back unless it has a
-  turn whose time is up.
+  turn whose time is up. Stepping away and coming back work between the games of a match too.
+- Any of a match's players can go on from any crash but its last, and nobody else can. That starts the
+  next game if there's none yet, and otherwise changes nothing.
 - Joining by invitation takes the game's code. A game's screen is sent to its players and nobody else,
   with each name at its own seat, and one's lists have only one's own games.
 - Until the start, the host can get a new code, and nothing else about that game changes. That it
   differs from the old one is checked on every call.
-- A new rematch has the last game's floor, time limit and robots, invites just its people, and seats
-  none but its host. Asking for one only leads to a rematch that the player has a seat in or is invited
-  to, and makes no new one while there's such a game.
+- A new rematch has the last game's floor, time limit and robots, is a match if that was, invites just
+  its people, and seats none but its host. Asking for one only leads to a rematch that the player has a
+  seat in or is invited to, and makes no new one while there's such a game. In a match, only the last
+  game has one.
 
 **Secrets**
 
-- None of the game's 22 calls gives an answer or a refusal that depends on another player's offers, or
+- None of the game's 24 calls gives an answer or a refusal that depends on another player's offers, or
   on their policy before the crash. Nor does any copy a secret into a game or a name, even the rack
   that the caller is insuring. A test fails if a call is added and isn't listed as having this proof.
 - A robot's moves depend on no secret but its own, and a stand-in's on none.
@@ -84,9 +98,10 @@ The proofs are about calls that return, and take Stet's store and sign-in on tru
 ## What's checked as it runs
 
 The rules about saved changes are also checked before each one is saved. A new build won't start on
-older games in which someone has two seats, the forklift has no rack, or the insurance breaks the rules
-about offers above. The floor's limits of 20 racks and one to a square are checked and not proved, and
-so is the limit of 6 players.
+older games in which someone has two seats, the forklift has no rack, a match's games don't follow one
+another, or the insurance breaks the rules about offers above. The floor's limits of 20 racks and one
+to a square are checked and not proved, and so is the limit of 6 players. That a match has no more
+games than players, and that a later game has enough racks to deal, are checked on every call too.
 
 ## What's only tested
 
@@ -95,7 +110,10 @@ so is the limit of 6 players.
 - That a rematch which an older release saved keeps its invitations when it gets a new code.
 - That a good invitation gets a seat, what an invitation shows, that asking for a rematch succeeds,
   which of several a player is led to, the limit of 30 games, and that one's lists leave no game out.
-- That robots and stand-ins take their turns, and how well they play.
+- That a match is listed and counted once, whom it's waiting for, and that "Go to game N" leads to its
+  latest game.
+- That robots and stand-ins take their turns, how well they play, and that they play alike whichever
+  seat moves first.
 - That the routes for accounts give away no insurance, by playing a scene twice with different
   policies, and twice with different deals.
 - Accounts, and everything on the page, including "Hide" and the keyboard's focus. A script watches
@@ -109,19 +127,20 @@ and as an admin.
 - share/ has the game's rules as pure functions. The server scores by them, and the page previews.
 - src/ is the server. Start with state.stet, for what's saved and how it may change, and access.stet,
   for who may see and do what. validity.stet says what's true of all the saved rows, and secrecy.stet
-  has the proofs about secrets. src/screens/ has the tests that open the page.
+  has the proofs about secrets. Each game of a match is a row of its own, and match_history.stet finds
+  the rest from any one. src/screens/ has the tests that open the page.
 - site/src/ is the page. game_screen.stet draws one of four stages around board.stet.
 - Accounts are as Stet's starter has them. Anyone can join, with a code that's mailed to them. Staff
   can invite and disable members, and admins give roles and can demote or disable each other.
 
-The page uses Stet's look, icons, avatars, dialogs and toasts, and data_table for the final scores.
-It leaves widgets/list_keys, which moves along one axis where the board has two, and extra/zoomable,
-since the whole board fits on a phone.
+The page uses Stet's look, icons, avatars, dialogs and toasts, and data_table for the final scores and
+the match table. It leaves widgets/list_keys, which moves along one axis where the board has two, and
+extra/zoomable, since the whole board fits on a phone.
 
 ## Putting it online
 Stet's pages are experimental, and `stet doc KNOWN.pages` lists their known bugs.
 
-The site is meant for friends, but anyone who can reach it can join, unless you set `anyone_may_join` to false in share/joining.stet. Finished games have no limit, and are all kept in memory. Each takes about 1.5 KB with two players and 3 KB with six, so 100,000 need 150 to 300 MB.
+The site is meant for friends, but anyone who can reach it can join, unless you set `anyone_may_join` to false in share/joining.stet. Finished games have no limit, and are all kept in memory. Each takes about 1.5 KB with two players and 3 KB with six, so 100,000 need 150 to 300 MB. Each game of a match counts as one. Once a match has been saved, a release from before matches won't start on the data.
 
 For a hosting service, run `stet release --verify --target x86_64-linux-gnu` and then `stet deploy docker`, which adds a Dockerfile and out/backup. Ship everything in out/, and give it these settings. `stet doc DEPLOY BACKUPS` has the rest.
 - HOST=0.0.0.0 serves other machines, and PORT is 8080 by default. HOSTS lists the names that people call it by, separated by commas, such as notes.example.com or a router's nas.lan or nas.fritz.box. The server refuses any other, apart from an address or a local name such as localhost.
