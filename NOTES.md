@@ -1,5 +1,11 @@
 # Notes
 
+## Open question
+
+- Should a suggestion count my payout while I have "Hide" on? The ticket says that it counts my
+  payout, but "stack on D1, for 5 points" on a falling rack tells anyone who is looking what I've
+  insured. The rule about "Hide" must always hold, so for now it doesn't. See "Suggestions" below.
+
 ## Rules that must always hold
 
 Who may see and do what:
@@ -46,6 +52,11 @@ The crash:
   has crates, in the direction that it leans. Nothing else falls, and no rack falls twice.
 - I score a point for each of my crates that's still standing, and a point for every crate, of any
   color, on my insured rack if it fell.
+
+Suggestions:
+
+- A suggestion is always a legal move, and there's no luck in it.
+- Asking makes no move and doesn't restart the clock, and no other player can tell that I asked.
 
 Matches:
 
@@ -96,6 +107,21 @@ Matches:
   waits while their tab is hidden.
 - Finished games are kept, with no limit on how many, and can't be deleted.
 
+Suggestions:
+
+- "Suggest a move" is there only on my own turn, and not while a stand-in has my seat. I can ask as
+  often as I like.
+- It finds the legal move that would give me the most points if the forklift came straight afterward.
+  Ties go to the move that leaves the fewest of other players' crates standing, then to stacking
+  before turning, then to the first rack in reading order, and then north, east, south, west.
+- It replaces my draft with that move, and says "Suggested: turn C3 south, for 4 points", which a
+  screen reader hears each time that I ask. I still confirm the move, or draft another.
+- The line goes once the draft changes. If my turn ends or a stand-in takes my seat, the suggested
+  draft goes with it, and neither comes back until I ask again.
+- With "Hide" on, a suggestion leaves out my payout, as the standings do, and says so. It stays if I
+  then press "Show". Pressing "Hide" takes away the line and the draft of one that I asked for with
+  "Hide" off, whether or not my payout made a difference to it.
+
 Matches:
 
 - Until the start, the host can switch between "One game", which is the default, and "A match". The
@@ -107,9 +133,11 @@ Matches:
 - After each crash but the last, "Next game" replaces "Play again". The first press starts the next
   game and its insuring clock, and pulls nobody else away from the crash. No clock runs until then.
 - Once a later game exists, the button reads "Go to game N", leads to the latest, and starts nothing.
+- If a later game starts while my tab is hidden on a crash, its title begins "Game N has started"
+  within 30 seconds, until I look at it. N is the latest game, and the tab stays on the crash.
 - A stand-in stays on for the next game, unless its player takes the seat back between games or is
   the one who starts it. A player may also ask for one between games. Once the next game has started,
-  both are done there.
+  both are done there. If every person has a stand-in, the match waits until one of them goes on.
 - From the first crash on, every game's screen has the match table, with the best player first. A
   column's heading opens that game.
 - Someone who is watching a collapse sees a table that leaves that game out, until they see its
