@@ -124,6 +124,16 @@ pub fn is_legal(racks: [Rack], move: Move) -> Bool {
   }
 }
 
+pub fn legal_moves(racks: [Rack]) -> List<Move> {
+  claim every move: Move { result.has(move) == is_legal(racks, move) }
+
+  candidates = racks.flat_map(rack => {
+    [Move.stack(rack.square)] + Direction.all.map(lean => Move.turn(rack.square, lean))
+  })
+
+  candidates.filter(move => is_legal(racks, move))
+}
+
 // A proof that nobody can pass, and that every move which changes a rack is allowed.
 pub fn changes_racks_if_legal(racks: [Rack], seat: Seat, move: Move) -> Bool fails nothing {
   claim result

@@ -2,10 +2,9 @@
 import random
 import ../share/collapse
 import ../share/collapse { Fall }
-import ../share/grid { Direction, Square }
+import ../share/grid { Square }
 import ../share/moves
 import ../share/moves { Move, rounds }
-import ../share/racks { Rack }
 import ../share/scoring
 import ./game { Game }
 
@@ -13,18 +12,10 @@ import ./game { Game }
 pub fn choose_move(game: Game, insured: Square?, edit luck: random.Rng) -> Move {
   claim moves.is_legal(game.racks(), result)
 
-  options = legal_moves(game.racks())
+  options = moves.legal_moves(game.racks())
   ratings = options.map(move => worth(game, move, insured) + luck.below(6))
   best = ratings.max() else panic("a game can't start without racks")
   options[ratings.find(best) else panic("that's one of the ratings")]
-}
-
-fn legal_moves(racks: [Rack]) -> List<Move> {
-  candidates = racks.flat_map(rack => {
-    [Move.stack(rack.square)] + Direction.all.map(lean => Move.turn(rack.square, lean))
-  })
-
-  candidates.filter(move => moves.is_legal(racks, move))
 }
 
 // How good the move is for the player whose turn it is, in tenths of a point.

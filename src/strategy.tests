@@ -18,7 +18,7 @@ fn play_out(plan: Plan, players: Size, clever: Size, seed: Int) -> (List<Int>, I
     move = if seat < clever {
       choose_move(game, insured[seat], edit luck)
     } else {
-      luck.choice(legal_moves(game.racks())) else never
+      luck.choice(moves.legal_moves(game.racks())) else never
     }
 
     expect moves.is_legal(game.racks(), move)
