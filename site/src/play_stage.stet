@@ -7,6 +7,7 @@ import ../../share/racks { Rack, rack_on }
 import ../../src/games { ShownGame }
 import ../../src/turns
 import ./absences { Absences, StepAwayButton }
+import ./advice { Advice, Adviser, advise }
 import ./banner { Banner }
 import ./board { Board, Scene }
 import ./match_card { MatchCard }
@@ -18,13 +19,24 @@ import ./secret { OwnPolicy }
 import ./standings { Standings }
 
 pub view PlayStage(game: ShownGame) {
-  var selected: Square? = none
+  var picked: Square? = none
   var turning: Direction? = none
+  var asked: Advice? = none
 
   live mover = order.mover_at(game, game.moves.size)
   live is_my_turn = @mover.seat == game.my_seat and @mover.control is :person
+  live advice: Advice? = if @is_my_turn and @asked is some(last) and last.may_show(game) {
+    last
+  } else {
+    none
+  }
+
+  // A suggestion takes the place of what was picked, so nothing is left of it once it goes.
+  live selected: Square? = if @advice is some(advice) { advice.move.square() } else { @picked }
   live rack: Rack? = if @selected is some(square) { rack_on(@now.racks, square) } else { none }
-  live draft: Move? = if @is_my_turn and @rack is some(rack) {
+  live draft: Move? = if @advice is some(advice) {
+    advice.move
+  } else if @is_my_turn and @rack is some(rack) {
     draft_on(rack, @turning)
   } else {
     none
@@ -33,14 +45,35 @@ pub view PlayStage(game: ShownGame) {
   live now = scene_of(game, draft: none)
   live preview = scene_of(game, @draft)
 
+  // Otherwise it would come back with the seat, or with "Show".
+  task forget_advice {
+    run while @asked is not none and @advice is none
+
+    @asked = none
+  }
+
   fn pick(square: Square) {
-    @selected = if square == @selected { none } else { square }
+    @picked = if square == @selected { none } else { square }
     @turning = none
+    @asked = none
+  }
+
+  fn redraft(lean: Direction?) {
+    current = @rack else return
+    if draft_on(current, lean) == @draft { return }
+    @picked = current.square
+    @turning = lean
+    @asked = none
+  }
+
+  fn suggest() {
+    @picked = none
+    @asked = advise(game, @now.racks)
   }
 
   fn make(move: Move) {
     await Server.turns.take_turn(game.id, game.moves.size, move)
-    @selected = none
+    @picked = none
   }
 
   <Banner
@@ -57,9 +90,11 @@ pub view PlayStage(game: ShownGame) {
         is_my_turn={@is_my_turn}
         rack={@rack}
         draft={@draft}
-        on.draft={@turning = value}
+        on.draft={redraft(value)}
         on.make={await make(value)}
-      />
+      >
+        if @is_my_turn { <Adviser advice={@advice} on.ask={suggest()}/> }
+      </MoveCard>
       <OwnPolicy game={game}/>
       <Standings game={game} now={@now} preview={@preview}/>
       <MatchCard game={game}/>

@@ -6,6 +6,7 @@ import ../main { play }
 import ../seats { Party, gather }
 import ../turns { on_a_cross, play_to_the_brink, under_way }
 import ./reading { racks_that, square }
+import ./suggesting { ask, down_a_row, expect_no_draft, suggested }
 
 with scenarios, test_tabs
 
@@ -120,6 +121,35 @@ test "in a browser that can't save anything, Hide and Show work until the page i
     ann.reload()
     expect_shown(ann, rack)
     expect ann.browser_messages().is_empty()
+  })
+}
+
+test "with Hide on, a suggestion leaves out the payout, and says so" {
+  play(() => {
+    (party, anns) = down_a_row()
+    ann = party.tab(0)
+    ann.click("Hide")
+    line = "Suggested: stack on A1, for 0 points / This leaves out your insurance."
+    expect ask(ann) == line and ann.is_visible("Stack on A1")
+    expect_hidden(ann)
+
+    ann.click("Show")
+    expect suggested(ann) == line
+    expect ask(ann) == "Suggested: stack on {anns}, for 5 points"
+  })
+}
+
+test "Hide takes away a suggestion that counted the insurance, whether or not it paid" {
+  does_pay = each(true, false)
+  play(() => {
+    party = if does_pay { down_a_row().0 } else { under_way(["ann", "bo"]) }
+    ann = party.tab(0)
+    expect ask(ann).ends_with(if does_pay { "for 5 points" } else { "for 1 point" })
+    ann.click("Hide")
+    expect_hidden(ann)
+    expect_no_draft(ann)
+    ann.click("Show")
+    expect_no_draft(ann)
   })
 }
 
