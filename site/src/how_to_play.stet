@@ -21,7 +21,7 @@ pub view HowToPlay() {
       <Icon name={icons.boxes}/>
       <h3>"Stack or turn"</h3>
       <p>
-        "On each of your ten turns, add a crate of your color to any rack, or turn the way that one leans."
+        "On each of your ten turns, add a crate of your color to any rack, or turn the way that one leans. “Suggest a move” drafts the one that scores you most, but it looks only one move ahead."
       </p>
     </li>
     <li>

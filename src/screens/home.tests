@@ -101,6 +101,8 @@ test "a visitor can set off the sample crash, and a player can reread the rules"
     ann = gather(["ann"]).tab(0)
     ann.click("How to play")
     expect ann.is_visible("Stack or turn") and ann.is_visible("Play a match")
+    expect ann.has_text(css(".rules"), "“Suggest a move”")
+    expect ann.has_text(css(".rules"), "it looks only one move ahead")
     ann.click("Got it")
     expect not ann.is_visible("Stack or turn")
   })
