@@ -11,10 +11,20 @@ import ./setup_stage { SetupStage }
 view GameScreen(id: Text) at "/games/{id}" in Shell {
   live game = await Server.games.show(id)
   var came_before_crash = @game.stage is not :crashed
+  var seen_number = @game.latest_number  // the match's latest game, when the player last looked
+  live has_games_to_come = @game.is_match and @game.latest_number < @game.players.size
 
-  // Changes aren't followed in a hidden tab, but its title should still say "Your turn".
+  task note_seen {
+    run while tab.visible
+    restart on @game.latest_number
+
+    @seen_number = @game.latest_number
+  }
+
+  // Changes aren't followed in a hidden tab, but its title should still say "Your turn", or that
+  // the next game has started.
   task watch_while_hidden {
-    run while not tab.visible and @game.stage is not :crashed
+    run while not tab.visible and (@game.stage is not :crashed or @has_games_to_come)
 
     loop {
       await sleep(15s)
@@ -31,4 +41,9 @@ view GameScreen(id: Text) at "/games/{id}" in Shell {
       :crashed => <CrashStage key={@game.id} game={@game} is_fresh={@came_before_crash}/>
     }
   </main>
+
+  // The last title wins.
+  if @game.latest_number > @seen_number and not tab.visible {
+    <title>"Game {@game.latest_number} has started · {@game.name}"</title>
+  }
 }

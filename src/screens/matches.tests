@@ -103,3 +103,63 @@ test "in a later game, the keyboard goes back to the player's own last square" {
     expect bo.is_focused(square("B2"))
   })
 }
+
+test "a tab that's hidden on the crash says that the next game has started, until it's looked at" {
+  set_time_limit(2m)
+  play(() => {
+    first = start_match(["ann", "bo"])
+    score(first, [7, 5])
+    (ann, bo) = (first.tab(0), first.tab(1))
+    usual = "You win game 1 with 7 points! · Friday"
+    ann.hide()
+    wait(10m)
+    expect ann.title() == usual
+    bo.click("Next game")
+    expect becomes_true(30s, () => ann.title() == "Game 2 has started · Friday")
+    wait(1m)
+    expect ann.title() == "Game 2 has started · Friday"
+
+    ann.show()
+    expect ann.title() == usual and ann.is_visible("Game 1 of 2") and ann.is_visible("Go to game 2")
+    ann.hide()
+    wait(1m)
+    expect ann.title() == usual
+  })
+}
+
+test "a tab that was hidden before the crash says so too, and still has the collapse to show" {
+  set_time_limit(2m)
+  pause = each(0s, 1m)
+  play(() => {
+    first = start_match(["ann", "bo"])
+    insure_all(first)
+    play_for(first, [7, 5], turns: 19)
+    ann = first.tab(0)
+    ann.hide()
+    play_for(first, [7, 5], turns: 20)
+    wait(pause)
+    _ = go_on(first, 1)
+    expect becomes_true(30s, () => ann.title() == "Game 2 has started · Friday")
+
+    ann.show()
+    expect ann.title() == "Mind the racks! · Friday" and racks_that(ann, "fell").is_empty()
+    expect becomes_true(10s, () => ann.is_visible("Go to game 2"))
+  })
+}
+
+test "a hidden tab's title only tells of a game that started since the player last looked" {
+  set_time_limit(2m)
+  play(() => {
+    first = start_match(["ann", "bo", "cy"])
+    score(first, [8, 5, 3])
+    ann = first.tab(0)
+    second = go_on(first, 1)
+    expect becomes_true(2s, () => ann.is_visible("Go to game 2"))
+    ann.hide()
+    score(second, [2, 6, 9])
+    wait(1m)
+    expect ann.title() == "You win game 1 with 8 points! · Friday"
+    _ = go_on(second, 1)
+    expect becomes_true(30s, () => ann.title() == "Game 3 has started · Friday")
+  })
+}
