@@ -34,6 +34,15 @@ pub fn play(edit racks: [Rack], seat: Seat, move: Move) {
   }
 }
 
+pub fn with_move(racks: [Rack], seat: Seat, move: Move) -> List<Rack> {
+  claim result.size == racks.size
+  claim every i, was in racks { is_played_on(was, result[i], seat, move) }
+
+  var played: List<Rack> = racks
+  play(edit played, seat, move)
+  played
+}
+
 // A move adds one crate of the player's color to its rack, or turns it, and does nothing else.
 spec fn is_played_on(was: Rack, now: Rack, seat: Seat, move: Move) -> Bool {
   now.square == was.square and match move {

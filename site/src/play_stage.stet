@@ -67,6 +67,9 @@ pub view PlayStage(game: ShownGame) {
   }
 
   fn suggest() {
+    // So asking can't move or restart the clock, and nobody else can tell.
+    claim never uses Server
+
     @picked = none
     @asked = advise(game, @now.racks)
   }
