@@ -1,5 +1,6 @@
 // One game, at whatever stage it has reached.
 import tab
+import ../../src/account
 import ../../src/games
 import ./crash_stage { CrashStage }
 import ./focus { FocusKeeper }
@@ -29,6 +30,10 @@ view GameScreen(id: Text) at "/games/{id}" in Shell {
     loop {
       await sleep(15s)
       Server.refresh()
+
+      // Chromium slows a chain of timers to one a minute, and waiting for any reply breaks the
+      // chain. If this fails, so has the refresh, which tells the player.
+      _ = await Server.account.my_name() catch _ { continue }
     }
   }
 

@@ -163,3 +163,19 @@ test "a hidden tab's title only tells of a game that started since the player la
     expect becomes_true(30s, () => ann.title() == "Game 3 has started · Friday")
   })
 }
+
+test "a hidden tab still tells of the next game after an outage" {
+  set_time_limit(2m)
+  outage = each(20s, 50s, 5m)
+  play(() => {
+    first = start_match(["ann", "bo"])
+    score(first, [7, 5])
+    ann = first.tab(0)
+    ann.hide()
+    ann.set_network(:offline)
+    wait(outage)
+    ann.set_network(:ok)
+    _ = go_on(first, 1)
+    expect becomes_true(30s, () => ann.title() == "Game 2 has started · Friday")
+  })
+}
