@@ -3,8 +3,9 @@
 A chain-reaction board game for two to six, in the browser. The host sets out racks, everyone
 secretly insures one, and for ten rounds they stack crates or turn racks. Then a forklift bumps one,
 and the app traces the collapse. Friends join by a link or a code, and robots can fill seats or stand
-in for someone who is away. Since the last move is an advantage, the host can choose a match, which has
-a game for each player, so that everyone moves last once. SPEC.md has the brief, and NOTES.md the rules and how we read it.
+in for someone who is away. On your turn, "Suggest a move" drafts the one that scores most, looking one
+move ahead. Since the last move is an advantage, the host can choose a match, which has a game for each
+player, so that everyone moves last once. SPEC.md has the brief, and NOTES.md the rules and how we read it.
 
     stet run --watch    # serves it at http://127.0.0.1:8081, and needs Node 22.15 or later
     stet test           # checks the code and runs its tests
@@ -15,8 +16,9 @@ To try it alone, host a game, pick a ready-made floor and add a robot.
 
 ## Hiding your insurance
 
-"Hide" takes your insured rack off the screen, and its points out of the standings. This browser
-remembers that for all your games, even if you sign out, until you press "Show". It has these limits:
+"Hide" takes your insured rack off the screen, and its points out of the standings and suggestions.
+So with it on, a suggestion can miss a move that would pay you more. This browser remembers "Hide" for
+all your games, even if you sign out, until you press "Show". It has these limits:
 
 - Your other devices are unaffected, and so is anyone else who signs in on this browser.
 - A tab that's already open may not change until it's next loaded.
@@ -40,6 +42,11 @@ The proofs are about calls that return, and take Stet's store and sign-in on tru
   each, and of no other game. A total is the sum of that player's points, and their place is behind
   just those with a higher total, or the same total and more wins. A total in one's list is one's own,
   from the same points. What the page passes to that sum, and draws of it, is only tested.
+- **A suggestion.** If there's a rack, the search finds a legal move, and gives the points that it
+  would score if the forklift came next. It beats every other legal move, on points or else by the ties
+  in NOTES.md, so there's no luck in it. The function that the button runs makes no call to the server.
+  That the page searches with your racks, color and insurance, drafts and words the answer, and
+  otherwise sends nothing when you ask, is only tested.
 
 **Every change that's saved,** by any route or job
 
@@ -117,14 +124,19 @@ games than players, and that a later game has enough racks to deal, are checked 
 - That the routes for accounts give away no insurance, by playing a scene twice with different
   policies, and twice with different deals.
 - Accounts, and everything on the page, including "Hide" and the keyboard's focus. A script watches
-  each frame of a slow load for a hidden rack. No browser but Chromium has been tried.
+  each frame of a slow load for a hidden rack. No browser but Chromium has been tried, and no real
+  screen reader.
+- That a hidden tab's title says when a match's next game has started. slow/title_while_hidden.mjs,
+  which the gate doesn't run, times that in a tab whose timers Chromium has slowed. A browser that puts
+  the tab to sleep altogether, as a phone's may, can't change its title.
 
 The tests have several people act at once, lose replies, restart the server, and call it as a stranger
 and as an admin.
 
 ## Where things are
 
-- share/ has the game's rules as pure functions. The server scores by them, and the page previews.
+- share/ has the game's rules as pure functions. The server scores by them, and the page previews
+  and suggests.
 - src/ is the server. Start with state.stet, for what's saved and how it may change, and access.stet,
   for who may see and do what. validity.stet says what's true of all the saved rows, and secrecy.stet
   has the proofs about secrets. Each game of a match is a row of its own, and match_history.stet finds
