@@ -27,12 +27,14 @@ all your games, even if you sign out, until you press "Show". It has these limit
 
 ## What's proved
 
-The proofs are about calls that return, and take Stet's store and sign-in on trust.
+The proofs are about the game's rules and the server. They take Stet's store and sign-in on trust, and
+say nothing of a call that stops on an internal error. What the page passes to the rules, and what it
+draws, is only tested.
 
 **The game**
 
-- **The collapse.** The bumped rack falls first. Every rack within a falling rack's reach falls,
-  nothing else does, and none falls twice.
+- **The collapse.** The bumped rack falls first. A falling rack topples every rack within as many
+  squares as it has crates, in the direction that it leans. Nothing else falls, and none falls twice.
 - **The racks.** A move is legal just when it adds a crate to a rack or changes the way that one
   leans. After any moves, each rack has just the crates that were stacked on it, in the colors of those
   whose turns they were, and leans as it was last turned.
@@ -40,65 +42,70 @@ The proofs are about calls that return, and take Stet's store and sign-in on tru
   those on their own insured rack if it fell. Their place is behind just those who scored more.
 - **The match table.** Each game's screen is sent the points of every finished game of its match, once
   each, and of no other game. A total is the sum of that player's points, and their place is behind
-  just those with a higher total, or the same total and more wins. A total in one's list is one's own,
-  from the same points. What the page passes to that sum, and draws of it, is only tested.
+  just those with a higher total, or the same total and more wins. A total in your list of games is
+  your own, from the same points.
 - **A suggestion.** If there's a rack, the search finds a legal move, and gives the points that it
   would score if the forklift came next. It beats every other legal move, on points or else by the ties
-  in NOTES.md, so there's no luck in it. The function that the button runs makes no call to the server.
-  That the page searches with your racks, color and insurance, drafts and words the answer, and
-  otherwise sends nothing when you ask, is only tested.
+  in NOTES.md, so there's no luck in it. With "Hide" on, those points leave out your payout. The
+  button's own code makes no call to the server. That the rest of the page sends nothing when you ask is
+  only tested.
 
 **Every change that's saved,** by any route or job
 
-- **Setting up.** Only a game's players and robots, or someone who is joining, change it. Only the host
-  changes the floor or the code, chooses a match, adds robots, removes others, or starts or deletes
-  it, and people only seat themselves. It starts with a rack to bump, at least two players and enough
-  racks. After that its players, floor, code and time limit are fixed, and so is whether it's a match.
-- **Matches.** A later game isn't set up, but is started by one of the match's players, after the
-  crash of its latest game. It has the same players in the same seats, floor and time limit, and no
-  moves or policies. No seat changes hands, except that whoever starts it gets their own back. No game
-  is skipped or started twice, and there are never more games than players. The turns of game N begin
-  from seat N, so over a whole match everyone moves first once and last once. The rules below hold in
-  each game.
+- **Setting up.** A game is only changed by its players and robots, or by someone who is joining it.
+  People only seat themselves. Only the host changes the floor or the code, chooses a match, adds robots,
+  removes others, or starts or deletes the game. It starts with a rack to bump, at least two players, and
+  two more racks for each. After that its players, floor, code and time limit are fixed, and so is whether
+  it's a match.
+- **Matches.** Only a match's players start its next game, and only once the one before has crashed. It
+  has the same seats, floor and time limit, and begins with no moves or insurance. Stand-ins stay on,
+  except for the player who starts it. No game is skipped or started twice, and there are never more games
+  than players. The first move passes on by one seat with each game, so everyone moves first once and last
+  once. The rules below hold in each game.
 - **Rematches.** While a rematch is being set up, a player from the last game loses their invitation
-  just when the host removes them. This leaves out a rematch that an older release saved, which goes by
-  its code alone.
+  just when the host removes them. An invitation doesn't hold a seat, so a full rematch turns them away.
+  This isn't proved of a rematch that an older release saved, where removing one person ends every
+  invitation.
 - **Seats.** Nobody has two. This rests on two checks that run at each call: that a new robot's id is
   unused, and that no robot has the id of the person who asks for a rematch.
 - **Insurance.** Each player is offered at least two racks, never the forklift's or another player's,
-  and insures one of them. So no two players insure the same rack. A policy is never changed or
-  withdrawn, and nobody else chooses it, unless a robot has their seat.
+  and insures one of them. So no two players insure the same rack. A player's choice, their *policy*,
+  is never changed or withdrawn, and nobody else makes it, unless a robot has their seat.
 - **Turns.** Nobody moves out of turn, before everyone has insured or after ten rounds, and no move is
-  taken back. Only the robots' job moves or insures for a robot or a stand-in. That takes on trust
-  that no account is given the id "robots".
+  taken back. Only the server moves or insures for a robot or a stand-in. That takes on trust that no
+  account is given the id "robots".
 - **Time.** The clock restarts at the start, at the last policy and at each move, and at no other time.
-  Nobody hands another's seat to a robot before their time is up, or takes a turn back from a stand-in
-  after that.
+  Nobody hands another's seat to a robot before their time is up. Once a stand-in has a turn whose time
+  is up, its player can't take that turn back.
 
 **What a call does**
 
-- A game that's ready can be started, and a fair policy or move is saved as it was sent. A player who
+- A game that's ready can be started, and a legal policy or move is saved as it was sent. A player who
   is out of time or steps away can be given a stand-in, and can take the seat back unless it has a
   turn whose time is up. Stepping away and coming back work between the games of a match too.
 - Any of a match's players can go on from any crash but its last, and nobody else can. That starts the
   next game if there's none yet, and otherwise changes nothing.
-- Joining by invitation takes the game's code. A game's screen is sent to its players and nobody else,
-  with each name at its own seat, and one's lists have only one's own games.
+- Joining by invitation takes the game's code, though it isn't proved that a code is hard to guess. A
+  game's screen is sent to its players and nobody else, with each name at its own seat. Your lists have
+  only your own games.
 - Until the start, the host can get a new code, and nothing else about that game changes. That it
   differs from the old one is checked on every call.
-- A new rematch has the last game's floor, time limit and robots, is a match if that was, invites just
-  its people, and seats none but its host. Asking for one only leads to a rematch that the player has a
-  seat in or is invited to, and makes no new one while there's such a game. In a match, only the last
-  game has one.
+- A new rematch has the last game's floor, time limit and robots, and is a match if that was. It invites
+  just the last game's people, and only its host is seated. Asking for a rematch only leads to one that
+  you have a seat in or are invited to. While there is such a game, even a full one, asking makes no new
+  one. In a match, only the last game has a rematch.
 
 **Secrets**
 
-- None of the game's 24 calls gives an answer or a refusal that depends on another player's offers, or
-  on their policy before the crash. Nor does any copy a secret into a game or a name, even the rack
-  that the caller is insuring. A test fails if a call is added and isn't listed as having this proof.
+- None of the game's 24 calls tells you another player's offers, or their policy before the crash, by
+  an answer or by a refusal. Nor does any copy a secret into a game or a name, where others could read
+  it. A test fails if a call is added and isn't listed as having this proof.
+- That doesn't cover what you can work out, since nobody else is offered the racks that you are. With two
+  players and an odd number of racks, as on Stockroom, your offers tell you exactly what the other's are.
 - A robot's moves depend on no secret but its own, and a stand-in's on none.
-- The deal's shuffle is given a new random id, and not anything that a player could know. That the
-  deal is even, and that a robot is as likely to insure one offer as another, are only tested.
+- The shuffle that deals the offers is given a new random number, and not anything that a player could
+  know. That it shuffles fairly, and that a robot is as likely to insure one offer as another, are only
+  tested.
 - These say nothing of timing, the log or the routes for accounts. Whoever can read the server's data
   folder can read the policies.
 
