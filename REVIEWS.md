@@ -57,3 +57,63 @@ scores or the saved games.
 - Names of 100 characters, in Arabic and with HTML in them, on a phone's screen.
 - A stranger's calls, six presses of "Next game" at once, an upgrade from the release before matches, and
   killing the server several times while robots played 21 games.
+
+## 2027-01-09, at d33b256
+
+The code is as the review above found it, so I looked elsewhere: at what the browser saves, at accounts,
+at lost replies and at the data folder. I found one new bug, on the page, and none in the scores or the
+saved games. I didn't try the two above again.
+
+### Bugs
+
+1. **If the browser is killed soon after "Hide" is pressed, the next load shows the insured rack.**
+   - Input: sign in, insure a rack and play a few turns. Start Chromium afresh on that profile, open the
+     game, wait 15 seconds and press "Hide". After 10 seconds more, kill all of Chromium's processes with
+     SIGKILL, as a crash would end them. Start it on the same profile, and go straight to the game's
+     address.
+   - Right: the rack is never on the screen. README.md says that the browser remembers "Hide" until you
+     press "Show", and NOTES.md says "not even for an instant as the page loads".
+   - Seen: "You've secretly insured B3", and the rack's mark on the board. The page then changed to "Your
+     insurance is hidden" with nothing pressed, so the browser had kept the choice. The rack showed for 5
+     to 7 frames, or about a tenth of a second. With the scripts not cached, on a link with 500 ms of delay
+     and 50 KB a second, it showed for 160 frames, or 2.7 seconds.
+   - It showed with the kill 2, 10, 20 and 30 seconds after the press. It didn't after 45 or 70 seconds,
+     after a normal quit, or when the game was opened from the list. Unlike the first bug above, it needs
+     no fault in the network.
+
+### For the owner to decide
+
+- **With "Hide" on, a lost reply leaves the insured rack on the screen.** Ann pressed "Insure B3", the
+  server saved it, and her connection dropped before the reply. A minute later, her screen still had B3
+  picked and the button "Insure B3", with a notice that it may not have been saved. README.md allows the
+  offers "while you're choosing". Should that end at the press?
+- **A slow game's result can be hard to find.** "Finished" goes by when a game was created, and not by
+  when it ended. A game that I hosted first and finished last was on the list's last page. So ten quick
+  games during one with a day for each turn would keep its result off the first page.
+- **Two players can have the same name.** A second Ann took a seat, and the game was listed as "Ann, Bo
+  and Ann". Headlines and buttons give only a name, with no color.
+- **The first collapse can have a match table,** though NOTES.md says that it has none. Ann's tab was
+  hidden from before game 1's crash until the match was over. She then watched that collapse beside "The
+  match so far", with games 2 and 3. It gave away nothing of game 1.
+- **An invitation's link is refused in "Their code",** with "No game has that code. Ask the host for a new
+  invitation", though the link is good.
+- **Long names spill in two places.** A word of about 50 letters overflows the heading of the "Delete"
+  and "Remove" dialogs. One's own name of over 70 pushes "Sign out" partly off a window 840 pixels wide.
+
+### What held up
+
+- Joining from an invitation's link, with an address that was new, taken or already invited, and with a
+  short password. Disabling a player, or changing their password, covered their open game within 4 seconds.
+- Plain http under a local name, with "Copy link" and "Hide". After a sign-out in one tab, neither another
+  tab nor Back showed that player's game.
+- A lost reply to the last move, a last move made while the page was loading, and a move sent late after
+  a stand-in had played that turn. No notice about a lost policy named its rack.
+- The focus around stand-ins, dialogs and the lobby, quick presses while setting out racks, a double tap
+  on "Remove", and a rematch that was deleted under its guest.
+- Each stage of a six-player match, at five window sizes, apart from the long names above and 12 pixels
+  of sideways scrolling in the narrowest set-up screen.
+- 4,001 finished games were each listed once, and the server restarted on them in 0.3 seconds. It refused
+  a data folder that was in use or had a flipped bit, and warned of one that was cut short.
+
+`stet release` passed, but this copy of Stet lacks the tools for `--verify` and `stet deploy docker`. So
+backups weren't tried, and nor was any browser but Chromium.
