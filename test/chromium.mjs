@@ -7,14 +7,17 @@ import { tmpdir } from "node:os";
 import { setTimeout as sleep } from "node:timers/promises";
 
 const { PROGRAM, URL: site, SKIP_FILE, CHROME_PATH = "chromium" } = process.env;
-const admin = { email: "ann@example.com", password: "a-password" };
+export const admin = { email: "ann@example.com", password: "a-password" };
 const folder = mkdtempSync(`${tmpdir()}/racks-`);
 
 const server = spawn(PROGRAM, {
-  env: { ...process.env, DATA: `${folder}/data`, ADMIN_EMAIL: admin.email, ADMIN_PASSWORD: admin.password },
-  stdio: ["ignore", "pipe", "ignore"],
+  env: { ...process.env, DATA: `${folder}/data`, SMTP: "log", ADMIN_EMAIL: admin.email, ADMIN_PASSWORD: admin.password },
+  stdio: ["ignore", "pipe", "pipe"],
   timeout: 300_000,
 });
+export let serverLog = "";
+server.stderr.setEncoding("utf8").on("data", text => (serverLog += text));
+
 const chromium = spawn(
   CHROME_PATH,
   ["--headless", "--no-sandbox", "--remote-debugging-pipe", `--user-data-dir=${folder}/profile`],
