@@ -11,10 +11,10 @@ async function post(path, args, cookie = "") {
   return reply;
 }
 
-// A player is a function that makes calls as them.
+// A player is a function that makes calls as them, and has their cookie.
 function playerOf(signedIn) {
   const cookie = signedIn.headers.getSetCookie().map(it => it.split(";")[0]).join("; ");
-  return async (path, args) => (await post(path, args, cookie)).json();
+  return Object.assign(async (path, args) => (await post(path, args, cookie)).json(), { cookie });
 }
 
 export const signInAnn = async () => playerOf(await post("account/sign_in", admin));
