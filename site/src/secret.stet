@@ -7,7 +7,21 @@ import ./board { Insured }
 
 // Of the areas that outlast a sign-out, only :unsent gives each account a value of its own.
 live hiding = storage.slot("hide-insurance", false, area: :unsent, shows_notice: false)
-live is_hidden = @hiding.value
+
+// The server draws a page as if nothing were stored, and runs no task. So the insurance stays off
+// the screen until the browser has said that "Hide" is off.
+var is_known = false
+live is_hidden = not @is_known or @hiding.value
+
+task find_out {
+  await next_draw()
+  @is_known = true
+}
+
+fn set_hidden(wants_hidden: Bool) {
+  @hiding.set(wants_hidden)
+  @is_known = true
+}
 
 // The insured rack, if the screen may show it.
 pub fn shown_policy(game: ShownGame) -> Square? {
@@ -25,11 +39,13 @@ pub view OwnPolicy(game: ShownGame) {
     <p>
       if shown_policy(game) is some(square) {
         "You've secretly insured " <strong>{square.name()}</strong>
-      } else {
+      } else if @is_known {
         "Your insurance is hidden"
+      } else {
+        "Your insurance is loading…"
       }
     </p>
-    <button class="ghost small end" on.click={@hiding.set(not @is_hidden)}>
+    <button class="ghost small end" on.click={set_hidden(not @is_hidden)}>
       if @is_hidden { "Show" } else { "Hide" }
     </button>
   </section>
