@@ -18,12 +18,14 @@ const server = spawn(PROGRAM, {
 export let serverLog = "";
 server.stderr.setEncoding("utf8").on("data", text => (serverLog += text));
 
-const chromium = spawn(
-  CHROME_PATH,
-  ["--headless", "--no-sandbox", "--remote-debugging-pipe", `--user-data-dir=${folder}/profile`],
-  { stdio: ["ignore", "ignore", "ignore", "pipe", "pipe"], timeout: 300_000 },
-);
-chromium.on("error", () => writeFileSync(SKIP_FILE, "Chromium didn't start"));
+// It leads a group of processes, so that `crashAndRestart` can kill them all.
+function startChromium() {
+  const flags = ["--headless", "--no-sandbox", "--remote-debugging-pipe", `--user-data-dir=${folder}/profile`];
+  const child = spawn(CHROME_PATH, flags, { stdio: ["ignore", "ignore", "ignore", "pipe", "pipe"], timeout: 300_000, detached: true });
+  return child.on("error", () => writeFileSync(SKIP_FILE, "Chromium didn't start"));
+}
+
+let chromium = startChromium();
 
 // Chromium's messages are JSON, each ending in a zero byte.
 const waiting = [];
@@ -42,6 +44,19 @@ async function connect() {
     for (const { id, result } of messages.map(message => JSON.parse(message))) waiting[id]?.(result);
   });
   await openTab(`${site}/healthz`);
+  await until(`location.pathname == "/healthz"`);
+}
+
+// These start Chromium again on the same profile. Only a quit lets it finish saving.
+export const quitAndRestart = () => restartAfter(() => send("Browser.close"));
+export const crashAndRestart = () => restartAfter(() => process.kill(-chromium.pid, "SIGKILL"));
+
+async function restartAfter(end) {
+  sessionId = undefined;
+  end();
+  await once(chromium, "exit");
+  chromium = startChromium();
+  await connect();
 }
 
 // The other helpers then work in this tab, and the one that they worked in is hidden.
@@ -75,7 +90,6 @@ export async function press(label) {
 async function signIn() {
   await once(server.stdout, "data");
   await connect();
-  await until(`location.pathname == "/healthz"`);
   const request = { method: "POST", headers: { "content-type": "application/json" }, body: JSON.stringify(admin) };
   assert(await evaluate(`fetch("/_calls/account/sign_in", ${JSON.stringify(request)}).then(reply => reply.ok)`));
   await send("Page.navigate", { url: site });
