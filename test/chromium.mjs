@@ -78,6 +78,13 @@ export async function until(expression) {
   }
 }
 
+// Returns once the new document has begun to arrive.
+export async function load(url) {
+  await evaluate("window.is_old = true");
+  send("Page.navigate", { url });
+  await until("!window.is_old");
+}
+
 export const button = label => `[...document.querySelectorAll("button:enabled")].find(it => /^${label}$/.test(it.innerText.trim()))`;
 
 // The pause is for the page, which drops a press that may be half of a double click.

@@ -4,7 +4,7 @@ import assert from "node:assert/strict";
 import { createServer, request } from "node:http";
 import { buffer } from "node:stream/consumers";
 import { setTimeout as sleep } from "node:timers/promises";
-import { evaluate, press, run, send, until } from "./chromium.mjs";
+import { load, press, run, send, until } from "./chromium.mjs";
 import { allThree, reads, secretsSeen, watchFrames } from "./frames.mjs";
 import { downARow, join, signInAnn } from "./players.mjs";
 
@@ -25,12 +25,6 @@ const proxy = createServer(async (asked, answer) => {
   asked.pipe(passed.on("error", () => answer.destroy()));
 });
 proxy.listen(port + 1, "127.0.0.1").unref();
-
-async function load(url) {
-  await evaluate("window.is_old = true");
-  send("Page.navigate", { url });
-  await until("!window.is_old");
-}
 
 // Returns the proxy's unfinished answer.
 async function loadAllBut(bytes, url) {
