@@ -8,13 +8,16 @@ import ./board { Insured }
 // Of the areas that outlast a sign-out, only :unsent gives each account a value of its own.
 live hiding = storage.slot("hide-insurance", false, area: :unsent, shows_notice: false)
 
-// The server draws a page as if nothing were stored, and runs no task. So the insurance stays off
-// the screen until the browser has said that "Hide" is off.
+// The slot can be wrong at first: the server draws a page as if nothing were stored, and a browser
+// that has crashed gets its last saves back after the page opens. Until then, nothing is shown.
 var is_known = false
 live is_hidden = not @is_known or @hiding.value
 
 task find_out {
-  await next_draw()
+  // There's no such file, but a call about files waits its turn behind putting those saves back.
+  // Stet doesn't promise that, so test/hidden_until_restored.mjs checks it.
+  _ = await Storage.get_file("none")
+  @hiding.read_again()
   @is_known = true
 }
 
