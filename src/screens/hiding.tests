@@ -10,13 +10,13 @@ import ./suggesting { ask, down_a_row, expect_no_draft, suggested }
 
 with scenarios, test_tabs
 
-fn expect_hidden(tab: BrowserTab) {
+pub fn expect_hidden(tab: BrowserTab) {
   expect tab.is_visible("Your insurance is hidden") and tab.is_visible("Show")
   expect racks_that(tab, "insured").is_empty() and tab.count(css(".cover")) == 0
   expect not tab.has_text(css("main"), "insured")
 }
 
-fn expect_shown(tab: BrowserTab, rack: Str) {
+pub fn expect_shown(tab: BrowserTab, rack: Str) {
   expect tab.is_visible("You've secretly insured {rack}") and tab.is_visible("Hide")
   expect racks_that(tab, "insured") == [rack] and tab.count(css(".cover")) == 1
 }
