@@ -2,11 +2,13 @@
 import test_server { NetworkMode, every_time }
 import test_tabs { BrowserTab, css }
 import server/scenarios { becomes_true, wait }
+import ../../share/grid
 import ../main { play }
 import ../seats { Party, gather }
 import ../turns { under_way }
 import ./hiding { expect_hidden, expect_shown }
-import ./reading { racks_that, square }
+import ./reading { racks_shown, square }
+import ./suggesting { start_on_a_row }
 
 with scenarios, test_tabs
 
@@ -87,5 +89,81 @@ test "with Hide off, the rack stays picked until the reply, and after a failure"
 
     ann.click("Insure {rack}")
     expect_shown(ann, rack)
+  })
+}
+
+// ## What an onlooker can tell
+
+// A row of five has six hands of two offers, so it takes at most seven games to repeat one.
+fn dealt_alike(first: Party) -> List<Party> {
+  var games = List<Party>()
+  loop {
+    party = first.another()
+    start_on_a_row(party)
+    offers = party.shown(0).my_offers
+    if games.first_where(it => it.shown(0).my_offers == offers) is some(earlier) {
+      return [earlier, party]
+    }
+
+    games.push(party)
+  }
+}
+
+// All that the page says, how it draws each rack and offer, and where the keyboard's place is.
+fn seen(tab: BrowserTab) -> Text {
+  var facts = racks_shown(tab) + [tab.title(), tab.screen(), "{tab.count(css("main *"))} elements"]
+  for state in [":focus", ":disabled", "[aria-pressed=true]", "[tabindex='0']"] {
+    facts += tab.texts(css("button{state}"))
+    for place in grid.squares()[..5] {
+      if tab.count(css("#at-{place.column}-0{state}")) > 0 { facts.push("{place.name()}{state}") }
+    }
+  }
+
+  facts.join("\n")
+}
+
+type Way = board | offer_button | keyboard | second_thoughts
+
+fn press_insure(tab: BrowserTab, way: Way, rack: Str, other: Str) {
+  match way {
+    :board => tab.click(square(rack))
+    :offer_button => tab.click(rack)
+    :keyboard => tab.press_in(square(rack), "enter")
+    :second_thoughts => for target in [square(other), rack] { tab.click(target) }
+  }
+
+  if way is :keyboard { tab.press_in("Insure {rack}", "enter") } else { tab.click("Insure {rack}") }
+}
+
+// Ann insures a different rack in each game, and from the press on she does the same in both.
+test "from the press on, the screen is the same whichever rack was picked" {
+  set_time_limit(5m)
+  way = Way.all[each(0..Way.all.size)]
+  network = each(NetworkMode.late_reply(1500ms), :lost_reply(every_time), :lost_request(every_time))
+  play(() => {
+    first = under_way(["ann", "bo"])
+    first.tab(0).click("Hide")
+    games = dealt_alike(first)
+    var films = List<List<Text>>()
+    wait(3m)  // so that Bo is out of time in both
+    for nth, party in games {
+      (ann, offers) = (party.tab(0), party.shown(0).my_offers.map(offer => offer.name()))
+      ann.set_network(network, only: "/_calls/")
+      press_insure(ann, way, offers[nth], offers[1 - nth])
+      var film: List<Text> = [seen(ann)]
+      ann.click(square(offers[0]))
+      for pause in [0s, 5s, 55s] {
+        wait(pause)
+        film.push(seen(ann))
+      }
+
+      ann.set_network(:ok)
+      wait(1m)
+      film.push(seen(ann))
+      films.push(film.map(frame => frame.replace(party.id, "")))
+      ann.close()
+    }
+
+    for i, frame in films[0] { expect frame == films[1][i] }
   })
 }

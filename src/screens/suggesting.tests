@@ -43,16 +43,21 @@ fn threaten_e3(party: Party) {
   for name in ["E3", "C5", "C3", "C5", "C3", "C5"] { party.play(:stack(at(name))) }
 }
 
-// Five racks lean east from A1, which has four of Ann's crates and so topples them all. Bo has four
-// on the rack that she has insured, whose name this returns. It's her turn.
-pub fn down_a_row() -> (Party, Text) {
-  party = gather(["ann", "bo"])
+// Starts the game on five racks that lean east from A1, which the forklift bumps.
+pub fn start_on_a_row(party: Party) {
   for name in ["A1", "B1", "C1", "D1", "E1"] {
     party.players[0].send(Server.setup.place_rack(party.id, at(name), :east))
   }
 
   party.players[0].send(Server.setup.aim_forklift(party.id, at("A1")))
   party.players[0].send(Server.insurance.start(party.id))
+}
+
+// A1 has four of Ann's crates, and so topples the whole row. Bo has four on the rack that she has
+// insured, whose name this returns. It's her turn.
+pub fn down_a_row() -> (Party, Text) {
+  party = gather(["ann", "bo"])
+  start_on_a_row(party)
   for seat in 0..2 { party.insure(seat) }
   anns = party.shown(0).my_offers[0]
   for _ in 0..4 {
