@@ -20,7 +20,8 @@ server.stderr.setEncoding("utf8").on("data", text => (serverLog += text));
 
 // It leads a group of processes, so that `crashAndRestart` can kill them all.
 function startChromium() {
-  const flags = ["--headless", "--no-sandbox", "--remote-debugging-pipe", `--user-data-dir=${folder}/profile`];
+  const hasMouse = "--blink-settings=primaryHoverType=2,availableHoverTypes=2";
+  const flags = ["--headless", "--no-sandbox", hasMouse, "--remote-debugging-pipe", `--user-data-dir=${folder}/profile`];
   const child = spawn(CHROME_PATH, flags, { stdio: ["ignore", "ignore", "ignore", "pipe", "pipe"], timeout: 300_000, detached: true });
   return child.on("error", () => writeFileSync(SKIP_FILE, "Chromium didn't start"));
 }

@@ -24,14 +24,15 @@ pub data Scene {
   last_moved: Square? = none,
 }
 
-// When a square becomes `concealed`, the keyboard's place moves from it to the forklift's rack.
-pub view Board(scene: Scene, selected: Square? = none, concealed: Square? = none, on.pick: Square) {
+// Whenever the board changes, the keyboard's place moves from any `concealed` square to the
+// forklift's rack.
+pub view Board(scene: Scene, selected: Square? = none, concealed: [Square] = [], on.pick: Square) {
   var cursor = Square { column: 0, row: 0 }
 
   task step_off {
-    restart on concealed
+    restart on concealed, scene
 
-    if concealed == @cursor and scene.target is some(target) {
+    if concealed.has(@cursor) and scene.target is some(target) {
       if document.active_element?.id == id_of(@cursor) { focus(target, may_scroll: false) }
       @cursor = target
     }
@@ -56,6 +57,7 @@ pub view Board(scene: Scene, selected: Square? = none, concealed: Square? = none
       />
       <div
         class="squares"
+        class.concealing={not concealed.is_empty()}
         role="group"
         aria-label="Warehouse floor"
         on.keydown={

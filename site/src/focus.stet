@@ -4,6 +4,7 @@ import ../../share/grid { Square }
 import ../../src/games { ShownGame }
 import ./board
 import ./order
+import ./secret
 
 pub view FocusKeeper(game: ShownGame) {
   var is_drawn = false
@@ -15,7 +16,7 @@ pub view FocusKeeper(game: ShownGame) {
 
   task catch_focus {
     run while game.stage is not :crashed
-    restart on game
+    restart on game, secret.is_sealed(game)
 
     // The page still shows what it did before, which at first is some other screen.
     had_focus = @is_drawn and is_anything_focused()

@@ -41,7 +41,7 @@ view GameScreen(id: Text) at "/games/{id}" in Shell {
   <main class="game">
     match @game.stage {
       :setting_up => <SetupStage game={@game}/>
-      :insuring => <InsureStage game={@game}/>
+      :insuring => <InsureStage key={@game.id} game={@game}/>
       :playing => <PlayStage game={@game}/>
       :crashed => <CrashStage key={@game.id} game={@game} is_fresh={@came_before_crash}/>
     }

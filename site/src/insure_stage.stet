@@ -16,11 +16,18 @@ import ./seat_label { SeatLabel }
 pub view InsureStage(game: ShownGame) {
   var chosen: Square? = none
   live is_choosing = game.my_policy is none and game.players[game.my_seat].control is :person
+  live is_sealed = secret.is_sealed(game)
   live scene = Scene {
     racks: racks_after(game.floor, [], 1),
     target: game.floor.target,
     offered: if @is_choosing { game.my_offers } else { [] },
     insured: secret.marks(game),
+  }
+
+  task forget_choice {
+    run while @is_sealed
+
+    @chosen = none
   }
 
   <Banner
@@ -32,13 +39,15 @@ pub view InsureStage(game: ShownGame) {
     <Board
       scene={@scene}
       selected={if @is_choosing { @chosen } else { none }}
-      concealed={if @is_choosing or not @scene.insured.is_empty() { none } else { @chosen }}
-      on.pick={if game.my_offers.has(value) { @chosen = value }}
+      concealed={
+        if secret.is_hidden and (@is_sealed or not @is_choosing) { game.my_offers } else { [] }
+      }
+      on.pick={if game.my_offers.has(value) and not @is_sealed { @chosen = value }}
     />
     <aside>
       <Absences game={game}/>
       if @is_choosing {
-        <Offers game={game} chosen={edit @chosen}/>
+        <Offers game={game} chosen={edit @chosen} is_sealed={@is_sealed}/>
       } else if game.my_policy is not none {
         <OwnPolicy game={game}/>
       }
@@ -61,7 +70,7 @@ pub view InsureStage(game: ShownGame) {
   </div>
 }
 
-view Offers(game: ShownGame, edit chosen: Square?) {
+view Offers(game: ShownGame, edit chosen: Square?, is_sealed: Bool) {
   <section class="card stack" aria-label="Your offers">
     <h2>"Your offers"</h2>
     <p class="muted">
@@ -69,7 +78,7 @@ view Offers(game: ShownGame, edit chosen: Square?) {
     </p>
     <div class="offers">
       for square in game.my_offers key square {
-        <button aria-pressed={square == @chosen} on.click={@chosen = square}>
+        <button aria-pressed={square == @chosen} disabled={is_sealed} on.click={@chosen = square}>
           {square.name()}
         </button>
       }
@@ -82,7 +91,13 @@ view Offers(game: ShownGame, edit chosen: Square?) {
       on.click={if @chosen is some(square) { await Server.insurance.insure(game.id, square) }}
     >
       <Icon name={icons.lock}/>
-      if @chosen is some(square) { "Insure {square.name()}" } else { "Pick a rack" }
+      if @chosen is some(square) {
+        "Insure {square.name()}"
+      } else if is_sealed {
+        "Insuring…"
+      } else {
+        "Pick a rack"
+      }
     </button>
     <small class="muted">
       "You can't change it afterward, and nobody sees it until the crash."

@@ -3,6 +3,7 @@ import icons { Icon }
 import storage
 import ../../share/grid { Square }
 import ../../src/games { ShownGame }
+import ../../src/insurance
 import ./board { Insured }
 
 // Of the areas that outlast a sign-out, only :unsent gives each account a value of its own.
@@ -11,7 +12,7 @@ live hiding = storage.slot("hide-insurance", false, area: :unsent, shows_notice:
 // The slot can be wrong at first: the server draws a page as if nothing were stored, and a browser
 // that has crashed gets its last saves back after the page opens. Until then, nothing is shown.
 var is_known = false
-live is_hidden = not @is_known or @hiding.value
+pub live is_hidden = not @is_known or @hiding.value
 
 task find_out {
   // There's no such file, but a call about files waits its turn behind putting those saves back.
@@ -24,6 +25,11 @@ task find_out {
 fn set_hidden(wants_hidden: Bool) {
   @hiding.set(wants_hidden)
   @is_known = true
+}
+
+// With "Hide" on, choosing ends at the press of "Insure". This is true from then until the reply.
+pub fn is_sealed(game: ShownGame) -> Bool {
+  @is_hidden and Server.insurance.insure.pending_for(game.id) is not none
 }
 
 // The insured rack, if the screen may show it.
