@@ -1,6 +1,7 @@
 // One absent player mustn't hold up the rest, so a robot can stand in until they're back.
 import calls
 import server/backend { Now, Tx, User }
+import ../share/names { isolated }
 import ../share/racks { Seat }
 import ./access
 import ./game { Game }
@@ -28,7 +29,7 @@ export mutation hand_over(edit db: State, edit tx: Tx, id: Text, seat: Seat) {
   player = game.players.get(seat) else fail calls.invalid("Nobody has that seat.")
   if player.control is not :person { return }
   if seat != my_seat and not game.is_overdue(seat, tx.now) {
-    fail calls.invalid("{player.name} isn't out of time, so they keep their seat.")
+    fail calls.invalid("{isolated(player.name)} isn't out of time, so they keep their seat.")
   }
 
   game.players[seat].control = :stand_in

@@ -3,6 +3,7 @@ import calls
 import server/backend { Tx }
 import ../share/moves
 import ../share/moves { Move }
+import ../share/names { isolated }
 import ../share/racks { Seat }
 import ./access
 import ./game { Game }
@@ -54,7 +55,7 @@ fn check_turn(game: Game, seat: Seat, turn: Int) {
   }
 
   if game.seat_to_move() != seat {
-    fail calls.invalid("It's {game.players[game.seat_to_move()].name}'s turn.")
+    fail calls.invalid("It's {isolated(game.players[game.seat_to_move()].name)}'s turn.")
   }
 
   if turn != game.moves.size {

@@ -44,6 +44,10 @@ await run(async () => {
     ["Zed\u202E", "Zed"],
     ["Zed\u202B", "Zed"],
     ["Zed\u2067", "Zed"],
+    ["\u2069Zed\u202E", "Zed"],
+    ["שרה!", backward("שרה!")],
+    ["ليلى", backward("ليلى")],
+    ["דוד\u2029\u202Eלוי", backward("דוד לוי")],
   ]) {
     const game = await gather([ann, await join(name)], name, ["C3", "B2", "B3", "B4", "B5"]);
     await game.start();

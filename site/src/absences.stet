@@ -1,6 +1,7 @@
 // Handing a seat to a robot, and taking it back.
 import icons { Icon }
 import widgets/dialog
+import ../../share/names { isolated }
 import ../../src/games { ShownGame }
 import ../../src/stand_ins
 
@@ -17,7 +18,7 @@ pub view Absences(game: ShownGame) {
     </div>
   }
   for seat in @overdue else [] {
-    name = game.players[seat].name
+    name = isolated(game.players[seat].name)
     <div class="alert warning">
       <p>"{name} has taken more than {game.pace.label}."</p>
       <button class="small" on.click={await Server.stand_ins.hand_over(game.id, seat)}>

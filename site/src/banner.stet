@@ -1,15 +1,16 @@
 // The line above the board, which says what's happening and whether it's up to this player.
 import icons { Icon }
 import ../../share/moves { rounds }
+import ../../share/names { isolated }
 import ../../src/games { ShownGame }
 import ./crate { Crate }
 import ./order
 
 pub view Banner(game: ShownGame, headline: Str, is_up_to_me: Bool = false) {
-  <title>"{headline} · {game.name}"</title>
+  <title>"{headline} · {isolated(game.name)}"</title>
   <header class="banner">
     <hgroup>
-      <h1 class="eyebrow">{game.name}</h1>
+      <h1 class="eyebrow">{isolated(game.name)}</h1>
       <p class="headline" class.mine={is_up_to_me} role="status">{headline}</p>
     </hgroup>
     if game.floor.target is some(target) and game.stage is not :crashed {
@@ -24,7 +25,7 @@ view OrderOfPlay(game: ShownGame) {
     <strong>"Game {game.number} of {game.players.size}"</strong>
     <ol aria-label="Order of play">
       for player in order.of_play(game) {
-        <li><Crate seat={player.seat}/><span>{player.name}</span></li>
+        <li><Crate seat={player.seat}/><span>{isolated(player.name)}</span></li>
       }
     </ol>
   </div>

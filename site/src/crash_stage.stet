@@ -4,6 +4,7 @@ import router
 import ../../share/collapse
 import ../../share/collapse { Fall }
 import ../../share/moves { racks_after }
+import ../../share/names { isolated }
 import ../../src/games { ShownGame }
 import ../../src/rematch
 import ./banner { Banner }
@@ -78,7 +79,7 @@ view RematchButton(game: ShownGame) {
       router.push("/games/{id}")
     }
   >
-    if game.rematch_host is some(name) { "Go to {name}'s rematch" } else { "Play again" }
+    if game.rematch_host is some(name) { "Go to {isolated(name)}'s rematch" } else { "Play again" }
   </button>
 }
 

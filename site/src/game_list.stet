@@ -2,6 +2,7 @@
 import ../../share/collapse
 import ../../share/collapse { Fall }
 import ../../share/moves { rounds }
+import ../../share/names { isolated }
 import ../../src/game_lists { ListedGame }
 import ./warehouse { Warehouse }
 import ./words
@@ -15,7 +16,7 @@ pub view GameList(games: [ListedGame], ...ul) {
             <Warehouse racks={game.racks} target={game.target} fallen={wreckage(game)}/>
           </span>
           <span class="about">
-            <strong>{game.name}</strong>
+            <strong>{isolated(game.name)}</strong>
             <small class="muted">{words.list(game.players)}</small>
             if game.is_match { <small class="progress">{progress(game)}</small> }
           </span>

@@ -1,5 +1,6 @@
 // One game, at whatever stage it has reached.
 import tab
+import ../../share/names { isolated }
 import ../../src/account
 import ../../src/games
 import ./crash_stage { CrashStage }
@@ -49,6 +50,6 @@ view GameScreen(id: Text) at "/games/{id}" in Shell {
 
   // The last title wins.
   if @game.latest_number > @seen_number and not tab.visible {
-    <title>"Game {@game.latest_number} has started · {@game.name}"</title>
+    <title>"Game {@game.latest_number} has started · {isolated(@game.name)}"</title>
   }
 }

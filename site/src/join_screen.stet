@@ -1,6 +1,7 @@
 // Where an invitation leads.
 import icons { Icon }
 import router
+import ../../share/names { isolated }
 import ../../src/seats
 import ./crate { Crate }
 import ./layout { Shell }
@@ -14,7 +15,7 @@ view JoinScreen(code: Text) at "/join/{code}" in Shell {
     <section class="card stack">
       <hgroup>
         <p class="eyebrow">"You're invited to"</p>
-        <h1>{@invitation.name}</h1>
+        <h1>{isolated(@invitation.name)}</h1>
         <p>"Ten rounds, with up to {@invitation.pace.label} for each turn."</p>
       </hgroup>
       <p>
@@ -25,7 +26,7 @@ view JoinScreen(code: Text) at "/join/{code}" in Shell {
         for seat, name in @invitation.players key seat {
           <li>
             <Crate seat={seat}/>
-            <span class="name">{name}</span>
+            <span class="name">{isolated(name)}</span>
             if seat == 0 { <span class="badge">"Host"</span> }
           </li>
         }

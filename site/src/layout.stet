@@ -3,6 +3,7 @@ import avatar { Avatar }
 import icons { Icon }
 import widgets/dialog
 import widgets/toasts
+import ../../share/names { isolated }
 import ../../src/account
 import ./how_to_play { HowToPlay }
 import ./sign_in { SignInAgain }
@@ -36,7 +37,7 @@ pub view Shell(children: view()) in Layout {
         </button>
         <a class="account" href="/account" aria-label="Your account">
           <Avatar name={@name}/>
-          <span class="wide-only">{@name}</span>
+          <span class="wide-only">{isolated(@name)}</span>
         </a>
         // This waits for unfinished saves itself, and holds even if the tab is closed meanwhile.
         <button class="ghost small" on.click={Server.sign_out("/")}>"Sign out"</button>

@@ -4,6 +4,7 @@ import icons { Icon }
 import router
 import widgets/dialog
 import widgets/toasts
+import ../../share/names { isolated }
 import ../../share/offers
 import ../../share/racks { max_players }
 import ../../src/games { ShownGame, ShownPlayer }
@@ -46,7 +47,7 @@ view LobbyRow(game: ShownGame, player: ShownPlayer) {
     if game.my_seat == 0 and player.seat != 0 {
       <button
         class="ghost icon small end"
-        aria-label="Remove {player.name}"
+        aria-label="Remove {isolated(player.name)}"
         on.click={await remove(game.id, player)}
       >
         <Icon name={icons.x}/>
@@ -58,7 +59,7 @@ view LobbyRow(game: ShownGame, player: ShownPlayer) {
 fn remove(game_id: Text, player: ShownPlayer) {
   detail = "The game gets a new code, so the invitations that you've sent will stop working."
   if player.control is :robot
-      or await dialog.confirm("Remove {player.name}?", detail, accept: "Remove") {
+      or await dialog.confirm("Remove {isolated(player.name)}?", detail, accept: "Remove") {
     await Server.seats.remove(game_id, player.id)
   }
 }
@@ -132,7 +133,7 @@ view StartButton(game: ShownGame) {
 
 view LeaveButton(game: ShownGame) {
   fn delete_game() {
-    question = "Delete {game.name}?"
+    question = "Delete {isolated(game.name)}?"
     if await dialog.confirm(question, "It goes for everyone.", "Delete", is_destructive: true) {
       await Server.seats.delete_game(game.id)
       router.push("/")

@@ -4,6 +4,7 @@ import icons { Icon }
 import extra/data_table
 import ../../share/match_table
 import ../../share/match_table { Result }
+import ../../share/names { isolated }
 import ../../share/racks { Seat }
 import ../../src/games { ShownGame }
 import ./crate { Crate }
@@ -67,7 +68,7 @@ view Card(game: ShownGame, results: [Result]) {
 
 fn rows_of(game: ShownGame, results: [Result]) -> List<Row> {
   match_table.best_first(match_table.standings(results, game.players.size)).map(own => {
-    Row { seat: own.seat, place: own.place, name: game.players[own.seat].name, total: own.total }
+    Row { seat: own.seat, place: own.place, name: isolated(game.players[own.seat].name), total: own.total }
   })
 }
 

@@ -1,5 +1,6 @@
 // Every move so far, with the newest first.
 import ../../share/moves { Move }
+import ../../share/names { isolated }
 import ../../src/games { ShownGame }
 import ./crate { Crate }
 import ./order
@@ -12,7 +13,7 @@ pub view MoveLog(game: ShownGame) {
           player = order.mover_at(game, turn)
           <li>
             <Crate seat={player.seat}/>
-            <span>"{player.name} {deed(game.moves[turn])}"</span>
+            <span>"{isolated(player.name)} {deed(game.moves[turn])}"</span>
             <small class="muted end">"Round {turn / game.players.size + 1}"</small>
           </li>
         }

@@ -3,6 +3,7 @@ import ../../share/collapse
 import ../../share/grid { Direction, Square }
 import ../../share/moves
 import ../../share/moves { Move }
+import ../../share/names { isolated }
 import ../../share/racks { Rack, rack_on }
 import ../../src/games { ShownGame }
 import ../../src/turns
@@ -81,7 +82,7 @@ pub view PlayStage(game: ShownGame) {
 
   <Banner
     game={game}
-    headline={if @is_my_turn { "Your turn" } else { "{@mover.name}'s turn" }}
+    headline={if @is_my_turn { "Your turn" } else { "{isolated(@mover.name)}'s turn" }}
     is_up_to_me={@is_my_turn}
   />
   <div class="stage">

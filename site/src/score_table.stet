@@ -2,6 +2,7 @@
 import fields
 import extra/data_table
 import ../../share/collapse { Fall, has_fallen }
+import ../../share/names { isolated }
 import ../../src/games { ShownGame }
 import ./crate { Crate }
 
@@ -15,7 +16,7 @@ fn rows(game: ShownGame, falls: [Fall]) -> List<Row> {
     Row {
       seat: outcome.seat,
       place: outcome.place,
-      name: game.players[outcome.seat].name,
+      name: isolated(game.players[outcome.seat].name),
       policy: "Insured {outcome.insured.name()}, which {fate}",
       standing: outcome.score.standing,
       payout: outcome.score.payout,

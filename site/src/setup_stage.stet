@@ -6,6 +6,7 @@ import ../../share/floor { Floor, Spot, max_racks }
 import ../../share/floor_plans { Plan }
 import ../../share/grid { Square }
 import ../../share/moves { racks_after }
+import ../../share/names { isolated }
 import ../../src/games { ShownGame }
 import ../../src/setup
 import ./banner { Banner }
@@ -28,7 +29,7 @@ pub view SetupStage(game: ShownGame) {
   if game.my_seat == 0 {
     <Banner game={game} headline="Set out the racks" is_up_to_me/>
   } else {
-    <Banner game={game} headline="{game.players[0].name} is setting out the racks"/>
+    <Banner game={game} headline="{isolated(game.players[0].name)} is setting out the racks"/>
   }
   <div class="stage">
     <Board scene={@scene} selected={@spot?.square} on.pick={await pick(value)}/>

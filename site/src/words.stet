@@ -1,10 +1,12 @@
+import ../../share/names { isolated }
 import ../../share/racks { Seat }
 import ../../src/games { ShownGame }
 
 // Such as "Ann, Bo and Cy".
 pub fn list(names: [Text]) -> Text {
-  last = names.last() else return ""
-  if names.size == 1 { last } else { "{names[..names.size - 1].join(", ")} and {last}" }
+  shown = names.map(name => isolated(name))
+  last = shown.last() else return ""
+  if shown.size == 1 { last } else { "{shown[..shown.size - 1].join(", ")} and {last}" }
 }
 
 expect list(["Ann"]) == "Ann" and list(["Ann", "Bo", "Cy"]) == "Ann, Bo and Cy"

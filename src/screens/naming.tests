@@ -3,6 +3,7 @@
 import test_tabs { BrowserTab, css }
 import server/scenarios { becomes_true, wait }
 import ../../share/grid { at }
+import ../../share/names { isolated }
 import ../account { joined, joined_as, signed_in }
 import ../main { play }
 import ../matches { go_on, insure_all, play_for, score }
@@ -17,7 +18,7 @@ with scenarios, test_tabs
 // By Unicode's rules for bidirectional text, what's inside an isolate can't move what's outside it.
 // These tests' names have no English letters or figures, so those have to be outside, and anything
 // that can change the direction has to be inside. The end of a paragraph ends every isolate.
-pub fn keeps_its_order(text: Str) -> Bool {
+fn keeps_its_order(text: Str) -> Bool {
   var depth = 0
   for c in text.chars {
     match c {
@@ -36,6 +37,19 @@ pub fn keeps_its_order(text: Str) -> Bool {
 expect keeps_its_order("\u{2068}שרה\u{202e}\u{2069} wins") and not keeps_its_order("שרה wins")
 expect not keeps_its_order("\u{2068}\u{2067}\u{2069} wins")
 expect not keeps_its_order("\u{2068}\u{2069}\u{202e}\u{2069} wins")
+
+const pieces: [Str] = [
+  "ש", "ل", "٣", "*", " ", "(", "\n", "\u{1c}", "\u{85}", "\u{2029}", "\u{200f}", "\u{202a}",
+  "\u{202b}", "\u{202c}", "\u{202d}", "\u{202e}", "\u{2066}", "\u{2067}", "\u{2068}", "\u{2069}",
+]
+
+test "any mix of letters and direction marks keeps its letters, and stays in its place" (
+  picks: List<u8>,
+) {
+  name = picks.map(pick => pieces[pick % pieces.size]).join("")
+  expect keeps_its_order("Ann, {isolated(name)} and {isolated(name)} have 10")
+  expect isolated(name).split_text("ש").list().size == name.split_text("ש").list().size
+}
 
 // `words` shows that the screen has got to where it's meant to be.
 fn expect_in_order(tab: BrowserTab, words: Str) {
