@@ -1,4 +1,4 @@
-import test_tabs { css, open_tab }
+import test_tabs { BrowserTab, css, open_tab }
 import server/scenarios { becomes_true, wait }
 import ../account { join_by_form, joined }
 import ../main { play }
@@ -93,5 +93,49 @@ test "the host picks a match, and the other lobbies and the invitation show it" 
     }
 
     expect bo.count(css(".format button")) == 0
+  })
+}
+
+// ## A link in "Their code"
+
+const no_such_code = "No game has that code. Ask the host for a new invitation."
+
+fn look_for(tab: BrowserTab, typed: Str) {
+  tab.visit("/")
+  tab.type("Their code", typed)
+  tab.click("Find the game")
+}
+
+test "the link that the host copies leads to the invitation, and seats nobody by itself" {
+  play(() => {
+    party = gather(["ann", "bo"])
+    (ann, cy, code) = (party.tab(0), joined("cy").open_tab("/"), party.shown(0).code)
+    ann.click("Copy link")
+    link = "https://racks.example/join/{code}"
+    for typed in [ann.copied() else "", link, "  {link} ", "{link}?from=chat"] {
+      look_for(cy, typed)
+      expect cy.address() == "/join/{code}" and cy.texts(css("h1")) == ["Friday"]
+    }
+
+    look_for(cy, "{code[..4]}-{code[4..]}".lower_ascii())
+    expect cy.texts(css("h1")) == ["Friday"] and party.shown(0).players.size == 2
+    look_for(cy, link)
+    cy.click("Take a seat")
+    expect cy.texts(css(".name")) == ["ann", "bo", "cy"]
+  })
+}
+
+test "a link with an old code, or with none, is refused" {
+  play(() => {
+    (party, dee) = (gather(["ann", "bo"]), joined("dee").open_tab("/"))
+    old_code = party.shown(0).code
+    party.players[0].send(Server.seats.change_code(party.id))
+    for path in ["/join/{old_code}", "/join/", "/"] {
+      look_for(dee, "https://racks.example{path}")
+      expect dee.is_visible(no_such_code) and dee.address() == "/"
+    }
+
+    look_for(dee, "https://racks.example/join/{party.shown(0).code}")
+    expect dee.is_visible("Take a seat")
   })
 }
