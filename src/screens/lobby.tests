@@ -139,3 +139,38 @@ test "a link with an old code, or with none, is refused" {
     expect dee.is_visible("Take a seat")
   })
 }
+
+// Where this leads, and what the page then says.
+fn outcome(tab: BrowserTab, typed: Str) -> (Text, List<Text>) {
+  look_for(tab, typed)
+  (tab.address(), tab.texts(css("h1, [role=alert]")))
+}
+
+test "a link does just what the code in it does, whatever site it names and whatever follows a ?" {
+  set_time_limit(2m)
+  site = each("https://racks.example", "http://192.168.1.5:8080", "HTTP://[::1]", "https://räcks")
+  play(() => {
+    (open, cy) = (gather(["ann", "bo"]), joined("cy").open_tab("/"))
+    (started, good) = (open.another(), open.shown(0).code)
+    started.start()
+    for code in [copy good, good.lower_ascii(), started.shown(0).code, "AAAAAAAA"] {
+      expected = outcome(cy, code)
+      for (before, after) in [("", ""), (" \u{a0}", "? "), ("", "?to=https://a/join/{good} b#c")] {
+        expect outcome(cy, "{before}{site}/join/{code}{after}") == expected
+      }
+    }
+  })
+}
+
+test "nothing else that has a good code in it is taken for a link" {
+  play(() => {
+    (code, cy) = (gather(["ann"]).shown(0).code, joined("cy").open_tab("/"))
+    for form in [
+      "https://a/games/*", "https://a/b/join/*", "https://a/join/*/b", "https://a?to=/join/*",
+      "https://a/join/?*", "ftp://a/join/*", "see https://a/join/*", "/join/*", "*?from=chat",
+    ] {
+      look_for(cy, form.replace("*", code))
+      expect cy.is_visible(no_such_code) and cy.address() == "/"
+    }
+  })
+}
