@@ -1,5 +1,6 @@
 // The first screen has a player's games, and the two ways into another.
 import router
+import unicode
 import ../../share/pace { Pace }
 import ../../src/game_lists
 import ../../src/seats
@@ -59,8 +60,9 @@ view HostForm() {
 view CodeForm() {
   // Asking first puts a wrong code's refusal in the form, where it can be corrected.
   fn find(code: Text) {
-    _ = await Server.seats.invitation(code)
-    router.push("/join/{code}")
+    wanted = code_in_link(code) else code
+    _ = await Server.seats.invitation(wanted)
+    router.push("/join/{wanted}")
   }
 
   <form class="card" on.submit={await find(form)}>
@@ -68,4 +70,11 @@ view CodeForm() {
     <Field label="Their code" name="code" required autocomplete="off" autocapitalize="characters"/>
     <button>"Find the game"</button>
   </form>
+}
+
+// The code in a link such as "Copy link" gives, whichever site it names.
+fn code_in_link(typed: Str) -> Text? {
+  address = unicode.trim(typed).cut('?').0
+  [scheme, "", _site, "join", code] = address.split('/').list() else return none
+  if scheme.lower_ascii() is "http:" | "https:" { code } else { none }
 }
