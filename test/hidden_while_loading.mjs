@@ -4,25 +4,14 @@
 import assert from "node:assert/strict";
 import { setTimeout as sleep } from "node:timers/promises";
 import { button, evaluate, press, run, send, until } from "./chromium.mjs";
+import { secretsSeen, watchFrames } from "./frames.mjs";
 
-// This runs in the page, from before its first frame.
-function watchFrames() {
-  window.frames_with_secret = 0;
-  requestAnimationFrame(function look() {
-    const marks = [...document.querySelectorAll(".policy strong, .cover")];
-    if (marks.some(it => it.checkVisibility({ opacityProperty: true, visibilityProperty: true }))) {
-      window.frames_with_secret += 1;
-    }
-    requestAnimationFrame(look);
-  });
-}
-
-async function framesWithSecret(labelOnceLoaded) {
+async function seenInReload(labelOnceLoaded) {
   await evaluate("window.is_old = true");
   await send("Page.reload", { ignoreCache: true });
   await until(`!window.is_old && document.readyState == "complete" && !!${button(labelOnceLoaded)}`);
   await sleep(1000);
-  return evaluate("window.frames_with_secret");
+  return secretsSeen();
 }
 
 await run(async () => {
@@ -30,9 +19,9 @@ await run(async () => {
     await press(label);
   }
 
-  await send("Page.addScriptToEvaluateOnNewDocument", { source: `(${watchFrames})()` });
+  await watchFrames();
   await send("Network.emulateNetworkConditions", { offline: false, latency: 500, downloadThroughput: -1, uploadThroughput: -1 });
-  assert.equal(await framesWithSecret("(Show|Hide)"), 0, "the rack was on the screen with Hide on");
+  assert.deepEqual(await seenInReload("(Show|Hide)"), [], "the rack was on the screen with Hide on");
   await press("Show");
-  assert(await framesWithSecret("Hide") > 0, "the rack wasn't seen with Hide off");
+  assert.deepEqual(await seenInReload("Hide"), ["line", "mark"], "the rack wasn't seen with Hide off");
 });

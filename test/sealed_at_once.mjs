@@ -4,6 +4,7 @@
 import assert from "node:assert/strict";
 import { setTimeout as sleep } from "node:timers/promises";
 import { evaluate, load, press, run, send, until } from "./chromium.mjs";
+import { reads } from "./frames.mjs";
 import { downARow, gather, join, signInAnn } from "./players.mjs";
 
 // This runs in the page, and gives each way that these elements look in the next frame.
@@ -26,7 +27,7 @@ await run(async () => {
     const game = await gather(players);
     await game.start();
     await load(`${process.env.URL}/games/${game.id}`);
-    await until(`document.readyState == "complete" && !!document.querySelector("${offers}")`);
+    await until(`document.querySelector("${offers}")?.checkVisibility({ opacityProperty: true, visibilityProperty: true })`);
     const { x, y } = await evaluate(`document.querySelector("${offers}").getBoundingClientRect().toJSON()`);
     for (const type of ["mouseMoved", "mousePressed", "mouseReleased"]) {
       await send("Input.dispatchMouseEvent", { type, x: x + 20, y: y + 20, button: "left", clickCount: 1 });
@@ -37,5 +38,6 @@ await run(async () => {
     const [picked, other] = await evaluate(`(${looksAfterPress})("${offers}")`);
     assert(picked);
     assert.equal(picked, other, offers);
+    await until(reads("Your insurance is hidden"));
   }
 });
