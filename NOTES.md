@@ -1,11 +1,5 @@
 # Notes
 
-## Open question
-
-- Should a suggestion count my payout while I have "Hide" on? The ticket says that it counts my
-  payout, but "stack on D1, for 5 points" on a falling rack tells anyone who is looking what I've
-  insured. The rule about "Hide" must always hold, so for now it doesn't. See "Suggestions" below.
-
 ## Rules that must always hold
 
 Who may see and do what:
@@ -19,6 +13,8 @@ Who may see and do what:
   adds robots, removes players, and starts or deletes the game. Any of a match's players may start
   its later games.
 - Only the host changes a game's code, only before it starts, and the old code then seats nobody.
+- Nobody gets a seat by an invitation without that game's present code. Asking for a rematch needs
+  none.
 - Nobody seats another person, except that a match's players keep their seats for its next game.
   Nobody has two seats in a game.
 
@@ -28,8 +24,8 @@ Insurance:
 - Once I've insured a rack, nobody can change that. Not even me.
 - I insure one of the racks that I was offered, and no two players insure the same rack.
 - Nobody moves until everyone has insured.
-- While I have "Hide" on, nothing on the screen gives away my insured rack before the crash, not even
-  for an instant as the page loads.
+- While I have "Hide" on, nothing on the screen gives away my insured rack between my pressing
+  "Insure" and the crash, not even for an instant, however the page loads or the connection fails.
 
 Play:
 
@@ -65,6 +61,10 @@ Matches:
 - My total is exactly the sum of my scores in the match's finished games.
 - Every rule about insurance, turns and the crash holds in each game of a match.
 
+Names:
+
+- No player's or game's name changes how the text around it reads, even in the tab's title.
+
 ## Other rules
 
 - The floor is 6 squares by 6, and holds up to 20 racks. A rack leans north, east, south or west.
@@ -81,6 +81,11 @@ Matches:
 - Any player can pass on the invitation. Removing a person changes its code, and so does the host's
   "New code". Both first warn that the invitations already sent will stop working.
 - "New code" keeps every seat, the floor, and the invitations to a rematch, which need no code.
+- "Their code" also takes a link, which does just what the code in it does, and on this site. That's
+  `http://` or `https://`, any site's name, `/join/` and the code. It may have spaces around it, and
+  a "?" and more after it. Anything else is taken for a code.
+- A name is saved as it was typed, and one in Arabic or Hebrew reads from right to left. Characters
+  that force a direction, such as U+202E, have no effect, even within the name.
 - Nobody can be in more than 30 unfinished games.
 - A robot insures one of its offers at random, and never knows anyone else's insurance.
 - The host gives each turn, and the insuring, a limit of 2 minutes or a day. Nothing happens by
@@ -102,7 +107,12 @@ Matches:
   each replace the board and the cards beside it. During the set-up, it goes back to the square
   that you were on. Otherwise it stays where it is, and the crash screen never takes it.
 - Moving the focus like that only scrolls the page for someone who was using the keyboard.
-- If you insure with "Hide" on, the focus never stays on that rack, but goes to the forklift's.
+- If you insure with "Hide" on, choosing ends at the press. Until the reply, your offers all look
+  alike and can't be picked, and the button reads "Insuring…". If it wasn't saved, you choose again
+  with nothing picked. With "Hide" off, the rack stays picked.
+- At that press, and again at the reply, the focus goes from any of your offers to the forklift's rack.
+- As a page loads, it says "Your insurance is loading…" and acts as if "Hide" were on, until the
+  browser has said whether it is. "Show" works meanwhile.
 - Whoever has the game open at the last move watches the collapse before they see the scores. It
   waits while their tab is hidden.
 - Finished games are kept, with no limit on how many, and can't be deleted.

@@ -22,8 +22,13 @@ all your games, even if you sign out, until you press "Show". It has these limit
 
 - Your other devices are unaffected, and so is anyone else who signs in on this browser.
 - A tab that's already open may not change until it's next loaded.
-- You still see your offers while you're choosing, and the crash still reveals everything.
+- You still see your offers until your choice is saved, and your pick until you press "Insure". The
+  crash still reveals everything.
 - If the browser can't save anything, a press only lasts until the page is next loaded.
+- A browser that crashes just after a press, before that has reached its disk, forgets the press. It
+  then goes by the one before, so it may show your rack.
+
+With "Hide" off, your insurance appears a moment after the rest of the page.
 
 ## What's proved
 
@@ -130,9 +135,14 @@ games than players, and that a later game has enough racks to deal, are checked 
   seat moves first.
 - That the routes for accounts give away no insurance, by playing a scene twice with different
   policies, and twice with different deals.
-- Accounts, and everything on the page, including "Hide" and the keyboard's focus. A script watches
-  each frame of a slow load for a hidden rack. No browser but Chromium has been tried, and no real
-  screen reader.
+- Accounts, and everything on the page, including "Hide", the keyboard's focus and finding the code in
+  a link. No browser but Chromium has been tried, and no real screen reader.
+- That a hidden rack stays hidden. Scripts watch each frame of a load that's slow, cut short or the
+  first after a browser's crash. What the server draws has to be the same whichever rack was insured,
+  and so does the screen after "Insure" on a bad network. After a crash, the page relies on the order in
+  which Stet reads the browser's storage, which Stet doesn't promise and a script checks.
+- That no name changes the order of the text around it. A scene tries every screen, and a script reads
+  where Chromium puts the letters. It lays out a title's text in the page, and not in a real tab.
 - That a hidden tab's title says when a match's next game has started. slow/title_while_hidden.mjs,
   which the gate doesn't run, times that in a tab whose timers Chromium has slowed. A browser that puts
   the tab to sleep altogether, as a phone's may, can't change its title.
