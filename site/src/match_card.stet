@@ -68,7 +68,12 @@ view Card(game: ShownGame, results: [Result]) {
 
 fn rows_of(game: ShownGame, results: [Result]) -> List<Row> {
   match_table.best_first(match_table.standings(results, game.players.size)).map(own => {
-    Row { seat: own.seat, place: own.place, name: isolated(game.players[own.seat].name), total: own.total }
+    Row {
+      seat: own.seat,
+      place: own.place,
+      name: isolated(game.players[own.seat].name),
+      total: own.total,
+    }
   })
 }
 
