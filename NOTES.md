@@ -112,7 +112,7 @@ Names:
   with nothing picked. With "Hide" off, the rack stays picked.
 - At that press, and again at the reply, the focus goes from any of your offers to the forklift's rack.
 - As a page loads, it says "Your insurance is loading…" and acts as if "Hide" were on, until the
-  browser has said whether it is. "Show" works meanwhile.
+  browser has said whether it is. Pressing "Show" ends that wait.
 - Whoever has the game open at the last move watches the collapse before they see the scores. It
   waits while their tab is hidden.
 - Finished games are kept, with no limit on how many, and can't be deleted.

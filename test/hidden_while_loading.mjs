@@ -3,13 +3,13 @@
 // So this loads a game slowly in Chromium, and looks for the insured rack in every frame.
 import assert from "node:assert/strict";
 import { setTimeout as sleep } from "node:timers/promises";
-import { button, evaluate, press, run, send, until } from "./chromium.mjs";
-import { secretsSeen, watchFrames } from "./frames.mjs";
+import { evaluate, press, run, send, until } from "./chromium.mjs";
+import { reads, secretsSeen, watchFrames } from "./frames.mjs";
 
-async function seenInReload(labelOnceLoaded) {
+async function seenInReload(lineOnceLoaded) {
   await evaluate("window.is_old = true");
   await send("Page.reload", { ignoreCache: true });
-  await until(`!window.is_old && document.readyState == "complete" && !!${button(labelOnceLoaded)}`);
+  await until(`!window.is_old && document.readyState == "complete" && ${reads(lineOnceLoaded)}`);
   await sleep(1000);
   return secretsSeen();
 }
@@ -21,7 +21,7 @@ await run(async () => {
 
   await watchFrames();
   await send("Network.emulateNetworkConditions", { offline: false, latency: 500, downloadThroughput: -1, uploadThroughput: -1 });
-  assert.deepEqual(await seenInReload("(Show|Hide)"), [], "the rack was on the screen with Hide on");
+  assert.deepEqual(await seenInReload("Your insurance is hidden"), [], "the rack was on the screen with Hide on");
   await press("Show");
-  assert.deepEqual(await seenInReload("Hide"), ["line", "mark"], "the rack wasn't seen with Hide off");
+  assert.deepEqual(await seenInReload("You've secretly insured"), ["line", "mark"], "the rack wasn't seen with Hide off");
 });

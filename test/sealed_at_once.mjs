@@ -27,13 +27,12 @@ await run(async () => {
     const game = await gather(players);
     await game.start();
     await load(`${process.env.URL}/games/${game.id}`);
-    await until(`document.querySelector("${offers}")?.checkVisibility({ opacityProperty: true, visibilityProperty: true })`);
-    const { x, y } = await evaluate(`document.querySelector("${offers}").getBoundingClientRect().toJSON()`);
-    for (const type of ["mouseMoved", "mousePressed", "mouseReleased"]) {
-      await send("Input.dispatchMouseEvent", { type, x: x + 20, y: y + 20, button: "left", clickCount: 1 });
-    }
 
-    await until(`!!document.querySelector(".commit:enabled")`);
+    // This presses until it's picked, since a press before the script has come may be dropped.
+    await until(`document.querySelector("${offers}")?.click(), !!document.querySelector(".commit:enabled")`);
+    const { x, y } = await evaluate(`document.querySelector("${offers}").getBoundingClientRect().toJSON()`);
+    await send("Input.dispatchMouseEvent", { type: "mouseMoved", x: x + 20, y: y + 20 });
+    await until(`document.querySelector("${offers}").matches(":hover")`);
     await sleep(1000);
     const [picked, other] = await evaluate(`(${looksAfterPress})("${offers}")`);
     assert(picked);
