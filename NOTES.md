@@ -151,7 +151,7 @@ Matches:
 - From the first crash on, every game's screen has the match table, with the best player first. A
   column's heading opens that game.
 - Someone who is watching a collapse sees a table that leaves that game out, until they see its
-  scores. So there's no table during the first collapse.
+  scores. It still has every other game that has finished, even a later one.
 - The higher total places higher, and equal totals go by games won, where a shared win counts.
   Players who are still level share the place, and are listed in seating order.
 - Once the table has every game, it says who won the match, and with how many points.
