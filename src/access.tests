@@ -5,18 +5,19 @@ import server/scenarios { TestClient, anonymous, wait }
 import server/two_worlds
 import ../share/grid { Direction, at }
 import ./account { joined, signed_in }
-import ./main { play }
-import ./people { invited }
-import ./seats { Party, gather, seat_all }
-import ./insurance
-import ./matches
-import ./rematch
-import ./stand_ins
-import ./robots
-import ./setup { floor_changes }
-import ./setup
-import ./games
 import ./game_lists
+import ./games
+import ./insurance
+import ./main { play }
+import ./matches
+import ./party { Party, gather, seat_all }
+import ./people { invited }
+import ./rematch
+import ./robots
+import ./seats
+import ./setup
+import ./setup { floor_changes }
+import ./stand_ins
 import ./turns
 
 // This fails if a user can see or change what's another's, or use what's only for staff. It finds
@@ -101,10 +102,10 @@ test "not even the host or an admin can tell which rack a player has insured" wi
 test "a match's finished game tells nobody what has been insured in its next" with scenarios {
   set_time_limit(10m)
   two_worlds.run(play, worlds => {
-    first = gather(["ann", "bo"])
-    play_game_1(first)
+    first = gather(["ann", "bo"]).as_match()
+    first.play_through()
     (ann, bo) = (first.players[0], first.players[1])
-    second = Party { ..first, id: bo.send(Server.matches.next_game(first.id)) }
+    second = first.go_on(1)
     offered = second.shown(0).my_offers
     _ = worlds.secretly_either(
       owner: ann,
@@ -179,14 +180,9 @@ fn play_elsewhere(pair: Party) {
   go_on_to_game_2(pair.another())
 }
 
-fn play_game_1(pair: Party) {
-  pair.players[0].send(Server.setup.set_match(pair.id, true))
-  pair.play_through()
-}
-
 fn go_on_to_game_2(pair: Party) {
-  play_game_1(pair)
-  _ = pair.players[0].send(Server.matches.next_game(pair.id))
+  pair.as_match().play_through()
+  _ = pair.go_on(0)
 }
 
 // The first test lets staff see anything.
@@ -252,7 +248,7 @@ fn set_up_users(name: Str) -> Customer {
   party.players[0].send(Server.setup.aim_forklift(party.id, at("B2")))
   started = party.another()
   started.start()
-  for seat in 0..2 { started.insure(seat) }
+  started.insure_all()
   started.players[1].send(Server.stand_ins.hand_over(started.id, 1))
   started.players[1].send(Server.stand_ins.take_back(started.id))
   started.play(:stack(at("C3")))
@@ -260,7 +256,7 @@ fn set_up_users(name: Str) -> Customer {
 
   // A replay can't get a game to its crash, so one match is left between games for the search.
   go_on_to_game_2(party.another())
-  play_game_1(party.another())
+  party.another().as_match().play_through()
   finished = party.another()
   finished.play_through()
   _ = party.players[0].send(Server.rematch.play_again(finished.id))

@@ -6,10 +6,11 @@ import ../share/floor { floor_of }
 import ../share/grid { at }
 import ./account { joined }
 import ./game { Control, Game, Player }
-import ./main { play }
-import ./seats { gather }
-import ./setup { floor_changes }
 import ./games
+import ./main { play }
+import ./party { gather }
+import ./seats
+import ./setup { floor_changes }
 
 with scenarios
 

@@ -8,8 +8,8 @@ import ../share/pace { Pace }
 import ./account { joined }
 import ./insurance
 import ./main { play }
+import ./party { Party, gather }
 import ./robots
-import ./seats { Party, gather }
 import ./stand_ins
 
 with scenarios

@@ -7,7 +7,8 @@ import ../share/moves { Move }
 import ./game { Control }
 import ./insurance { expect_even_spread, hand_of, insured_by, just_dealt }
 import ./main { play }
-import ./seats { gather }
+import ./party { gather }
+import ./seats
 import ./state { Policy }
 
 with scenarios

@@ -1,67 +1,13 @@
 import tasks
-import test_tabs { BrowserTab }
 import server/scenarios { TestClient, anonymous }
-import ../share/floor_plans { Plan }
-import ../share/grid { at }
-import ../share/moves { Move }
 import ./account { joined }
+import ./game_lists
 import ./games
 import ./main { play }
+import ./party { Party, gather }
 import ./setup
-import ./insurance
-import ./turns
-import ./game_lists
 
 with scenarios
-
-// A game, and a client for each of its players, in the order of their seats.
-pub data Party { id: Text, players: List<TestClient> }
-
-// The first of these people hosts a game, and the rest join it.
-pub fn gather(names: [Str], pace: Pace = :brisk) -> Party {
-  seat_all(names.map(name => joined(name)), pace)
-}
-
-// A second game for the same people.
-pub fn Party.another(self) -> Party { seat_all(@players, :brisk) }
-
-pub fn seat_all(players: [TestClient], pace: Pace) -> Party {
-  party = Party { id: players[0].send(Server.seats.host("Friday", pace)), players }
-  for friend in party.players[1..] { _ = friend.send(Server.seats.join(party.shown(0).code)) }
-  party
-}
-
-pub fn Party.shown(self, seat: Int) -> games.ShownGame {
-  @players[seat].send(Server.games.show(@id))
-}
-
-pub fn Party.tab(self, seat: Int) -> BrowserTab { @players[seat].open_tab("/games/{@id}") }
-
-pub fn Party.start(self, plan: Plan = :stockroom) {
-  @players[0].send(Server.setup.use_plan(@id, calls.Seen.of(@shown(0).floor), plan))
-  @players[0].send(Server.insurance.start(@id))
-}
-
-// Has this player insure the first rack that they were offered.
-pub fn Party.insure(self, seat: Int) {
-  @players[seat].send(Server.insurance.insure(@id, @shown(seat).my_offers[0]))
-}
-
-// Plays the next turn, as whoever's it is.
-pub fn Party.play(self, move: Move) {
-  shown = @shown(0)
-  mover = @players[(shown.first_seat + shown.moves.size) % @players.size]
-  mover.send(Server.turns.take_turn(@id, shown.moves.size, move))
-}
-
-// Plays the whole game, with every crate going on B2.
-pub fn Party.play_through(self) {
-  @start()
-  for seat in 0..@players.size { @insure(seat) }
-  for turn in 0..@players.size * 10 {
-    @players[turn % @players.size].send(Server.turns.take_turn(@id, turn, :stack(at("B2"))))
-  }
-}
 
 fn Party.names(self) -> List<Text> { @shown(0).players.map(player => player.name) }
 

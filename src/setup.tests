@@ -2,7 +2,7 @@ import calls { ExportCall }
 import server/scenarios
 import ../share/grid { at }
 import ./main { play }
-import ./seats { gather }
+import ./party { gather }
 
 with scenarios
 

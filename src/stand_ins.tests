@@ -4,10 +4,8 @@ import ../share/grid { at }
 import ../share/moves { Move }
 import ./account { joined }
 import ./main { play }
-import ./matches { go_on, insure_all, score, start_match }
-import ./seats { Party, gather }
+import ./party { Party, gather, start_match, under_way }
 import ./turns
-import ./turns { under_way }
 
 with scenarios
 
@@ -135,7 +133,7 @@ test "a late move that crosses with a request for a stand-in makes one move, and
 // Game 1 of Ann's and Bo's match, an hour after its crash. A robot played it for Bo.
 fn played_without_bo() -> Party {
   party = start_match(["ann", "bo"])
-  insure_all(party)
+  party.insure_all()
   party.stand_in(1, 1)
   for _ in 0..10 {
     party.play(:stack(at("B5")))
@@ -151,7 +149,7 @@ test "no clock runs between games, and a stand-in stays on to insure and move fi
     first = played_without_bo()
     expect first.overdue(1).is_empty()
     expect first.stand_in(1, 0) fails e and e.message.starts_with("ann isn't out of time")
-    second = go_on(first, 0)
+    second = first.go_on(0)
     wait(110s)
     expect second.overdue(1).is_empty()
     expect second.shown(0).players.map(player => player.is_insured) == [false, true]
@@ -164,7 +162,7 @@ test "no clock runs between games, and a stand-in stays on to insure and move fi
     // nothing.
     expect first.players[1].send(Server.stand_ins.take_back(first.id)) fails e
       and e.message == "The next game has started. Go to it first."
-    expect go_on(first, 1).shown(1).players[1].control is :stand_in
+    expect first.go_on(1).shown(1).players[1].control is :stand_in
   })
 }
 
@@ -173,10 +171,10 @@ test "a player who starts the next game, or comes back before it, insures and is
   play(() => {
     first = played_without_bo()
     if starter == 0 { first.players[1].send(Server.stand_ins.take_back(first.id)) }
-    second = go_on(first, starter)
+    second = first.go_on(starter)
     wait(1m)
     expect second.shown(1).my_policy is none
-    insure_all(second)
+    second.insure_all()
     wait(110s)
     expect second.stand_in(0, 1) fails e and e.message.starts_with("bo isn't out of time")
     wait(10s)
@@ -189,9 +187,9 @@ test "a player who starts the next game, or comes back before it, insures and is
 test "a player can step away between games" {
   play(() => {
     first = start_match(["ann", "bo"])
-    score(first, [7, 5])
+    first.play_game([7, 5])
     first.stand_in(1, 1)
-    expect go_on(first, 0).shown(0).players[1].control is :stand_in
+    expect first.go_on(0).shown(0).players[1].control is :stand_in
   })
 }
 
@@ -200,7 +198,7 @@ test "someone who comes back as the next game starts either has their seat in it
     first = played_without_bo()
     simulate(only: [], () => {
       (second, returning) = tasks.all(
-        () => go_on(first, 0),
+        () => first.go_on(0),
         () => first.players[1].post_call(Server.stand_ins.take_back(first.id)),
       )
 

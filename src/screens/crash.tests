@@ -2,8 +2,7 @@ import test_tabs { css }
 import server/scenarios { becomes_true, wait }
 import ../../share/grid { at }
 import ../main { play }
-import ../seats { gather }
-import ../turns { on_a_cross, play_to_the_brink, under_way }
+import ../party { gather, on_a_cross, under_way }
 import ./reading { racks_that, square }
 
 with scenarios, test_tabs
@@ -12,7 +11,7 @@ test "after the last move, the racks fall one by one, and only then is the winne
   set_time_limit(2m)
   play(() => {
     (party, anns, bos) = on_a_cross()
-    play_to_the_brink(party, anns, bos)
+    party.play_to_the_brink(anns, bos)
     (ann, bo) = (party.tab(0), party.tab(1))
     bo.click(square(bos.name()))
     bo.click("Stack on {bos.name()}")
@@ -38,7 +37,7 @@ test "someone who is waiting in another tab at the last move still gets to watch
   set_time_limit(2m)
   play(() => {
     (party, anns, bos) = on_a_cross()
-    play_to_the_brink(party, anns, bos)
+    party.play_to_the_brink(anns, bos)
     ann = party.tab(0)
     ann.hide()
     party.play(:stack(bos))
@@ -56,7 +55,7 @@ test "however far the collapse has got, it waits while nobody can see it" {
   watched = each(0s, 1500ms, 2400ms, 3500ms)
   play(() => {
     (party, anns, bos) = on_a_cross()
-    play_to_the_brink(party, anns, bos)
+    party.play_to_the_brink(anns, bos)
     bo = party.tab(1)
     bo.click(square(bos.name()))
     bo.click("Stack on {bos.name()}")

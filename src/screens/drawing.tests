@@ -3,8 +3,7 @@ import test_tabs { BoundingBox, BrowserTab, css }
 import server/scenarios
 import ../../share/grid { at }
 import ../main { play }
-import ../seats { Party }
-import ../turns { under_way }
+import ../party { Party, under_way }
 import ./reading { square }
 
 with scenarios, test_tabs

@@ -4,8 +4,7 @@ import test_tabs { BrowserTab, css }
 import server/scenarios { becomes_true, wait }
 import ../../share/grid { at }
 import ../main { play }
-import ../seats { Party, gather }
-import ../turns { under_way }
+import ../party { Party, gather, under_way }
 import ./reading { square }
 
 with scenarios, test_tabs
@@ -90,7 +89,7 @@ test "a page on which nothing has the focus is left that way" {
     party = gather(["ann", "bo"])
     ann = party.tab(0)
     party.start()
-    for seat in 0..2 { party.insure(seat) }
+    party.insure_all()
     for _ in 0..2 { party.play(:stack(at("B2"))) }
     expect becomes_true(2s, () => ann.is_visible("Round 2 of 10"))
     expect ann.count(css(":focus")) == 0

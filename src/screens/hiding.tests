@@ -3,23 +3,12 @@ import test_tabs { BrowserTab, css, open_tab, role }
 import server/scenarios { becomes_true, wait }
 import ../account { sign_in_by_form }
 import ../main { play }
-import ../seats { Party, gather }
-import ../turns { on_a_cross, play_to_the_brink, under_way }
-import ./reading { racks_that, square }
-import ./suggesting { ask, down_a_row, expect_no_draft, suggested }
+import ../party { Party, down_a_row, gather, on_a_cross, under_way }
+import ./reading {
+  ask, expect_hidden, expect_no_draft, expect_shown, racks_that, square, suggested,
+}
 
 with scenarios, test_tabs
-
-pub fn expect_hidden(tab: BrowserTab) {
-  expect tab.is_visible("Your insurance is hidden") and tab.is_visible("Show")
-  expect racks_that(tab, "insured").is_empty() and tab.count(css(".cover")) == 0
-  expect not tab.has_text(css("main"), "insured")
-}
-
-pub fn expect_shown(tab: BrowserTab, rack: Str) {
-  expect tab.is_visible("You've secretly insured {rack}") and tab.is_visible("Hide")
-  expect racks_that(tab, "insured") == [rack] and tab.count(css(".cover")) == 1
-}
 
 test "Hide outlasts a reload and reaches a new tab, and so does Show" {
   play(() => {
@@ -41,7 +30,7 @@ test "Hide outlasts a reload and reaches a new tab, and so does Show" {
 test "after a reload, the standings still leave out insurance that's hidden" {
   play(() => {
     (party, anns, bos) = on_a_cross()
-    play_to_the_brink(party, anns, bos)
+    party.play_to_the_brink(anns, bos)
     ann = party.tab(0)
     ann.click("Hide")
     ann.reload()

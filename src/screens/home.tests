@@ -2,10 +2,8 @@ import test_tabs { BrowserTab, css, open_tab }
 import server/scenarios { wait }
 import ../../share/grid { at }
 import ../main { play }
-import ../matches { go_on, score, score_games, start_match }
-import ../seats { gather }
+import ../party { gather, on_a_cross, start_match, under_way }
 import ../stand_ins
-import ../turns { on_a_cross, play_to_the_brink, under_way }
 
 with scenarios, test_tabs
 
@@ -28,7 +26,7 @@ test "each game says what it's waiting for, and those that need the player come 
 test "a finished game is listed with the player's own place and score" {
   play(() => {
     (party, anns, bos) = on_a_cross()
-    play_to_the_brink(party, anns, bos)
+    party.play_to_the_brink(anns, bos)
     party.play(:stack(bos))
     (ann, bo) = (party.players[0].open_tab("/"), party.players[1].open_tab("/"))
     expect ann.texts(css(".games .badge")) == ["Won · 11 points"] and ann.count(css(".wreck")) == 2
@@ -48,7 +46,7 @@ test "a match is listed once, by its latest game, and then with the player's pla
     first = start_match(["ann", "bo", "cy"])
     (ann, bo) = (first.players[0].open_tab("/"), first.players[1].open_tab("/"))
     expect matches_in(ann, "Unfinished") == ["Game 1 of 3", "Insure a rack"]
-    score(first, [7, 5, 3])
+    first.play_game([7, 5, 3])
     first.players[1].send(Server.stand_ins.hand_over(first.id, 1))
     wait(2s)
     expect matches_in(ann, "Unfinished") == ["Game 1 of 3", "Start game 2"]
@@ -56,13 +54,13 @@ test "a match is listed once, by its latest game, and then with the player's pla
     expect ann.count(css(".games .primary")) == 1 and bo.count(css(".games .primary")) == 0
     expect ann.count(css(".games .success")) == 0 and matches_in(ann, "Finished").is_empty()
 
-    second = go_on(first, 1)
+    second = first.go_on(1)
     wait(2s)
     expect matches_in(bo, "Unfinished") == ["Game 2 of 3", "Insure a rack"]
     expect bo.attribute(css(".games a"), "href") == "/games/{second.id}"
 
     // Ann wins the last game, and Bo the match.
-    third = score_games(second, [[2, 6, 9], [6, 5, 2]])
+    third = second.play_games([[2, 6, 9], [6, 5, 2]])
     wait(2s)
     expect matches_in(bo, "Finished") == ["A match", "Won · 16 points"]
     expect matches_in(ann, "Finished") == ["A match", "2nd · 15 points"]

@@ -1,7 +1,7 @@
 import test_tabs { css }
 import server/scenarios { becomes_true, wait }
 import ../main { play }
-import ../seats { gather }
+import ../party { gather }
 import ./reading { racks_shown, racks_that, square }
 
 with scenarios, test_tabs

@@ -2,7 +2,8 @@ import test_tabs { BrowserTab, css, open_tab }
 import server/scenarios { becomes_true, wait }
 import ../account { join_by_form, joined }
 import ../main { play }
-import ../seats { gather }
+import ../party { gather }
+import ../seats
 
 with scenarios, test_tabs
 

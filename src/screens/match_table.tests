@@ -2,9 +2,7 @@ import test_tabs { BrowserTab, css }
 import server/scenarios { becomes_true, wait }
 import ../../share/grid { at }
 import ../main { play }
-import ../matches { go_on, insure_all, play_for, score, score_games, start_match }
-import ../seats { Party, gather }
-import ../setup
+import ../party { Party, gather, start_match }
 
 with scenarios, test_tabs
 
@@ -22,15 +20,15 @@ test "the table adds up the games, and the match goes to the highest total" {
     first = start_match(["ann", "bo", "cy"])
     bo = first.tab(1)
     expect table_shown(bo).is_empty()
-    third = go_on(score_games(first, [[7, 5, 3], [2, 6, 9]]), 0)
+    third = first.play_games([[7, 5, 3], [2, 6, 9]]).go_on(0)
     after_two: List<Text> = ["1 cy 3 9 12", "2 bo 5 6 11", "3 ann 7 2 9"]
     bo.visit("/games/{third.id}")
     expect bo.is_visible("Insure a rack") and table_shown(bo) == after_two
-    insure_all(third)
+    third.insure_all()
     expect becomes_true(2s, () => bo.is_visible("cy's turn")) and table_shown(bo) == after_two
 
     // Bo watches the last collapse, and is told nothing of it until it's over.
-    play_for(third, [6, 5, 2], turns: 30)
+    third.play_for([6, 5, 2], turns: 30)
     expect becomes_true(2s, () => bo.is_visible("Mind the racks!"))
     wait(1s)
     expect table_shown(bo) == after_two and bo.is_visible("The match so far")
@@ -50,7 +48,7 @@ test "the table adds up the games, and the match goes to the highest total" {
 test "equal totals go by games won" {
   set_time_limit(2m)
   play(() => {
-    cy = score_games(start_match(["ann", "bo", "cy"]), [[7, 5, 3], [2, 6, 9], [6, 4, 2]]).tab(2)
+    cy = start_match(["ann", "bo", "cy"]).play_games([[7, 5, 3], [2, 6, 9], [6, 4, 2]]).tab(2)
     expect table_shown(cy) == ["1 ann 7 2 6 15", "2 bo 5 6 4 15", "3 cy 3 9 2 14"]
     expect cy.is_visible("ann wins the match with 15 points")
   })
@@ -62,8 +60,8 @@ test "the first game's points wait for its collapse, even in a hidden tab" {
     first = start_match(["ann", "bo"])
     ann = first.tab(0)
     ann.hide()
-    score(first, [7, 5])
-    _ = go_on(first, 1)
+    first.play_game([7, 5])
+    _ = first.go_on(1)
     wait(1m)
     ann.show()
     expect ann.is_visible("Mind the racks!") and ann.count(css("table")) == 0
@@ -74,7 +72,7 @@ test "the first game's points wait for its collapse, even in a hidden tab" {
 test "two who are level share the match, and its rematch can be switched to one game" {
   set_time_limit(2m)
   play(() => {
-    last = score_games(start_match(["ann", "bo"]), [[7, 5], [5, 7]])
+    last = start_match(["ann", "bo"]).play_games([[7, 5], [5, 7]])
     (ann, bo) = (last.tab(0), last.tab(1))
     expect table_shown(bo) == ["1 ann 7 5 12", "1 bo 5 7 12"]
     expect bo.is_visible("ann and bo share the win in the match with 12 points")
@@ -86,9 +84,9 @@ test "two who are level share the match, and its rematch can be switched to one 
     expect ann.address() == bo.address() and ann.is_visible("A match")
     for label in ["One game", "Start the game"] { bo.click(label) }
     again = Party { id: bo.address().replace("/games/", ""), players: last.players.reversed() }
-    insure_all(again)
+    again.insure_all()
     expect becomes_true(2s, () => bo.is_visible("Your turn")) and table_shown(bo).is_empty()
-    play_for(again, [4, 3], turns: 20)
+    again.play_for([4, 3], turns: 20)
     expect becomes_true(10s, () => bo.is_visible("You win with 4 points!"))
     expect bo.is_visible("Play again") and bo.count(css(".match, .order")) == 0
   })
@@ -98,15 +96,14 @@ test "six players and six games fit on a phone, with room for their names" {
   set_time_limit(3m)
   play(() => {
     names = ["ann", "bartholomew", "cy", "di", "ed", "florentina-wolfeschlegelsteinhausen"]
-    party = gather(names)
-    party.players[0].send(Server.setup.set_match(party.id, true))
+    party = gather(names).as_match()
     party.start(:pinwheel)
 
     // Nobody's crates fall, so everyone has two digits in every column.
     var latest = copy party
     for i in 0..6 {
-      if i > 0 { latest = go_on(latest, i) }
-      insure_all(latest)
+      if i > 0 { latest = latest.go_on(i) }
+      latest.insure_all()
       for _ in 0..60 { latest.play(:stack(at("B1"))) }
     }
 

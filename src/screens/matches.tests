@@ -2,9 +2,7 @@ import test_tabs { BrowserTab, css }
 import server/scenarios { becomes_true, wait }
 import ../../share/grid { at }
 import ../main { play }
-import ../matches { go_on, insure_all, play_for, score, start_match }
-import ../seats { Party }
-import ../stand_ins
+import ../party { start_match }
 import ./reading { racks_shown, racks_that, square }
 
 with scenarios, test_tabs
@@ -20,12 +18,12 @@ test "each game shows its number and its order of play, and everyone keeps their
     for i, (order, color) in [
       ("ann bo cy", "red"), ("bo cy ann", "blue"), ("cy ann bo", "yellow"),
     ] {
-      if i > 0 { party = go_on(party, 0) }
+      if i > 0 { party = party.go_on(0) }
       (ann, first) = (party.tab(0), order.cut(' ').0)
       expect ann.is_visible("Game {i + 1} of 3") and order_shown(ann) == order
       expect ann.texts(css("[aria-label=Players] .name")).join(" ") == order
 
-      insure_all(party)
+      party.insure_all()
       wait(2s)
       expect ann.is_visible(if i == 0 { "Your turn" } else { "{first}'s turn" })
       expect ann.texts(css(".players [aria-current=true] .name")) == [first]
@@ -36,7 +34,7 @@ test "each game shows its number and its order of play, and everyone keeps their
       ann.close()
 
       // Only Ann stacks on B5.
-      play_for(party, [10, 0, 0], turns: 30)
+      party.play_for([10, 0, 0], turns: 30)
       bo = party.tab(1)
       expect racks_that(bo, ": {if i == 0 { 9 } else { 10 }} red, leans") == ["B5"]
       expect bo.is_visible("Game {i + 1} of 3") and order_shown(bo) == order
@@ -49,9 +47,9 @@ test "one player goes on to the next game, and the others stay with the crash un
   set_time_limit(2m)
   play(() => {
     first = start_match(["ann", "bo", "cy"])
-    insure_all(first)
+    first.insure_all()
     first.play(:turn(at("C3"), :north))
-    play_for(first, [8, 5, 3], turns: 30)
+    first.play_for([8, 5, 3], turns: 30)
     (ann, cy) = (first.tab(0), first.tab(2))
     expect cy.is_visible("ann wins game 1 with 7 points") and not cy.is_visible("Play again")
     cy.focus("Next game")
@@ -64,8 +62,8 @@ test "one player goes on to the next game, and the others stay with the crash un
     expect not cy.is_visible("Let a robot play for me")
     ann.close()
 
-    second = go_on(first, 1)
-    score(second, [2, 6, 9])
+    second = first.go_on(1)
+    second.play_game([2, 6, 9])
     wait(2s)
     cy.click("Go to game 2")
     expect cy.is_visible("You win game 2 with 9 points!") and cy.is_visible("Next game")
@@ -77,7 +75,7 @@ test "between games, a player can step away and take their seat back, without lo
   set_time_limit(2m)
   play(() => {
     first = start_match(["ann", "bo"])
-    score(first, [7, 5])
+    first.play_game([7, 5])
     bo = first.tab(1)
     for label in ["Let a robot play for me", "Step away"] { bo.press_in(label, "enter") }
     expect first.shown(0).players[1].control is :stand_in
@@ -85,7 +83,7 @@ test "between games, a player can step away and take their seat back, without lo
     expect bo.is_focused("Take my seat back")
     bo.press("enter")
     expect bo.is_focused("Let a robot play for me")
-    expect go_on(first, 0).shown(0).players[1].control is :person
+    expect first.go_on(0).shown(0).players[1].control is :person
   })
 }
 
@@ -93,9 +91,9 @@ test "in a later game, the keyboard goes back to the player's own last square" {
   set_time_limit(2m)
   play(() => {
     first = start_match(["ann", "bo"])
-    score(first, [7, 5])
-    second = go_on(first, 0)
-    insure_all(second)
+    first.play_game([7, 5])
+    second = first.go_on(0)
+    second.insure_all()
     bo = second.tab(1)
     bo.press_in(square("B2"), "enter")
     wait(1s)
@@ -108,7 +106,7 @@ test "a tab that's hidden on the crash says that the next game has started, unti
   set_time_limit(2m)
   play(() => {
     first = start_match(["ann", "bo"])
-    score(first, [7, 5])
+    first.play_game([7, 5])
     (ann, bo) = (first.tab(0), first.tab(1))
     usual = "You win game 1 with 7 points! · Friday"
     ann.hide()
@@ -132,13 +130,13 @@ test "a tab that was hidden before the crash says so too, and still has the coll
   pause = each(0s, 1m)
   play(() => {
     first = start_match(["ann", "bo"])
-    insure_all(first)
-    play_for(first, [7, 5], turns: 19)
+    first.insure_all()
+    first.play_for([7, 5], turns: 19)
     ann = first.tab(0)
     ann.hide()
-    play_for(first, [7, 5], turns: 20)
+    first.play_for([7, 5], turns: 20)
     wait(pause)
-    _ = go_on(first, 1)
+    _ = first.go_on(1)
     expect becomes_true(30s, () => ann.title() == "Game 2 has started · Friday")
 
     ann.show()
@@ -151,15 +149,15 @@ test "a hidden tab's title only tells of a game that started since the player la
   set_time_limit(2m)
   play(() => {
     first = start_match(["ann", "bo", "cy"])
-    score(first, [8, 5, 3])
+    first.play_game([8, 5, 3])
     ann = first.tab(0)
-    second = go_on(first, 1)
+    second = first.go_on(1)
     expect becomes_true(2s, () => ann.is_visible("Go to game 2"))
     ann.hide()
-    score(second, [2, 6, 9])
+    second.play_game([2, 6, 9])
     wait(1m)
     expect ann.title() == "You win game 1 with 8 points! · Friday"
-    _ = go_on(second, 1)
+    _ = second.go_on(1)
     expect becomes_true(30s, () => ann.title() == "Game 3 has started · Friday")
   })
 }
@@ -169,13 +167,13 @@ test "a hidden tab still tells of the next game after an outage" {
   outage = each(20s, 50s, 5m)
   play(() => {
     first = start_match(["ann", "bo"])
-    score(first, [7, 5])
+    first.play_game([7, 5])
     ann = first.tab(0)
     ann.hide()
     ann.set_network(:offline)
     wait(outage)
     ann.set_network(:ok)
-    _ = go_on(first, 1)
+    _ = first.go_on(1)
     expect becomes_true(30s, () => ann.title() == "Game 2 has started · Friday")
   })
 }

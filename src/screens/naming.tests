@@ -6,10 +6,9 @@ import ../../share/grid { at }
 import ../../share/names { isolated }
 import ../account { joined, joined_as, signed_in }
 import ../main { play }
-import ../matches { go_on, insure_all, play_for, score }
+import ../party { Party }
 import ../rematch
-import ../seats { Party }
-import ../setup
+import ../seats
 import ../stand_ins
 import ../turns
 
@@ -62,8 +61,7 @@ test "whatever a player or a game is called, every screen keeps its order" {
   name = each("שרה", "ليلى ٣", "*\u{202e}", "*\u{2067}", "\u{2069}ש\u{202b}", "ש\u{2029}\u{202e}ה")
   play(() => {
     players = [joined_as("host", name), joined("ann"), joined_as("guest", name)]
-    first = Party { id: players[0].send(Server.seats.host(name)), players }
-    players[0].send(Server.setup.set_match(first.id, true))
+    first = Party { id: players[0].send(Server.seats.host(name)), players }.as_match()
     ann = players[1].open_tab("/join/{first.shown(0).code}")
     expect_in_order(ann, "You're invited to")
     ann.click("Take a seat")
@@ -73,22 +71,22 @@ test "whatever a player or a game is called, every screen keeps its order" {
     first.start()
     wait(3m)
     expect_in_order(ann, "has taken more than")
-    insure_all(first)
+    first.insure_all()
     expect_in_order(ann, "'s turn")
     moving = Server.turns.take_turn(first.id, 0, :stack(at("B5")))
     expect players[1].send(moving) fails e and keeps_its_order(e.message)
     expect players[1].send(Server.stand_ins.hand_over(first.id, 0)) fails e
       and keeps_its_order(e.message)
-    play_for(first, [9, 1, 9], turns: 30)
+    first.play_for([9, 1, 9], turns: 30)
     expect_in_order(ann, "share the win in game 1")
 
     ann.hide()
-    second = go_on(first, 0)
+    second = first.go_on(0)
     expect_in_order(ann, "Game 2 has started")
     ann.show()
-    score(second, [9, 1, 1])
-    last = go_on(second, 0)
-    score(last, [9, 1, 1])
+    second.play_game([9, 1, 1])
+    last = second.go_on(0)
+    last.play_game([9, 1, 1])
     _ = players[0].send(Server.rematch.play_again(last.id))
     ann.visit("/games/{last.id}")
     expect_in_order(ann, "'s rematch")

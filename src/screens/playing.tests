@@ -2,8 +2,7 @@ import test_tabs { css }
 import server/scenarios { becomes_true, wait }
 import ../../share/grid { at }
 import ../main { play }
-import ../seats { gather }
-import ../turns { on_a_cross, play_to_the_brink, under_way }
+import ../party { gather, on_a_cross, under_way }
 import ./reading { racks_shown, racks_that, square }
 
 with scenarios, test_tabs
@@ -56,7 +55,7 @@ test "a draft shows what it would topple, and isn't a move until it's made" {
 test "the standings count a player's own insurance, and nobody else's" {
   play(() => {
     (party, anns, bos) = on_a_cross()
-    play_to_the_brink(party, anns, bos)
+    party.play_to_the_brink(anns, bos)
     (ann, bo) = (party.tab(0), party.tab(1))
     expect ann.texts(css(".points")) == ["3 safe + 8 insured", "5 safe"]
     expect bo.texts(css(".points")) == ["3 safe", "5 safe"] and bo.is_visible("Round 10 of 10")

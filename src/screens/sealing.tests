@@ -4,11 +4,8 @@ import test_tabs { BrowserTab, css }
 import server/scenarios { becomes_true, wait }
 import ../../share/grid
 import ../main { play }
-import ../seats { Party, gather }
-import ../turns { under_way }
-import ./hiding { expect_hidden, expect_shown }
-import ./reading { racks_shown, square }
-import ./suggesting { start_on_a_row }
+import ../party { Party, gather, under_way }
+import ./reading { expect_hidden, expect_shown, racks_shown, square }
 
 with scenarios, test_tabs
 
@@ -99,7 +96,7 @@ fn dealt_alike(first: Party) -> List<Party> {
   var games = List<Party>()
   loop {
     party = first.another()
-    start_on_a_row(party)
+    party.start_on_a_row()
     offers = party.shown(0).my_offers
     if games.first_where(it => it.shown(0).my_offers == offers) is some(earlier) {
       return [earlier, party]

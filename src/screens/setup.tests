@@ -1,7 +1,7 @@
 import test_tabs { css }
 import server/scenarios { becomes_true }
 import ../main { play }
-import ../seats { gather }
+import ../party { gather }
 import ./reading { racks_shown, square }
 
 with scenarios, test_tabs

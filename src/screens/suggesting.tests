@@ -5,33 +5,11 @@ import ../../share/grid { at }
 import ../../share/moves { Move }
 import ../insurance
 import ../main { play }
-import ../matches { go_on, score, start_match }
-import ../seats { Party, gather }
-import ../setup
+import ../party { Party, down_a_row, gather, start_match, under_way }
 import ../stand_ins
-import ../turns { under_way }
-import ./reading { racks_shown, racks_that, square }
+import ./reading { ask, expect_no_draft, racks_shown, racks_that, square, suggested }
 
 with scenarios, test_tabs
-
-// What a screen reader is told of the suggestion, or "" if there's none.
-pub fn suggested(tab: BrowserTab) -> Text {
-  tab.texts(css("[aria-label='Your move'] [role=status] > *")).join(" / ")
-}
-
-// The pause is for the page, which drops a press on a button that has only just appeared.
-pub fn ask(tab: BrowserTab) -> Text {
-  wait(1s)
-  tab.click("Suggest a move")
-  suggested(tab)
-}
-
-// Nothing is suggested, drafted or picked.
-pub fn expect_no_draft(tab: BrowserTab) {
-  expect suggested(tab) == "" and tab.count(css(".commit")) == 0
-  expect tab.count(css("main [aria-pressed=true]")) == 0
-  expect not tab.has_text(css("[aria-label=Standings]"), "→")
-}
 
 // Whoever moves first has a crate on E3, which C3 now reaches. The other has three on C5.
 fn threaten_e3(party: Party) {
@@ -41,30 +19,6 @@ fn threaten_e3(party: Party) {
   }
 
   for name in ["E3", "C5", "C3", "C5", "C3", "C5"] { party.play(:stack(at(name))) }
-}
-
-// Starts the game on five racks that lean east from A1, which the forklift bumps.
-pub fn start_on_a_row(party: Party) {
-  for name in ["A1", "B1", "C1", "D1", "E1"] {
-    party.players[0].send(Server.setup.place_rack(party.id, at(name), :east))
-  }
-
-  party.players[0].send(Server.setup.aim_forklift(party.id, at("A1")))
-  party.players[0].send(Server.insurance.start(party.id))
-}
-
-// A1 has four of Ann's crates, and so topples the whole row. Bo has four on the rack that she has
-// insured, whose name this returns. It's her turn.
-pub fn down_a_row() -> (Party, Text) {
-  party = gather(["ann", "bo"])
-  start_on_a_row(party)
-  for seat in 0..2 { party.insure(seat) }
-  anns = party.shown(0).my_offers[0]
-  for _ in 0..4 {
-    for rack in [at("A1"), anns] { party.play(:stack(rack)) }
-  }
-
-  (party, anns.name())
 }
 
 test "only the player whose turn it is can ask, and the suggestion is a draft until it's made" {
@@ -156,9 +110,9 @@ test "in a later game of a match, a suggestion goes by the player's own color" {
   set_time_limit(2m)
   play(() => {
     first = start_match(["ann", "bo"])
-    score(first, [7, 5])
+    first.play_game([7, 5])
     expect not first.tab(0).is_visible("Suggest a move")
-    second = go_on(first, 0)
+    second = first.go_on(0)
     threaten_e3(second)
     expect ask(second.tab(1)) == "Suggested: turn C3 south, for 1 point"
   })
