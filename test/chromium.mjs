@@ -7,7 +7,7 @@ import { tmpdir } from "node:os";
 import { setTimeout as sleep } from "node:timers/promises";
 
 const { PROGRAM, URL: site, SKIP_FILE, CHROME_PATH = "chromium" } = process.env;
-export const admin = { email: "ann@example.com", password: "a-password" };
+export const admin = { email: "admin@example.com", password: "a-password" };
 const folder = mkdtempSync(`${tmpdir()}/racks-`);
 
 const server = spawn(PROGRAM, {
@@ -18,7 +18,7 @@ const server = spawn(PROGRAM, {
 export let serverLog = "";
 server.stderr.setEncoding("utf8").on("data", text => (serverLog += text));
 
-// It leads a group of processes, so that `crashAndRestart` can kill them all.
+// It leads a group of processes, so that `killAndRestartBrowser` can kill them all.
 function startChromium() {
   const hasMouse = "--blink-settings=primaryHoverType=2,availableHoverTypes=2";
   const flags = ["--headless", "--no-sandbox", hasMouse, "--remote-debugging-pipe", `--user-data-dir=${folder}/profile`];
@@ -49,8 +49,8 @@ async function connect() {
 }
 
 // These start Chromium again on the same profile. Only a quit lets it finish saving.
-export const quitAndRestart = () => restartAfter(() => send("Browser.close"));
-export const crashAndRestart = () => restartAfter(() => process.kill(-chromium.pid, "SIGKILL"));
+export const quitAndRestartBrowser = () => restartAfter(() => send("Browser.close"));
+export const killAndRestartBrowser = () => restartAfter(() => process.kill(-chromium.pid, "SIGKILL"));
 
 async function restartAfter(end) {
   sessionId = undefined;
@@ -79,11 +79,19 @@ export async function until(expression) {
   }
 }
 
-// Returns once the new document has begun to arrive.
-export async function load(url) {
+// These return once the new document has begun to arrive.
+export const load = url => replaceDocument("Page.navigate", { url });
+export const reloadWithoutCache = () => replaceDocument("Page.reload", { ignoreCache: true });
+
+async function replaceDocument(method, params) {
   await evaluate("window.is_old = true");
-  send("Page.navigate", { url });
+  send(method, params);
   await until("!window.is_old");
+}
+
+// From here on, each of the tab's requests takes half a second longer.
+export function slowTheLink() {
+  return send("Network.emulateNetworkConditions", { offline: false, latency: 500, downloadThroughput: -1, uploadThroughput: -1 });
 }
 
 export const button = label => `[...document.querySelectorAll("button:enabled")].find(it => /^${label}$/.test(it.innerText.trim()))`;

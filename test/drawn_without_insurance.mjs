@@ -3,7 +3,7 @@
 // until the crash, it has to draw two games alike if they differ only in what the player insured.
 import assert from "node:assert/strict";
 import { run } from "./chromium.mjs";
-import { at, gather, join, signInAnn } from "./players.mjs";
+import { at, gather, join, signInAdmin } from "./players.mjs";
 
 // The document's scripts have the game as data, and show nothing.
 async function drawn(player, game) {
@@ -14,14 +14,14 @@ async function drawn(player, game) {
 }
 
 await run(async () => {
-  const [ann, bo] = [await signInAnn(), await join("Bo")];
-  const games = [await gather([ann, bo]), await gather([ann, bo])];
+  const [admin, bo] = [await signInAdmin(), await join("Bo")];
+  const games = [await gather([admin, bo]), await gather([admin, bo])];
   for (const game of games) await game.start();
   const first = await games[0].insure(0);
   await games[1].insure(0, (await games[1].shown(0)).my_offers.findIndex(it => it.column != first.column));
 
   async function expectAlike(when) {
-    const [one, other] = [await drawn(ann, games[0]), await drawn(ann, games[1])];
+    const [one, other] = [await drawn(admin, games[0]), await drawn(admin, games[1])];
     const difference = one.findIndex((tag, i) => tag != other[i]);
     assert(difference < 0, `${when}, one game has <${one[difference]} and the other <${other[difference]}`);
   }

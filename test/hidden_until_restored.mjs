@@ -1,11 +1,11 @@
 #!/usr/bin/env node
-// However much a crash takes, and however long that takes to come back, the page goes by the last
-// press. This stages each crash, by setting localStorage back to how it was at some earlier time.
+// However much a browser's crash takes, and however long that takes to come back, the page goes by
+// the last press. This stages each one, by setting localStorage back to how it was at some earlier time.
 import assert from "node:assert/strict";
 import { setTimeout as sleep } from "node:timers/promises";
 import { evaluate, load, press, run, send, until } from "./chromium.mjs";
 import { allThree, reads, secretsSeen, watchFrames } from "./frames.mjs";
-import { downARow, join, signInAnn } from "./players.mjs";
+import { downARow, join, signInAdmin } from "./players.mjs";
 
 // This runs in the page before its script, and keeps one database from answering, as a slow disk would.
 function holdUp(name) {
@@ -20,7 +20,7 @@ function holdUp(name) {
   };
 }
 
-async function loadAfterCrash(url, surviving, slowDatabase) {
+async function loadAfterBrowserCrash(url, surviving, slowDatabase) {
   await load(`${process.env.URL}/healthz`);
   await evaluate(`localStorage.clear(); Object.assign(localStorage, ${surviving})`);
   await secretsSeen();
@@ -31,7 +31,7 @@ async function loadAfterCrash(url, surviving, slowDatabase) {
 }
 
 await run(async () => {
-  const game = await downARow(await signInAnn(), await join("Bo"));
+  const game = await downARow(await signInAdmin(), await join("Bo"));
   const url = `${process.env.URL}/games/${game.id}`;
   await watchFrames();
   await load(url);
@@ -49,7 +49,7 @@ await run(async () => {
     assert(databases.length > 0);
     for (const [lost, surviving] of earlier.toReversed().entries()) {
       for (const { name } of databases) {
-        await loadAfterCrash(url, surviving, name);
+        await loadAfterBrowserCrash(url, surviving, name);
         await until(reads(line));
         await sleep(200);
         assert.deepEqual(await secretsSeen(), shown, `after "${label}", with ${lost + 1} of ${earlier.length} presses lost`);

@@ -6,7 +6,7 @@ import { buffer } from "node:stream/consumers";
 import { setTimeout as sleep } from "node:timers/promises";
 import { load, press, run, send, until } from "./chromium.mjs";
 import { allThree, reads, secretsSeen, watchFrames } from "./frames.mjs";
-import { downARow, join, signInAnn } from "./players.mjs";
+import { downARow, join, signInAdmin } from "./players.mjs";
 
 const port = Number(process.env.PORT);
 let stall, outage;
@@ -43,7 +43,7 @@ const endings = {
 };
 
 await run(async () => {
-  const game = await downARow(await signInAnn(), await join("Bo"));
+  const game = await downARow(await signInAdmin(), await join("Bo"));
   const url = `http://127.0.0.1:${port + 1}/games/${game.id}`;
   await load(url);
   await press("Hide");

@@ -3,13 +3,12 @@
 // So this loads a game slowly in Chromium, and looks for the insured rack in every frame.
 import assert from "node:assert/strict";
 import { setTimeout as sleep } from "node:timers/promises";
-import { evaluate, press, run, send, until } from "./chromium.mjs";
+import { press, reloadWithoutCache, run, slowTheLink, until } from "./chromium.mjs";
 import { reads, secretsSeen, watchFrames } from "./frames.mjs";
 
 async function seenInReload(lineOnceLoaded) {
-  await evaluate("window.is_old = true");
-  await send("Page.reload", { ignoreCache: true });
-  await until(`!window.is_old && document.readyState == "complete" && ${reads(lineOnceLoaded)}`);
+  await reloadWithoutCache();
+  await until(`document.readyState == "complete" && ${reads(lineOnceLoaded)}`);
   await sleep(1000);
   return secretsSeen();
 }
@@ -20,7 +19,7 @@ await run(async () => {
   }
 
   await watchFrames();
-  await send("Network.emulateNetworkConditions", { offline: false, latency: 500, downloadThroughput: -1, uploadThroughput: -1 });
+  await slowTheLink();
   assert.deepEqual(await seenInReload("Your insurance is hidden"), [], "the rack was on the screen with Hide on");
   await press("Show");
   assert.deepEqual(await seenInReload("You've secretly insured"), ["line", "mark"], "the rack wasn't seen with Hide off");

@@ -2,7 +2,7 @@
 // Reads text that has names in it as a person would, by where Chromium has put each letter.
 import assert from "node:assert/strict";
 import { evaluate, load, run, until } from "./chromium.mjs";
-import { at, gather, join, signInAnn } from "./players.mjs";
+import { at, gather, join, signInAdmin } from "./players.mjs";
 
 // This runs in the page. It lays out a copy on one line, and leaves out what takes no room.
 function fromLeftToRight(selector) {
@@ -39,7 +39,7 @@ async function expectOn(path, lines) {
 const backward = name => [...name].reverse().join("");
 
 await run(async () => {
-  const ann = await signInAnn();
+  const admin = await signInAdmin();
   for (const [name, seen] of [
     ["Zed\u202E", "Zed"],
     ["Zed\u202B", "Zed"],
@@ -49,7 +49,7 @@ await run(async () => {
     ["ليلى", backward("ليلى")],
     ["דוד\u2029\u202Eלוי", backward("דוד לוי")],
   ]) {
-    const game = await gather([ann, await join(name)], name, ["C3", "B2", "B3", "B4", "B5"]);
+    const game = await gather([admin, await join(name)], name, ["C3", "B2", "B3", "B4", "B5"]);
     await game.start();
     for (const seat of [0, 1]) await game.insure(seat);
     const play = async turns => {
@@ -66,6 +66,6 @@ await run(async () => {
     await expectOn(`/games/${game.id}`, { ".headline": `${seen} wins with 10 points` });
   }
 
-  await gather([ann, await join("שרה"), await join("דוד")]);
+  await gather([admin, await join("שרה"), await join("דוד")]);
   await expectOn("/", { ".games small": `Admin, ${backward("שרה")} and ${backward("דוד")}` });
 });

@@ -1,4 +1,4 @@
-// Players who call the server directly, to get a game to some stage. Ann is also signed in on the page.
+// Players who call the server directly, to get a game to some stage. The admin is also signed in on the page.
 import assert from "node:assert/strict";
 import { randomUUID } from "node:crypto";
 import { setTimeout as sleep } from "node:timers/promises";
@@ -17,7 +17,8 @@ function playerOf(signedIn) {
   return Object.assign(async (path, args) => (await post(path, args, cookie)).json(), { cookie });
 }
 
-export const signInAnn = async () => playerOf(await post("account/sign_in", admin));
+// The server names this player "Admin".
+export const signInAdmin = async () => playerOf(await post("account/sign_in", admin));
 
 export async function join(name) {
   const form = { name, email: `${randomUUID()}@example.com`, password: "a-password" };
@@ -52,14 +53,14 @@ export async function gather(players, name = "Friday", racks = ["A1", "B1", "C1"
   };
 }
 
-// It's Ann's turn in round 5, and her standings count a payout of 4.
-export async function downARow(ann, bo) {
-  const game = await gather([ann, bo]);
+// It's the host's turn in round 5, and their standings count a payout of 4.
+export async function downARow(host, friend) {
+  const game = await gather([host, friend]);
   await game.start();
-  const anns = await game.insure(0);
+  const insured = await game.insure(0);
   await game.insure(1);
   for (let round = 0; round < 4; round++) {
-    for (const square of [at("A1"), anns]) await game.stack(square);
+    for (const square of [at("A1"), insured]) await game.stack(square);
   }
   return game;
 }

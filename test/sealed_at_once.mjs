@@ -3,9 +3,9 @@
 // press, even if the pointer is still on it. No scene sees a color that's fading out.
 import assert from "node:assert/strict";
 import { setTimeout as sleep } from "node:timers/promises";
-import { evaluate, load, press, run, send, until } from "./chromium.mjs";
+import { evaluate, load, press, run, send, slowTheLink, until } from "./chromium.mjs";
 import { reads } from "./frames.mjs";
-import { downARow, gather, join, signInAnn } from "./players.mjs";
+import { downARow, gather, join, signInAdmin } from "./players.mjs";
 
 // This runs in the page, and gives each way that these elements look in the next frame.
 async function looksAfterPress(selector) {
@@ -16,12 +16,12 @@ async function looksAfterPress(selector) {
 }
 
 await run(async () => {
-  const players = [await signInAnn(), await join("Bo")];
+  const players = [await signInAdmin(), await join("Bo")];
   await load(`${process.env.URL}/games/${(await downARow(...players)).id}`);
   await press("Hide");
   assert(await evaluate(`matchMedia("(hover: hover)").matches`));
   await send("Emulation.setDeviceMetricsOverride", { width: 1200, height: 900, deviceScaleFactor: 1, mobile: false });
-  await send("Network.emulateNetworkConditions", { offline: false, latency: 500, downloadThroughput: -1, uploadThroughput: -1 });
+  await slowTheLink();
 
   for (const offers of [".offers button", ".squares button:has(.offer)"]) {
     const game = await gather(players);
