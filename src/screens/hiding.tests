@@ -142,6 +142,29 @@ test "Hide takes away a suggestion that counted the insurance, whether or not it
   })
 }
 
+test "the draft that a suggestion replaced doesn't come back when Hide takes that away" {
+  play(() => {
+    ann = under_way(["ann", "bo"]).tab(0)
+    for press in [square("B5"), "Lean west"] { ann.click(press) }
+    expect ann.is_visible("Turn B5 west")
+    expect ask(ann) == "Suggested: stack on B2, for 1 point"
+    ann.click("Hide")
+    expect ann.is_visible("Pick a rack")
+    expect_no_draft(ann)
+  })
+}
+
+test "a suggestion that the player has changed is their own draft, and Hide leaves it" {
+  play(() => {
+    ann = under_way(["ann", "bo"]).tab(0)
+    expect ask(ann) == "Suggested: stack on B2, for 1 point"
+    for press in ["Lean north", "Hide"] {
+      ann.click(press)
+      expect suggested(ann) == "" and ann.texts(css(".commit")) == ["Turn B2 north"]
+    }
+  })
+}
+
 // ## Whatever comes between a press and the next look
 
 type Detour = reload | new_tab | other_game | sign_in_again | press_on_phone | press_as_bo

@@ -35,6 +35,16 @@ test "a finished game is listed with the player's own place and score" {
   })
 }
 
+test "each of four players' lists names their own place" {
+  play(() => {
+    party = gather(["ann", "bo", "cy", "di"])
+    party.start()
+    party.play_game([7, 5, 3, 1])
+    expect party.players.flat_map(player => player.open_tab("/").texts(css(".games .badge")))
+      == ["Won · 7 points", "2nd · 5 points", "3rd · 3 points", "4th · 1 point"]
+  })
+}
+
 // What the "Unfinished" or the "Finished" list says of its matches.
 fn matches_in(tab: BrowserTab, list: Str) -> List<Text> {
   tab.texts(css("[aria-label='{list} games'] :is(.progress, .badge)"))

@@ -97,6 +97,27 @@ test "the host picks a match, and the other lobbies and the invitation show it" 
   })
 }
 
+test "a full game takes no more robots or friends, and its invitation says so" {
+  play(() => {
+    party = gather(["ann", "bo"])
+    ann = party.tab(0)
+    ann.click("A match")
+    for _ in 0..4 {
+      wait(1s)
+      ann.click("Add a robot")
+    }
+
+    expect ann.is_visible("Players 6 of 6")
+    expect not ann.is_visible("Add a robot") and not ann.is_visible("Copy link")
+    (bo, invitation) = (party.players[1].open_tab("/"), "/join/{party.shown(0).code}")
+    expect bo.texts(css(".games :is(.progress, .badge)")) == ["A match", "Setting up"]
+    bo.visit(invitation)
+    expect bo.is_visible("Go to the game")
+    cy = joined("cy").open_tab(invitation)
+    expect cy.is_visible("Every seat in this game is taken.") and not cy.is_visible("Take a seat")
+  })
+}
+
 // ## A link in "Their code"
 
 const no_such_code = "No game has that code. Ask the host for a new invitation."

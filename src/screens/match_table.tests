@@ -69,6 +69,22 @@ test "the first game's points wait for its collapse, even in a hidden tab" {
   })
 }
 
+test "a tab that was hidden for a whole match shows the first collapse beside the later games" {
+  set_time_limit(2m)
+  play(() => {
+    first = start_match(["ann", "bo"])
+    ann = first.tab(0)
+    ann.hide()
+    _ = first.play_games([[7, 5], [2, 6]])
+    wait(1m)
+    ann.show()
+    expect ann.is_visible("Mind the racks!") and ann.is_visible("The match so far")
+    expect table_shown(ann) == ["1 bo 6 6", "2 ann 2 2"]
+    expect becomes_true(10s, () => ann.is_visible("You win game 1 with 7 points!"))
+    expect ann.is_visible("bo wins the match with 11 points") and ann.is_visible("Go to game 2")
+  })
+}
+
 test "two who are level share the match, and its rematch can be switched to one game" {
   set_time_limit(2m)
   play(() => {

@@ -3,7 +3,7 @@ import server/scenarios { becomes_true, wait }
 import ../../share/grid { at }
 import ../main { play }
 import ../party { gather, on_a_cross, under_way }
-import ./reading { racks_shown, racks_that, square }
+import ./reading { expect_no_draft, racks_shown, racks_that, square }
 
 with scenarios, test_tabs
 
@@ -49,6 +49,41 @@ test "a draft shows what it would topple, and isn't a move until it's made" {
     expect racks_that(ann, "would fall") == ["B3", "C3"]
     ann.click(square("C3"))
     expect racks_that(ann, "would fall") == ["C3"] and party.shown(0).moves.size == 4
+  })
+}
+
+test "a draft goes between stacking and turning, and nothing of it is left for the next turn" {
+  play(() => {
+    party = under_way(["ann", "bo"])
+    ann = party.tab(0)
+    ann.click(square("B5"))
+    for (press, command) in [
+      ("Lean west", "Turn B5 west"), ("Stack a crate", "Stack on B5"),
+      ("Lean west", "Turn B5 west"),
+    ] {
+      ann.click(press)
+      expect ann.texts(css(".commit")) == [command]
+    }
+
+    ann.click("Turn B5 west")
+    party.play(:turn(at("B5"), :south))
+    expect becomes_true(2s, () => ann.is_visible("Pick a rack"))
+    expect_no_draft(ann)
+    ann.click(square("B5"))
+    expect ann.texts(css(".commit")) == ["Stack on B5"]
+  })
+}
+
+test "a rack that's picked while waiting stays picked, and is drafted as it leans by then" {
+  play(() => {
+    party = under_way(["ann", "bo"])
+    bo = party.tab(1)
+    bo.click(square("B5"))
+    expect bo.is_visible("Rack B5") and bo.count(css(".commit")) == 0
+    party.play(:turn(at("B5"), :west))
+    expect becomes_true(2s, () => bo.texts(css(".commit")) == ["Stack on B5"])
+    expect bo.attribute(square("B5"), "aria-pressed") == "true"
+    expect bo.is_disabled("Lean west") and not bo.is_disabled("Lean north")
   })
 }
 

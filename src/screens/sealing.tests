@@ -5,7 +5,7 @@ import server/scenarios { becomes_true, wait }
 import ../../share/grid
 import ../main { play }
 import ../party { Party, gather, under_way }
-import ./reading { expect_hidden, expect_shown, racks_shown, square }
+import ./reading { expect_hidden, expect_shown, racks_shown, racks_that, square }
 
 with scenarios, test_tabs
 
@@ -86,6 +86,23 @@ test "with Hide off, the rack stays picked until the reply, and after a failure"
 
     ann.click("Insure {rack}")
     expect_shown(ann, rack)
+  })
+}
+
+test "if a stand-in insures for her, the offer that she had picked isn't left on the screen" {
+  play(() => {
+    (party, ann) = choosing_with_hide_on()
+    offers = party.shown(0).my_offers.map(offer => offer.name())
+    for press in [square(offers[1]), "Let a robot play for me", "Step away"] { ann.click(press) }
+    wait(5s)
+    expect_hidden(ann)
+    expect_none_picked(ann, offers[1])
+    expect racks_that(ann, "offered").is_empty() and ann.count(css(".offer, .faded")) == 0
+
+    ann.click("Show")
+    insured = party.shown(0).my_policy?.name() else never
+    expect offers.has(insured)
+    expect_shown(ann, insured)
   })
 }
 

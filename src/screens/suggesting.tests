@@ -161,6 +161,22 @@ test "asking needs no server, and a suggestion doesn't outlast a round that the 
   })
 }
 
+test "a late reply to the last move doesn't take away a suggestion for the next" {
+  play(() => {
+    party = under_way(["ann", "bo"])
+    ann = party.tab(0)
+    ann.click(square("B2"))
+    ann.set_network(:late_reply(8s), only: "/_calls/turns/")
+    ann.click("Stack on B2")
+    expect becomes_true(1s, () => party.shown(0).moves.size == 1)
+    party.play(:stack(at("E5")))
+    expect becomes_true(4s, () => ann.is_visible("Round 2 of 10"))
+    line = ask(ann)
+    wait(10s)
+    expect line == "Suggested: stack on B2, for 2 points" and suggested(ann) == line
+  })
+}
+
 test "on a phone, the button and the line fit, and asking doesn't move the button" {
   set_time_limit(2m)
   play(() => {
