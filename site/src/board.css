@@ -38,7 +38,7 @@
 .squares .faded { border-radius: 0; background: var(--veil) }
 .squares .recent { box-shadow: inset 0 0 0 .4cqw var(--muted-foreground) }
 @media (hover: hover) { .squares button:hover { box-shadow: inset 0 0 0 .35cqw var(--picked) } }
-.squares.concealing button:hover { box-shadow: none }
+.squares.no-hover button:hover { box-shadow: none }
 .squares button[aria-pressed=true] { box-shadow: inset 0 0 0 .6cqw var(--picked) }
 
 .tag {

@@ -24,15 +24,21 @@ pub data Scene {
   last_moved: Square? = none,
 }
 
-// Whenever the board changes, the keyboard's place moves from any `concealed` square to the
-// forklift's rack.
-pub view Board(scene: Scene, selected: Square? = none, concealed: [Square] = [], on.pick: Square) {
+// With "Hide" on, the insured rack is `hidden_among` some squares, and nothing may single out one
+// of them. So whenever the board changes, the keyboard's place moves from any of them to the
+// forklift's rack. And while there are any, no square lights up under the pointer.
+pub view Board(
+  scene: Scene,
+  selected: Square? = none,
+  hidden_among: [Square] = [],
+  on.pick: Square,
+) {
   var cursor = Square { column: 0, row: 0 }
 
   task step_off {
-    restart on concealed, scene
+    restart on hidden_among, scene
 
-    if concealed.has(@cursor) and scene.target is some(target) {
+    if hidden_among.has(@cursor) and scene.target is some(target) {
       if document.active_element?.id == id_of(@cursor) { focus(target, may_scroll: false) }
       @cursor = target
     }
@@ -57,7 +63,7 @@ pub view Board(scene: Scene, selected: Square? = none, concealed: [Square] = [],
       />
       <div
         class="squares"
-        class.concealing={not concealed.is_empty()}
+        class.no-hover={not hidden_among.is_empty()}
         role="group"
         aria-label="Warehouse floor"
         on.keydown={

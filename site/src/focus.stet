@@ -16,7 +16,9 @@ pub view FocusKeeper(game: ShownGame) {
 
   task catch_focus {
     run while game.stage is not :crashed
-    restart on game, secret.is_sealed(game)
+
+    // With "Hide" on, pressing "Insure" disables that button before the game has changed.
+    restart on game, secret.is_insuring_hidden(game)
 
     // The page still shows what it did before, which at first is some other screen.
     had_focus = @is_drawn and is_anything_focused()

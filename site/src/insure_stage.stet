@@ -13,41 +13,63 @@ import ./secret
 import ./secret { OwnPolicy }
 import ./seat_label { SeatLabel }
 
+// Where this player's choosing stands. It's over once they've insured, or while a stand-in has
+// their seat. With "Hide" on it ends sooner, at the press of "Insure", and is `sent_hidden` until
+// the reply.
+table Choosing | shows_offers: Bool | hides_choice: Bool {
+  open         | true               | false
+  sent_hidden  | true               | true
+  over_hidden  | false              | true
+  over_shown   | false              | false
+}
+
+fn choosing_in(game: ShownGame) -> Choosing {
+  if game.my_policy is none and game.players[game.my_seat].control is :person {
+    if secret.is_insuring_hidden(game) { :sent_hidden } else { :open }
+  } else {
+    if secret.may_show { :over_shown } else { :over_hidden }
+  }
+}
+
 pub view InsureStage(game: ShownGame) {
   var chosen: Square? = none
-  live is_choosing = game.my_policy is none and game.players[game.my_seat].control is :person
-  live is_sealed = secret.is_sealed(game)
+  live choosing = choosing_in(game)
   live scene = Scene {
     racks: racks_after(game.floor, [], 1),
     target: game.floor.target,
-    offered: if @is_choosing { game.my_offers } else { [] },
+    offered: if @choosing.shows_offers { game.my_offers } else { [] },
     insured: secret.marks(game),
   }
 
+  // So if the policy wasn't saved, the player chooses again with nothing picked.
   task forget_choice {
-    run while @is_sealed
+    run while @choosing is :sent_hidden
 
     @chosen = none
   }
 
+  fn pick(square: Square) {
+    if game.my_offers.has(square) and @choosing is not :sent_hidden { @chosen = square }
+  }
+
   <Banner
     game={game}
-    headline={if @is_choosing { "Insure a rack" } else { "Waiting for the others to insure" }}
-    is_up_to_me={@is_choosing}
+    headline={
+      if @choosing.shows_offers { "Insure a rack" } else { "Waiting for the others to insure" }
+    }
+    is_up_to_me={@choosing.shows_offers}
   />
   <div class="stage">
     <Board
       scene={@scene}
-      selected={if @is_choosing { @chosen } else { none }}
-      concealed={
-        if secret.is_hidden and (@is_sealed or not @is_choosing) { game.my_offers } else { [] }
-      }
-      on.pick={if game.my_offers.has(value) and not @is_sealed { @chosen = value }}
+      selected={if @choosing.shows_offers { @chosen } else { none }}
+      hidden_among={if @choosing.hides_choice { game.my_offers } else { [] }}
+      on.pick={pick(value)}
     />
     <aside>
       <Absences game={game}/>
-      if @is_choosing {
-        <Offers game={game} chosen={edit @chosen} is_sealed={@is_sealed}/>
+      if @choosing.shows_offers {
+        <Offers game={game} choosing={@choosing} chosen={edit @chosen}/>
       } else if game.my_policy is not none {
         <OwnPolicy game={game}/>
       }
@@ -70,7 +92,7 @@ pub view InsureStage(game: ShownGame) {
   </div>
 }
 
-view Offers(game: ShownGame, edit chosen: Square?, is_sealed: Bool) {
+view Offers(game: ShownGame, choosing: Choosing, edit chosen: Square?) {
   <section class="card stack" aria-label="Your offers">
     <h2>"Your offers"</h2>
     <p class="muted">
@@ -78,7 +100,11 @@ view Offers(game: ShownGame, edit chosen: Square?, is_sealed: Bool) {
     </p>
     <div class="offers">
       for square in game.my_offers key square {
-        <button aria-pressed={square == @chosen} disabled={is_sealed} on.click={@chosen = square}>
+        <button
+          aria-pressed={square == @chosen}
+          disabled={choosing is :sent_hidden}
+          on.click={@chosen = square}
+        >
           {square.name()}
         </button>
       }
@@ -93,7 +119,7 @@ view Offers(game: ShownGame, edit chosen: Square?, is_sealed: Bool) {
       <Icon name={icons.lock}/>
       if @chosen is some(square) {
         "Insure {square.name()}"
-      } else if is_sealed {
+      } else if choosing is :sent_hidden {
         "Insuring…"
       } else {
         "Pick a rack"

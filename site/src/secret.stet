@@ -1,4 +1,4 @@
-// A player's own insurance, which they can take off the screen while others are looking.
+// "Hide", with which a player takes their own insurance off the screen while others are looking.
 import icons { Icon }
 import storage
 import ../../share/grid { Square }
@@ -6,35 +6,48 @@ import ../../src/games { ShownGame }
 import ../../src/insurance
 import ./board { Insured }
 
+// The page is `loading` until the browser has said whether "Hide" is on, and shows no more then
+// than if it were.
+type Visibility = loading | hidden | shown
+
 // Of the areas that outlast a sign-out, only :unsent gives each account a value of its own.
-live hiding = storage.slot("hide-insurance", false, area: :unsent, shows_notice: false)
+live hide = storage.slot("hide-insurance", false, area: :unsent, shows_notice: false)
 
 // The slot can be wrong at first: the server draws a page as if nothing were stored, and a browser
-// that has crashed gets its last saves back after the page opens. Until then, nothing is shown.
+// that has crashed gets its last saves back after the page opens.
 var is_known = false
-pub live is_hidden = not @is_known or @hiding.value
+
+live visibility: Visibility = if not @is_known {
+  :loading
+} else if @hide.value {
+  :hidden
+} else {
+  :shown
+}
+
+pub live may_show = @visibility is :shown
 
 task find_out {
   // There's no such file, but a call about files waits its turn behind putting those saves back.
   // Stet doesn't promise that, so test/hidden_until_restored.mjs checks it.
   _ = await Storage.get_file("none")
-  @hiding.read_again()
+  @hide.read_again()
   @is_known = true
 }
 
-fn set_hidden(wants_hidden: Bool) {
-  @hiding.set(wants_hidden)
+fn set_hide(is_on: Bool) {
+  @hide.set(is_on)
   @is_known = true
 }
 
-// With "Hide" on, choosing ends at the press of "Insure". This is true from then until the reply.
-pub fn is_sealed(game: ShownGame) -> Bool {
-  @is_hidden and Server.insurance.insure.pending_for(game.id) is not none
+// With "Hide" on, this is true from the press of "Insure" until the reply.
+pub fn is_insuring_hidden(game: ShownGame) -> Bool {
+  not @may_show and Server.insurance.insure.pending_for(game.id) is not none
 }
 
 // The insured rack, if the screen may show it.
 pub fn shown_policy(game: ShownGame) -> Square? {
-  if @is_hidden { none } else { game.my_policy }
+  if @may_show { game.my_policy } else { none }
 }
 
 pub fn marks(game: ShownGame) -> List<Insured> {
@@ -48,14 +61,14 @@ pub view OwnPolicy(game: ShownGame) {
     <p>
       if shown_policy(game) is some(square) {
         "You've secretly insured " <strong>{square.name()}</strong>
-      } else if @is_known {
-        "Your insurance is hidden"
-      } else {
+      } else if @visibility is :loading {
         "Your insurance is loading…"
+      } else {
+        "Your insurance is hidden"
       }
     </p>
-    <button class="ghost small end" on.click={set_hidden(not @is_hidden)}>
-      if @is_hidden { "Show" } else { "Hide" }
+    <button class="ghost small end" on.click={set_hide(@may_show)}>
+      if @may_show { "Hide" } else { "Show" }
     </button>
   </section>
 }
