@@ -43,7 +43,7 @@ view GameScreen(id: Text) at "/games/{id}" in Shell {
     match @game.stage {
       :setting_up => <SetupStage game={@game}/>
       :insuring => <InsureStage key={@game.id} game={@game}/>
-      :playing => <PlayStage game={@game}/>
+      :playing => <PlayStage key={@game.id} game={@game}/>
       :crashed => <CrashStage key={@game.id} game={@game} is_fresh={@came_before_crash}/>
     }
   </main>

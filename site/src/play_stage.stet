@@ -4,13 +4,13 @@ import ../../share/grid { Direction, Square }
 import ../../share/moves
 import ../../share/moves { Move }
 import ../../share/names { isolated }
-import ../../share/racks { Rack, rack_on }
 import ../../src/games { ShownGame }
 import ../../src/turns
 import ./absences { Absences, StepAwayButton }
-import ./advice { Advice, Adviser, advise }
+import ./advice { Adviser, advise }
 import ./banner { Banner }
 import ./board { Board, Scene }
+import ./draft { Draft }
 import ./match_card { MatchCard }
 import ./move_card { MoveCard }
 import ./move_log { MoveLog }
@@ -20,64 +20,49 @@ import ./secret { OwnPolicy }
 import ./standings { Standings }
 
 pub view PlayStage(game: ShownGame) {
-  var picked: Square? = none
-  var turning: Direction? = none
-  var asked: Advice? = none
+  var stored: Draft = :nothing
 
   live mover = order.mover_at(game, game.moves.size)
   live is_my_turn = @mover.seat == game.my_seat and @mover.control is :person
-  live advice: Advice? = if @is_my_turn and @asked is some(last) and last.may_show(game) {
-    last
-  } else {
-    none
-  }
 
-  // A suggestion takes the place of what was picked, so nothing is left of it once it goes.
-  live selected: Square? = if @advice is some(advice) { advice.move.square() } else { @picked }
-  live rack: Rack? = if @selected is some(square) { rack_on(@now.racks, square) } else { none }
-  live draft: Move? = if @advice is some(advice) {
-    advice.move
-  } else if @is_my_turn and @rack is some(rack) {
-    draft_on(rack, @turning)
-  } else {
-    none
-  }
+  // A suggestion lapses with the turn or the seat, or at "Hide". `draft` leaves it out at once.
+  live has_lapsed = @stored is :suggested(advice) and not (@is_my_turn and advice.may_show(game))
+  live draft: Draft = if @has_lapsed { :nothing } else { @stored }
+  live rack = @draft.rack(@now.racks)
+  live move: Move? = if @is_my_turn { @draft.move(@now.racks) } else { none }
 
   live now = scene_of(game, draft: none)
-  live preview = scene_of(game, @draft)
+  live preview = scene_of(game, @move)
 
   // Otherwise it would come back with the seat, or with "Show".
-  task forget_advice {
-    run while @asked is not none and @advice is none
+  task forget_lapsed {
+    run while @has_lapsed
 
-    @asked = none
+    @stored = :nothing
   }
 
   fn pick(square: Square) {
-    @picked = if square == @selected { none } else { square }
-    @turning = none
-    @asked = none
+    @stored = if square == @draft.square() { :nothing } else { :picked(square, turning: none) }
   }
 
-  fn redraft(lean: Direction?) {
+  // A press that leaves the move as it was leaves a suggestion's line too.
+  fn redraft(turning: Direction?) {
     current = @rack else return
-    if draft_on(current, lean) == @draft { return }
-    @picked = current.square
-    @turning = lean
-    @asked = none
+    changed = Draft.picked(current.square, turning)
+    if changed.move(@now.racks) != @move { @stored = changed }
   }
 
   fn suggest() {
     // So asking can't move or restart the clock, and nobody else can tell.
     claim never uses Server
 
-    @picked = none
-    @asked = advise(game, @now.racks)
+    @stored = :suggested(advise(game, @now.racks))
   }
 
-  fn make(move: Move) {
-    await Server.turns.take_turn(game.id, game.moves.size, move)
-    @picked = none
+  // A suggestion is left to lapse, since after a late reply it may be one for the next turn.
+  fn make(chosen: Move) {
+    await Server.turns.take_turn(game.id, game.moves.size, chosen)
+    if @stored is :picked(_, _) { @stored = :nothing }
   }
 
   <Banner
@@ -93,11 +78,11 @@ pub view PlayStage(game: ShownGame) {
         seat={game.my_seat}
         is_my_turn={@is_my_turn}
         rack={@rack}
-        draft={@draft}
+        draft={@move}
         on.draft={redraft(value)}
         on.make={await make(value)}
       >
-        if @is_my_turn { <Adviser advice={@advice} on.ask={suggest()}/> }
+        if @is_my_turn { <Adviser advice={@draft.advice()} on.ask={suggest()}/> }
       </MoveCard>
       <OwnPolicy game={game}/>
       <Standings game={game} now={@now} preview={@preview}/>
@@ -106,14 +91,6 @@ pub view PlayStage(game: ShownGame) {
       <StepAwayButton game={game}/>
     </aside>
   </div>
-}
-
-// Picking a rack drafts a crate for it, until the player asks to turn it instead.
-fn draft_on(rack: Rack, turning: Direction?) -> Move {
-  match turning {
-    some(lean) if lean != rack.lean => :turn(rack.square, lean)
-    else => :stack(rack.square)
-  }
 }
 
 // The board as it would be after the draft, with what would fall if the forklift came then.
