@@ -49,6 +49,11 @@ pub fn trace(racks: [Rack], bumped: Square) -> List<Fall> {
   falls
 }
 
+// The same for a floor whose host may not have picked the forklift's rack yet. Nothing falls then.
+pub fn trace_if_aimed(racks: [Rack], target: Square?) -> List<Fall> {
+  if target is some(bumped) { trace(racks, bumped) } else { [] }
+}
+
 spec fn is_caused(falls: [Fall], i: Int) -> Bool {
   0 <= i < falls.size and any earlier in 0..i {
     falls[i].toppled_by == falls[earlier].rack.square

@@ -1,5 +1,6 @@
 // Where the host has set out the racks, and which one the forklift will bump.
 import ./grid { Direction, Square }
+import ./racks { Rack }
 
 pub const max_racks = 20
 
@@ -15,6 +16,11 @@ fn is_one_to_a_square(spots: [Spot]) -> Bool {
 }
 
 pub fn Floor.has_rack(self, square: Square) -> Bool { @spots.any(spot => spot.square == square) }
+
+// The racks before the first move.
+pub fn Floor.empty_racks(self) -> List<Rack> {
+  @spots.map(spot => Rack { square: spot.square, lean: spot.lean })
+}
 
 // Puts a rack on the square, or turns the one that's there. It's none if the floor is full.
 pub fn Floor.with_rack(self, square: Square, lean: Direction) -> Floor? {

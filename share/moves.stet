@@ -53,12 +53,8 @@ spec fn is_played_on(was: Rack, now: Rack, seat: Seat, move: Move) -> Bool {
   }
 }
 
-pub fn racks_after(
-  floor: Floor,
-  moves: [Move],
-  players: PlayerCount,
-  first: Seat = 0,
-) -> List<Rack> {
+// `first` is the seat that moved first, which differs in each game of a match.
+pub fn racks_after(floor: Floor, moves: [Move], players: PlayerCount, first: Seat) -> List<Rack> {
   // Racks stay where they were set out, and each has exactly the crates that were stacked on it.
   claim result.size == floor.spots.size
   claim every i, rack in result {
@@ -70,7 +66,7 @@ pub fn racks_after(
     is_after(rack, floor.spots[i], moves, moves.size, players, first)
   }
 
-  var racks = floor.spots.map(spot => Rack { square: spot.square, lean: spot.lean })
+  var racks = floor.empty_racks()
   for turn, move in moves {
     // No rack has come or gone, and each is as the turns so far have left it.
     invariant racks.size == floor.spots.size

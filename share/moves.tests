@@ -11,7 +11,7 @@ test "each crate has the color of whoever's turn it was" {
     :turn(at("B1"), :west),
   ]
 
-  expect racks_after(floor_of(["A1", "B1", "C1"]), moves, 3) == [
+  expect racks_after(floor_of(["A1", "B1", "C1"]), moves, 3, first: 0) == [
     Rack { square: at("A1"), lean: :east, crates: [0, 2, 1] },
     Rack { square: at("B1"), lean: :west, crates: [0] },
     Rack { square: at("C1"), lean: :east },
@@ -19,7 +19,7 @@ test "each crate has the color of whoever's turn it was" {
 }
 
 test "a move needs a rack, and turning one to face as it does is no way to pass" {
-  racks = racks_after(floor_of(["A1"]), [], 2)
+  racks = racks_after(floor_of(["A1"]), [], 2, first: 0)
   expect is_legal(racks, :stack(at("A1"))) and is_legal(racks, :turn(at("A1"), :north))
   expect not is_legal(
     racks,

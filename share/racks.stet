@@ -6,6 +6,9 @@ pub const max_players = 6
 // A player's place in the order that they sat down, which gives them their color.
 pub type Seat = Int where 0 <= it < max_players
 
+// The host sits down first, and can't leave.
+pub const host_seat: Seat = 0
+
 // `crates` has each crate's owner, from the bottom up.
 pub data Rack { square: Square, lean: Direction, crates: List<Seat> = [] }
 

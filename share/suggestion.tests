@@ -5,7 +5,7 @@ import ./grid { Direction, at }
 
 // What's suggested to whoever is next, after two players have taken turns to stack on these racks.
 fn after_stacking(floor: Floor, names: [Str], insured: Str) -> (Move, Int) {
-  racks = moves.racks_after(floor, names.map(name => Move.stack(at(name))), 2)
+  racks = moves.racks_after(floor, names.map(name => Move.stack(at(name))), 2, first: 0)
   found = best(racks, floor.target else never, names.size % 2, at(insured)) else never
   (found.move, found.points)
 }

@@ -6,7 +6,7 @@ import server/private_rows
 import server/private_rows { Private }
 import server/store
 import ../share/grid { Square }
-import ../share/racks { Seat }
+import ../share/racks { Seat, host_seat }
 import ./codes
 import ./game { Game, Player, robots_job }
 import ./state { State }
@@ -39,7 +39,7 @@ pub fn seated(db: State, user_id: Str, id: Str) -> (Game, Seat) {
 // A game that the user hosts, and that hasn't started.
 pub fn to_set_up(db: State, user_id: Str, id: Str) -> Game {
   (game, seat) = seated(db, user_id, id)
-  if seat != 0 { fail calls.forbidden("Only the host can do that.") }
+  if seat != host_seat { fail calls.forbidden("Only the host can do that.") }
   check_not_started(game)
   game
 }

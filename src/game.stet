@@ -3,7 +3,7 @@ import ../share/floor { Floor }
 import ../share/grid { Square }
 import ../share/moves { Move, racks_after, rounds, seat_at }
 import ../share/pace { Pace }
-import ../share/racks { Rack, Seat, max_players }
+import ../share/racks { Rack, Seat, host_seat, max_players }
 
 // A form shows the message that follows a `where`.
 pub type GameName = Text
@@ -49,7 +49,12 @@ pub data Game {
   where 1 <= players.size <= max_players,
     earlier.is_empty() or (is_match and is_started and earlier.size < players.size)
 
-pub fn Game.host(self) -> read Player { @players[0] }
+pub fn Game.host(self) -> read Player {
+  // The rules and the mutations both go by `host_seat`, so only this would notice a slip in it.
+  claim result == @players[0]
+
+  @players[host_seat]
+}
 
 pub fn Game.seat_of(self, player_id: Str) -> Seat? {
   claim match result {

@@ -2,6 +2,7 @@
 import calls
 import server/backend { Tx, User }
 import ../share/pace { Pace }
+import ../share/racks { host_seat }
 import ./access
 import ./account
 import ./codes
@@ -76,7 +77,7 @@ pub fn sit_down(edit db: State, tx: Tx, id: Str, take game: Game) {
 export mutation leave(edit db: State, edit tx: Tx, id: Text) {
   var (game, seat) = access.seated(db, tx.user_id, id)
   access.check_not_started(game)
-  if seat == 0 {
+  if seat == host_seat {
     fail calls.invalid("The host can't leave, but can delete the game.")
   }
 
@@ -88,7 +89,7 @@ export mutation leave(edit db: State, edit tx: Tx, id: Text) {
 export mutation remove(edit db: State, edit tx: Tx, id: Text, player_id: Text) {
   var game = access.to_set_up(db, tx.user_id, id)
   seat = game.seat_of(player_id) else fail calls.invalid("They've already left.")
-  if seat == 0 {
+  if seat == host_seat {
     fail calls.invalid("The host can't leave, but can delete the game.")
   }
 

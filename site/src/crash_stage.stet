@@ -3,7 +3,6 @@ import icons { Icon }
 import router
 import ../../share/collapse
 import ../../share/collapse { Fall }
-import ../../share/moves { racks_after }
 import ../../share/names { isolated }
 import ../../src/games { ShownGame }
 import ../../src/rematch
@@ -14,17 +13,13 @@ import ./move_log { MoveLog }
 import ./next_game { NextGame }
 import ./playback { playback }
 import ./score_table { ScoreTable }
+import ./shown_game { goes_on_after, racks_of }
 import ./words
 
 // Someone who was there for the last move watches the crash before they're told who won.
 pub view CrashStage(game: ShownGame, is_fresh: Bool) {
-  live racks = racks_after(game.floor, game.moves, game.players.size, game.first_seat)
-  live falls: List<Fall> = if game.floor.target is some(bumped) {
-    collapse.trace(@racks, bumped)
-  } else {
-    []
-  }
-
+  live racks = racks_of(game)
+  live falls = collapse.trace_if_aimed(@racks, game.floor.target)
   live film = playback(@falls.size, starts_playing: is_fresh)
   var is_revealed = not is_fresh
 
@@ -48,7 +43,7 @@ pub view CrashStage(game: ShownGame, is_fresh: Bool) {
     <aside>
       if @is_revealed {
         <ScoreTable game={game} falls={@falls}/>
-        if game.is_match and game.number < game.players.size {
+        if goes_on_after(game, game.number) {
           <NextGame game={game}/>
         } else {
           <RematchButton game={game}/>

@@ -34,11 +34,7 @@ pub view GameList(games: [ListedGame], ...ul) {
 }
 
 fn wreckage(game: ListedGame) -> List<Fall> {
-  if game.stage is :crashed and game.target is some(bumped) {
-    collapse.trace(game.racks, bumped)
-  } else {
-    []
-  }
+  if game.stage is :crashed { collapse.trace_if_aimed(game.racks, game.target) } else { [] }
 }
 
 fn progress(game: ListedGame) -> Text {

@@ -9,12 +9,13 @@ import ./insure_stage { InsureStage }
 import ./layout { Shell }
 import ./play_stage { PlayStage }
 import ./setup_stage { SetupStage }
+import ./shown_game { goes_on_after }
 
 view GameScreen(id: Text) at "/games/{id}" in Shell {
   live game = await Server.games.show(id)
   var came_before_crash = @game.stage is not :crashed
   var seen_number = @game.latest_number  // the match's latest game, when the player last looked
-  live has_games_to_come = @game.is_match and @game.latest_number < @game.players.size
+  live has_games_to_come = goes_on_after(@game, @game.latest_number)
 
   task note_seen {
     run while tab.visible

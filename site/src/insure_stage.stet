@@ -1,7 +1,6 @@
 // Each player picks one of the racks that they've been offered.
 import icons { Icon }
 import ../../share/grid { Square }
-import ../../share/moves { racks_after }
 import ../../src/games { ShownGame }
 import ../../src/insurance
 import ./absences { Absences, StepAwayButton }
@@ -35,7 +34,7 @@ pub view InsureStage(game: ShownGame) {
   var chosen: Square? = none
   live choosing = choosing_in(game)
   live scene = Scene {
-    racks: racks_after(game.floor, [], 1),
+    racks: game.floor.empty_racks(),
     target: game.floor.target,
     offered: if @choosing.shows_offers { game.my_offers } else { [] },
     insured: secret.marks(game),

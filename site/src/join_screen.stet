@@ -2,6 +2,7 @@
 import icons { Icon }
 import router
 import ../../share/names { isolated }
+import ../../share/racks { host_seat }
 import ../../src/seats
 import ./crate { Crate }
 import ./layout { Shell }
@@ -27,7 +28,7 @@ view JoinScreen(code: Text) at "/join/{code}" in Shell {
           <li>
             <Crate seat={seat}/>
             <span class="name">{isolated(name)}</span>
-            if seat == 0 { <span class="badge">"Host"</span> }
+            if seat == host_seat { <span class="badge">"Host"</span> }
           </li>
         }
       </ul>

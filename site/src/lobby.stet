@@ -6,13 +6,14 @@ import widgets/dialog
 import widgets/toasts
 import ../../share/names { isolated }
 import ../../share/offers
-import ../../share/racks { max_players }
+import ../../share/racks { host_seat, max_players }
 import ../../src/games { ShownGame, ShownPlayer }
 import ../../src/insurance
 import ../../src/robots
 import ../../src/seats
 import ../../src/setup
 import ./seat_label { SeatLabel }
+import ./shown_game { am_host }
 import ./words
 
 pub view Lobby(game: ShownGame) {
@@ -23,7 +24,7 @@ pub view Lobby(game: ShownGame) {
       for player in game.players { <LobbyRow game={game} player={player}/> }
     </ul>
     if game.players.size < max_players {
-      if game.my_seat == 0 {
+      if am_host(game) {
         <button class="small" on.click={await Server.robots.add(game.id)}>
           <Icon name={icons.bot}/>
           "Add a robot"
@@ -32,7 +33,7 @@ pub view Lobby(game: ShownGame) {
       <Invite game={game}/>
     }
   </section>
-  if game.my_seat == 0 {
+  if am_host(game) {
     <StartButton game={game}/>
   } else {
     <p class="waiting muted">"The game begins when the host starts it."</p>
@@ -43,8 +44,8 @@ pub view Lobby(game: ShownGame) {
 view LobbyRow(game: ShownGame, player: ShownPlayer) {
   <li>
     <SeatLabel game={game} player={player}/>
-    if player.seat == 0 { <span class="badge">"Host"</span> }
-    if game.my_seat == 0 and player.seat != 0 {
+    if player.seat == host_seat { <span class="badge">"Host"</span> }
+    if am_host(game) and player.seat != host_seat {
       <button
         class="ghost icon small end"
         aria-label="Remove {isolated(player.name)}"
@@ -87,7 +88,7 @@ view Invite(game: ShownGame) {
       <button class="small" on.click={await copy_link()}>
         <Icon name={icons.link}/>"Copy link"
       </button>
-      if game.my_seat == 0 {
+      if am_host(game) {
         <button class="small" on.click={await change_code()}>
           <Icon name={icons.refresh_cw}/>"New code"
         </button>
@@ -98,7 +99,7 @@ view Invite(game: ShownGame) {
 
 view Format(game: ShownGame) {
   <section class="card stack format" aria-label="One game or a match">
-    if game.my_seat == 0 {
+    if am_host(game) {
       <div class="segmented">
         for is_match in [false, true] key is_match {
           <button
@@ -140,7 +141,7 @@ view LeaveButton(game: ShownGame) {
     }
   }
 
-  if game.my_seat == 0 {
+  if am_host(game) {
     <button class="ghost small" on.click={await delete_game()}>"Delete this game"</button>
   } else {
     <button

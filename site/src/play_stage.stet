@@ -17,6 +17,7 @@ import ./move_log { MoveLog }
 import ./order
 import ./secret
 import ./secret { OwnPolicy }
+import ./shown_game { racks_of }
 import ./standings { Standings }
 
 pub view PlayStage(game: ShownGame) {
@@ -95,13 +96,12 @@ pub view PlayStage(game: ShownGame) {
 
 // The board as it would be after the draft, with what would fall if the forklift came then.
 fn scene_of(game: ShownGame, draft: Move?) -> Scene {
-  var played = copy game.moves
-  if draft is some(move) { played.push(move) }
-  racks = moves.racks_after(game.floor, played, game.players.size, game.first_seat)
+  var racks = racks_of(game)
+  if draft is some(move) { moves.play(edit racks, game.my_seat, move) }
   Scene {
     racks,
     target: game.floor.target,
-    forecast: if game.floor.target is some(bumped) { collapse.trace(racks, bumped) } else { [] },
+    forecast: collapse.trace_if_aimed(racks, game.floor.target),
     insured: secret.marks(game),
     drafted_crate: if draft is some(:stack(square)) { square } else { none },
     last_moved: game.moves.last()?.square(),

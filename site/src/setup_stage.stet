@@ -5,36 +5,40 @@ import widgets/dialog
 import ../../share/floor { Floor, Spot, max_racks }
 import ../../share/floor_plans { Plan }
 import ../../share/grid { Square }
-import ../../share/moves { racks_after }
 import ../../share/names { isolated }
+import ../../share/racks { host_seat }
 import ../../src/games { ShownGame }
 import ../../src/setup
 import ./banner { Banner }
 import ./board { Board, Scene }
 import ./compass { Compass }
 import ./lobby { Lobby }
+import ./shown_game { am_host }
 import ./warehouse { Warehouse }
 
 pub view SetupStage(game: ShownGame) {
   var selected: Square? = none
-  live scene = Scene { racks: racks_after(game.floor, [], 1), target: game.floor.target }
+  live scene = Scene { racks: game.floor.empty_racks(), target: game.floor.target }
   live spot = game.floor.spots.first_where(spot => spot.square == @selected)
 
   fn pick(square: Square) {
-    if game.my_seat != 0 { return }
+    if not am_host(game) { return }
     @selected = square
     if not game.floor.has_rack(square) { await Server.setup.place_rack(game.id, square, :east) }
   }
 
-  if game.my_seat == 0 {
+  if am_host(game) {
     <Banner game={game} headline="Set out the racks" is_up_to_me/>
   } else {
-    <Banner game={game} headline="{isolated(game.players[0].name)} is setting out the racks"/>
+    <Banner
+      game={game}
+      headline="{isolated(game.players[host_seat].name)} is setting out the racks"
+    />
   }
   <div class="stage">
     <Board scene={@scene} selected={@spot?.square} on.pick={await pick(value)}/>
     <aside>
-      if game.my_seat == 0 {
+      if am_host(game) {
         <section class="card stack" aria-label="Floor">
           <h2>"Racks " <small class="muted">"{game.floor.spots.size} of {max_racks}"</small></h2>
           if @spot is some(spot) {
@@ -87,7 +91,7 @@ view Plans(game: ShownGame) {
     for plan in Plan.all {
       ready_made = plan.floor()
       <button class="plain" aria-pressed={ready_made == game.floor} on.click={await choose(plan)}>
-        <Warehouse racks={racks_after(ready_made, [], 1)} target={ready_made.target}/>
+        <Warehouse racks={ready_made.empty_racks()} target={ready_made.target}/>
         {plan.title}
       </button>
     }
