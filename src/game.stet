@@ -171,8 +171,5 @@ pub fn Player.is_played_by(self, user_id: Str) -> Bool {
   claim if @control is :person { result == (@id == user_id) }
   claim if @control is not :person { result == (user_id == robots_job) }
 
-  // Any code can make a change for no user, so that mustn't be enough.
-  claim if user_id.is_empty() and @control is not :person { not result }
-
   user_id == if @control is :person { @id } else { robots_job }
 }

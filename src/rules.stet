@@ -89,18 +89,16 @@ pub fn starts_when_ready(was: Game?, now: Game?) -> Bool {
     and after.floor.spots.size > 2 * after.players.size
 }
 
+// A game that has started is never deleted, and keeps its players, its floor, its code and whether
+// it's a match.
 pub fn start_is_final(was: Game?, now: Game?) -> Bool {
   if was is not some(before) or not before.is_started { return true }
   after = now else return false
-  after.is_started and after.floor == before.floor and has_same_players(before, after)
-}
-
-pub fn code_is_final(was: Game?, now: Game?) -> Bool {
-  was?.is_started != true or now?.code == was?.code
-}
-
-pub fn length_is_final(was: Game?, now: Game?) -> Bool {
-  was?.is_started != true or now?.is_match == was?.is_match
+  after.is_started
+    and has_same_players(before, after)
+    and after.floor == before.floor
+    and after.code == before.code
+    and after.is_match == before.is_match
 }
 
 // Otherwise a game could go back to the insuring, or hide its result again.

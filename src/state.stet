@@ -109,16 +109,8 @@ pub State is saved_state.Stored {
     start_is_final =
       games.all_changes(before.games, (_, was, now) => rules.start_is_final(was, now))
     kept_start_is_final =
-      tx.keeps_rule("a game that has started keeps its players and its floor", start_is_final)
+      tx.keeps_rule("a game that has started stays as it was set up", start_is_final)
     proved require kept_start_is_final
-
-    same_code = games.all_changes(before.games, (_, was, now) => rules.code_is_final(was, now))
-    kept_same_code = tx.keeps_rule("a game that has started keeps its code", same_code)
-    proved require kept_same_code
-
-    same_length = games.all_changes(before.games, (_, was, now) => rules.length_is_final(was, now))
-    kept_same_length = tx.keeps_rule("one game or a match is chosen before the start", same_length)
-    proved require kept_same_length
 
     in_turn =
       games.all_changes(before.games, (_, was, now) => rules.moves_in_turn(was, now, tx.user_id))

@@ -202,24 +202,18 @@ test "a game only starts when it's ready" {
   expect broken("ann", current => current.games.put("more", made)) == rule
 }
 
-test "a game that has started keeps its players and its floor" {
-  rule = "a game that has started keeps its players and its floor"
+test "a game that has started stays as it was set up" {
+  rule = "a game that has started stays as it was set up"
   expect broken("ann", current => current.games.remove("dealt")) == rule
   expect broken_in("dealt", "ann", game => { game.floor.target = at("B1") }) == rule
   expect broken_in("dealt", "ann", game => { game.is_started = false }) == rule
   expect broken_in("dealt", "ann", game => { game.players[1].id = "cy" }) == rule
   expect broken_in("over", "ann", game => { game.players[1].name = "ann" }) == rule
   expect broken_in("dealt", "ann", game => game.players.truncate(1)) == rule
-}
 
-test "a game that has started keeps its code" {
-  expect broken_in(each("dealt", "going", "over"), "ann", game => { game.code = "ABCD2345" })
-    == "a game that has started keeps its code"
-}
-
-test "one game or a match is chosen before the start" {
-  expect broken_in(each("dealt", "going", "over"), "ann", game => { game.is_match = true })
-    == "one game or a match is chosen before the start"
+  id = each("dealt", "going", "over")
+  expect broken_in(id, "ann", game => { game.code = "ABCD2345" }) == rule
+  expect broken_in(id, "ann", game => { game.is_match = true }) == rule
 }
 
 test "offers are dealt at the start, and never change" {
@@ -295,6 +289,8 @@ test "in a match's second game, the turns begin from the second seat" {
   }) == expected
 }
 
+// "" is no user. A route that's open to visitors makes its changes for that, and so does any other
+// job.
 test "only the robots' job moves for a robot or a stand-in" {
   (control, user_id) =
     (each(Control.robot, Control.stand_in), each(robots_job, "", "ann", "bo", "cy"))
@@ -389,17 +385,6 @@ test "a match's games follow one another" {
   })
 
   expect verdict == "a match's games follow one another"
-}
-
-// A route that's open to visitors makes its changes for no user, and so does any other job.
-test "a change that's made for nobody can't play a robot's seat" {
-  var before = sample_state()
-  _ = before.games.update("going", game => { game.players[1].control = :stand_in })
-  verdict = broken_after(before, "", current => {
-    _ = current.games.update("going", game => game.moves.push(:stack(at("B1"))))
-  })
-
-  expect verdict == "moves are made in turn, and never taken back"
 }
 
 test "only its players change a game" {
