@@ -1,7 +1,11 @@
-// The ways in which a saved game may change. `State.rules` applies these to every change. Each
-// takes the game as it was and as it would be, and either is none if there's no such game.
+// The ways in which the saved rows may change. `State.rules` applies these to every change.
+import server/private_rows
 import ../share/moves
 import ./game { Game, Player, robots_job }
+import ./state { Games, State }
+
+// ## Games
+// Each takes one game as it was and as it would be, and either is none if there's no such game.
 
 // Someone who is joining counts as a player, and so do the robots while the game waits for one.
 pub fn is_by_a_player(was: Game?, now: Game?, user_id: Str) -> Bool {
@@ -12,25 +16,6 @@ pub fn is_by_a_player(was: Game?, now: Game?, user_id: Str) -> Bool {
 
 // A match's later games aren't set up by anyone, and have to pass `carries_on` instead.
 fn is_next_game(was: Game?, now: Game?) -> Bool { was is none and now?.earlier.is_empty() == false }
-
-// Once a match's latest game has crashed, one of its players may start another that's just like it.
-// They take their own seat back by doing so, and nobody else's changes hands.
-pub fn carries_on(last_id: Str, last: Game, next: Game, user_id: Str) -> Bool {
-  last.is_between_games()
-    and last.seat_of(user_id) is not none
-    and next.earlier == last.earlier + [Text(last_id)]
-    and (next.name, next.pace, next.floor) == (last.name, last.pace, last.floor)
-    and next.follows is none
-    and next.players == last.players.map(player => Player {
-      ..player,
-      control: if (player.id, player.control) == (user_id, :stand_in) {
-        :person
-      } else {
-        player.control
-      },
-      is_insured: false,
-    })
-}
 
 pub fn host_sets_up(was: Game?, now: Game?, user_id: Str) -> Bool {
   if is_next_game(was, now) { return true }
@@ -101,19 +86,6 @@ pub fn start_is_final(was: Game?, now: Game?) -> Bool {
     and after.is_match == before.is_match
 }
 
-// Otherwise a game could go back to the insuring, or hide its result again.
-pub fn stays_insured(was: Game?, now: Game?) -> Bool {
-  before = was else return true
-  after = now else return true
-  for seat, player in before.players {
-    if before.is_started and player.is_insured and after.players.get(seat)?.is_insured != true {
-      return false
-    }
-  }
-
-  true
-}
-
 fn has_same_players(before: Game, after: Game) -> Bool {
   after.players.map(player => player.id) == before.players.map(player => player.id)
     and after.players.map(player => player.name) == before.players.map(player => player.name)
@@ -175,9 +147,113 @@ pub fn clock_is_fair(was: Game?, now: Game?, time: Moment) -> Bool {
     and after.waiting_since == if is_new_wait { time } else { before.waiting_since }
 }
 
-pub fn newly_insured(was: Game?, now: Game) -> List<Player> {
+// ## Matches
+// These compare one game with another, so each takes all the games.
+
+pub fn next_games_carry_on(before: Games, after: Games, user_id: Str) -> Bool {
+  after.all_changes(before, (id, was, now) => {
+    if was is not none or now is not some(game) { return true }
+    last_id = game.earlier.last() else return true
+    before.get(last_id) is some(last)
+      and carries_on(last_id, last, game, user_id)
+      and after.get(last_id)?.next == id
+  })
+}
+
+// Once a match's latest game has crashed, one of its players may start another that's just like it.
+// They take their own seat back by doing so, and nobody else's changes hands.
+fn carries_on(last_id: Str, last: Game, next: Game, user_id: Str) -> Bool {
+  last.is_between_games()
+    and last.seat_of(user_id) is not none
+    and next.earlier == last.earlier + [Text(last_id)]
+    and (next.name, next.pace, next.floor) == (last.name, last.pace, last.floor)
+    and next.follows is none
+    and next.players == last.players.map(player => Player {
+      ..player,
+      control: if (player.id, player.control) == (user_id, :stand_in) {
+        :person
+      } else {
+        player.control
+      },
+      is_insured: false,
+    })
+}
+
+// The games before one never change, and its next is only ever a new game that follows it.
+pub fn games_stay_linked(before: Games, after: Games) -> Bool {
+  after.all_changes(before, (id, was, now) => {
+    game = now else return true
+    if was is some(saved) and game.earlier != saved.earlier { return false }
+    game.next == was?.next
+      or (was is not none
+        and game.next is some(next_id)
+        and not before.has(next_id)
+        and after.get(next_id)?.earlier.last() == id)
+  })
+}
+
+// ## Insurance
+// Each takes all the tables. The last two look inside the secrets, so main.stet only lets
+// `State.rules` call them.
+
+pub fn insured_have_policies(before: State, after: State) -> Bool {
+  after.games.all_changes(before.games, (id, was, now) => {
+    game = now else return true
+    newly_insured(was, game).all(player => after.policies.has((id, player.id)))
+  })
+}
+
+fn newly_insured(was: Game?, now: Game) -> List<Player> {
   now.players.filter(player => {
     was_insured = was?.players.any(earlier => earlier.id == player.id and earlier.is_insured)
     player.is_insured and was_insured != true
+  })
+}
+
+pub fn dealt_at_start(before: State, after: State) -> Bool {
+  after.offers.all_changes(before.offers, ((id, _), _, _) => {
+    before.games.get(id)?.is_started != true and after.games.get(id)?.is_started == true
+  })
+}
+
+pub fn insurance_is_locked(before: State, after: State) -> Bool {
+  after.policies.all_old_rows(before.policies, _ => false)
+    and after.games.all_changes(before.games, (_, was, now) => stays_insured(was, now))
+}
+
+// Otherwise a game could go back to the insuring, or hide its result again.
+fn stays_insured(was: Game?, now: Game?) -> Bool {
+  before = was else return true
+  after = now else return true
+  for seat, player in before.players {
+    if before.is_started and player.is_insured and after.players.get(seat)?.is_insured != true {
+      return false
+    }
+  }
+
+  true
+}
+
+pub fn insured_by_holders(before: State, after: State, user_id: Str) -> Bool {
+  after.policies.all_changes(before.policies, ((id, player_id), _, policy) => {
+    game = before.games.get(id) else return false
+    policy?.owner == player_id
+      and game.players.any(player => player.id == player_id and player.is_played_by(user_id))
+  })
+}
+
+pub fn policies_were_offered(before: State, after: State) -> Bool {
+  after.policies.all_changes(before.policies, (key, _, policy) => {
+    reader = private_rows.read_as(key.1)
+    policy?.read(reader) is some(held)
+      and after.offers.get(key)?.read(reader)?.squares.has(held.square) == true
+  })
+}
+
+pub fn policies_are_distinct(before: State, after: State) -> Bool {
+  after.policies.all_changes(before.policies, ((id, _), _, _) => {
+    held = after.policies.all().under(id).values()
+    Set.of(held.map(policy => policy.read(private_rows.read_as(policy.owner))?.square)).size
+      == held.size
   })
 }

@@ -1,7 +1,6 @@
 // What the server saves, and the rules that it follows. Rows are held in memory, and each change is
 // synced to a log on disk before the reply is sent.
 import server/members
-import server/private_rows
 import server/private_rows { Private }
 import server/saved_state
 import server/store
@@ -88,10 +87,11 @@ pub State is saved_state.Stored {
   staff_role = Role.staff.rank()  // The lowest rank for an export that takes `Staff`.
 
   // This runs after every change, whichever mutation, job or sign-up made it. If a rule is broken,
-  // nothing is saved. Each `proved require` shows that no mutation or job ever breaks that one.
+  // nothing is saved.
   fn rules(before: State, after: State, edit tx: saved_state.Tx) {
-    // A new table won't compile until it's listed here. Give it a rule, or write `name: _`.
-    State { names, games, offers, policies } = after
+    // A new table won't compile until it's listed here. Give it a rule, or write `name: _`. The
+    // insurance's rules cover the offers and the policies.
+    State { names, games, offers: _, policies: _ } = after
 
     only_own_name = names.all_changes(before.names, (member_id, _, _) => member_id == tx.user_id)
     tx.guard_rule(
@@ -99,141 +99,9 @@ pub State is saved_state.Stored {
       only_own_name or tx.role >= Role.staff.rank(),
     )
 
-    // ## Games
-
-    by_host =
-      games.all_changes(before.games, (_, was, now) => rules.host_sets_up(was, now, tx.user_id))
-    kept_by_host = tx.keeps_rule("only the host sets up, starts or deletes a game", by_host)
-    proved require kept_by_host
-
-    start_is_final =
-      games.all_changes(before.games, (_, was, now) => rules.start_is_final(was, now))
-    kept_start_is_final =
-      tx.keeps_rule("a game that has started stays as it was set up", start_is_final)
-    proved require kept_start_is_final
-
-    in_turn =
-      games.all_changes(before.games, (_, was, now) => rules.moves_in_turn(was, now, tx.user_id))
-    kept_in_turn = tx.keeps_rule("moves are made in turn, and never taken back", in_turn)
-    proved require kept_in_turn
-
-    keep_seats = games.all_changes(
-      before.games,
-      (_, was, now) => rules.seats_stay_theirs(was, now, tx.user_id, tx.now),
-    )
-    kept_keep_seats = tx.keeps_rule("nobody loses their seat before their time is up", keep_seats)
-    proved require kept_keep_seats
-
-    fair_clock =
-      games.all_changes(before.games, (_, was, now) => rules.clock_is_fair(was, now, tx.now))
-    kept_fair_clock = tx.keeps_rule("the clock restarts just when a new wait begins", fair_clock)
-    proved require kept_fair_clock
-
-    moves_on =
-      games.all_changes(before.games, (_, was, now) => rules.nobody_stalls(was, now, tx.now))
-    kept_moves_on = tx.keeps_rule("no change leaves a game waiting past its limit", moves_on)
-    proved require kept_moves_on
-
-    fair_seating =
-      games.all_changes(before.games, (_, was, now) => rules.seating_is_fair(was, now, tx.user_id))
-    kept_fair_seating = tx.keeps_rule(
-      "people seat themselves, and only the host seats robots or unseats others",
-      fair_seating,
-    )
-    proved require kept_fair_seating
-
-    still_invited =
-      games.all_changes(before.games, (_, was, now) => rules.invitations_last(was, now, tx.user_id))
-    kept_still_invited =
-      tx.keeps_rule("an invitation to a rematch lasts until its guest is removed", still_invited)
-    proved require kept_still_invited
-
-    was_ready = games.all_changes(before.games, (_, was, now) => rules.starts_when_ready(was, now))
-    kept_was_ready = tx.keeps_rule("a game only starts when it's ready", was_ready)
-    proved require kept_was_ready
-
-    by_player =
-      games.all_changes(before.games, (_, was, now) => rules.is_by_a_player(was, now, tx.user_id))
-    kept_by_player = tx.keeps_rule("only its players change a game", by_player)
-    proved require kept_by_player
-
-    // ## Matches
-
-    in_order = games.all_changes(before.games, (id, was, now) => {
-      if was is not none or now is not some(game) { return true }
-      last_id = game.earlier.last() else return true
-      before.games.get(last_id) is some(last)
-        and rules.carries_on(last_id, last, game, tx.user_id)
-        and games.get(last_id)?.next == id
-    })
-
-    kept_in_order = tx.keeps_rule("a match's next game carries on from its latest", in_order)
-    proved require kept_in_order
-
-    stays_linked = games.all_changes(before.games, (id, was, now) => {
-      game = now else return true
-      if was is some(saved) and game.earlier != saved.earlier { return false }
-      game.next == was?.next
-        or (was is not none
-          and game.next is some(next_id)
-          and not before.games.has(next_id)
-          and games.get(next_id)?.earlier.last() == id)
-    })
-
-    kept_stays_linked = tx.keeps_rule("a game keeps its place in its match", stays_linked)
-    proved require kept_stays_linked
-
-    // ## Insurance
-
-    has_policies = games.all_changes(before.games, (id, was, now) => {
-      game = now else return true
-      rules.newly_insured(was, game).all(player => policies.has((id, player.id)))
-    })
-
-    kept_has_policies = tx.keeps_rule("nobody counts as insured without a policy", has_policies)
-    proved require kept_has_policies
-
-    dealt_at_start = offers.all_changes(before.offers, ((id, _), _, _) => {
-      before.games.get(id)?.is_started != true and games.get(id)?.is_started == true
-    })
-
-    kept_dealt_at_start =
-      tx.keeps_rule("offers are dealt at the start, and never change", dealt_at_start)
-    proved require kept_dealt_at_start
-
-    is_locked = policies.all_old_rows(before.policies, _ => false)
-      and games.all_changes(before.games, (_, was, now) => rules.stays_insured(was, now))
-    kept_is_locked = tx.keeps_rule("insurance is never changed or withdrawn", is_locked)
-    proved require kept_is_locked
-
-    by_holder = policies.all_changes(before.policies, ((id, player_id), _, policy) => {
-      game = before.games.get(id) else return false
-      policy?.owner == player_id
-        and game.players.any(player => player.id == player_id and player.is_played_by(tx.user_id))
-    })
-
-    kept_by_holder = tx.keeps_rule("nobody chooses another's insurance", by_holder)
-    proved require kept_by_holder
-
-    was_offered = policies.all_changes(before.policies, (key, _, policy) => {
-      reader = private_rows.read_as(key.1)
-      policy?.read(reader) is some(held)
-        and offers.get(key)?.read(reader)?.squares.has(held.square) == true
-    })
-
-    kept_was_offered = tx.keeps_rule("a player insures a rack that they were offered", was_offered)
-    proved require kept_was_offered
-
-    // This is proved too, as part of a valid state.
-    all_differ = policies.all_changes(before.policies, ((id, _), _, _) => {
-      held = policies.all().under(id).values()
-      Set.of(held.map(policy => policy.read(private_rows.read_as(policy.owner))?.square)).size
-        == held.size
-    })
-
-    tx.guard_rule("no two players insure the same rack", all_differ)
-
-    // ## All the rows
+    keep_game_rules(before.games, games, edit tx)
+    keep_match_rules(before.games, games, edit tx)
+    keep_insurance_rules(before, after, edit tx)
 
     if not tx.skips_proof {
       proved require if validity.is_valid(before) { validity.is_valid(after) }
@@ -268,4 +136,121 @@ pub State is saved_state.Stored {
 
     checks.guard_rule("each player has offers of their own, and is insured on one", are_apart)
   }
+}
+
+// ## The rules about changes
+// Each is defined in rules.stet. `keeps_rule` refuses a change that breaks it, and `proved require`
+// shows that no mutation or job ever does. A helper could do both, but they would all be one claim
+// then, and a proof that failed wouldn't point at its rule.
+
+fn keep_game_rules(before: Games, after: Games, edit tx: saved_state.Tx) {
+  host_sets_up = tx.keeps_rule(
+    "only the host sets up, starts or deletes a game",
+    after.all_changes(before, (_, was, now) => rules.host_sets_up(was, now, tx.user_id)),
+  )
+  proved require host_sets_up
+
+  start_is_final = tx.keeps_rule(
+    "a game that has started stays as it was set up",
+    after.all_changes(before, (_, was, now) => rules.start_is_final(was, now)),
+  )
+  proved require start_is_final
+
+  moves_in_turn = tx.keeps_rule(
+    "moves are made in turn, and never taken back",
+    after.all_changes(before, (_, was, now) => rules.moves_in_turn(was, now, tx.user_id)),
+  )
+  proved require moves_in_turn
+
+  seats_stay_theirs = tx.keeps_rule(
+    "nobody loses their seat before their time is up",
+    after.all_changes(
+      before,
+      (_, was, now) => rules.seats_stay_theirs(was, now, tx.user_id, tx.now),
+    ),
+  )
+  proved require seats_stay_theirs
+
+  clock_is_fair = tx.keeps_rule(
+    "the clock restarts just when a new wait begins",
+    after.all_changes(before, (_, was, now) => rules.clock_is_fair(was, now, tx.now)),
+  )
+  proved require clock_is_fair
+
+  nobody_stalls = tx.keeps_rule(
+    "no change leaves a game waiting past its limit",
+    after.all_changes(before, (_, was, now) => rules.nobody_stalls(was, now, tx.now)),
+  )
+  proved require nobody_stalls
+
+  seating_is_fair = tx.keeps_rule(
+    "people seat themselves, and only the host seats robots or unseats others",
+    after.all_changes(before, (_, was, now) => rules.seating_is_fair(was, now, tx.user_id)),
+  )
+  proved require seating_is_fair
+
+  invitations_last = tx.keeps_rule(
+    "an invitation to a rematch lasts until its guest is removed",
+    after.all_changes(before, (_, was, now) => rules.invitations_last(was, now, tx.user_id)),
+  )
+  proved require invitations_last
+
+  starts_when_ready = tx.keeps_rule(
+    "a game only starts when it's ready",
+    after.all_changes(before, (_, was, now) => rules.starts_when_ready(was, now)),
+  )
+  proved require starts_when_ready
+
+  is_by_a_player = tx.keeps_rule(
+    "only its players change a game",
+    after.all_changes(before, (_, was, now) => rules.is_by_a_player(was, now, tx.user_id)),
+  )
+  proved require is_by_a_player
+}
+
+fn keep_match_rules(before: Games, after: Games, edit tx: saved_state.Tx) {
+  next_games_carry_on = tx.keeps_rule(
+    "a match's next game carries on from its latest",
+    rules.next_games_carry_on(before, after, tx.user_id),
+  )
+  proved require next_games_carry_on
+
+  games_stay_linked =
+    tx.keeps_rule("a game keeps its place in its match", rules.games_stay_linked(before, after))
+  proved require games_stay_linked
+}
+
+fn keep_insurance_rules(before: State, after: State, edit tx: saved_state.Tx) {
+  insured_have_policies = tx.keeps_rule(
+    "nobody counts as insured without a policy",
+    rules.insured_have_policies(before, after),
+  )
+  proved require insured_have_policies
+
+  dealt_at_start = tx.keeps_rule(
+    "offers are dealt at the start, and never change",
+    rules.dealt_at_start(before, after),
+  )
+  proved require dealt_at_start
+
+  insurance_is_locked = tx.keeps_rule(
+    "insurance is never changed or withdrawn",
+    rules.insurance_is_locked(before, after),
+  )
+  proved require insurance_is_locked
+
+  insured_by_holders = tx.keeps_rule(
+    "nobody chooses another's insurance",
+    rules.insured_by_holders(before, after, tx.user_id),
+  )
+  proved require insured_by_holders
+
+  policies_were_offered = tx.keeps_rule(
+    "a player insures a rack that they were offered",
+    rules.policies_were_offered(before, after),
+  )
+  proved require policies_were_offered
+
+  // This is proved too, as part of a valid state.
+  tx.guard_rule("no two players insure the same rack", rules.policies_are_distinct(before, after))
 }
