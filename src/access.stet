@@ -9,6 +9,7 @@ import ../share/grid { Square }
 import ../share/racks { Seat, host_seat }
 import ./codes
 import ./game { Game, Player, robots_job }
+import ./older_rematches
 import ./state { State }
 
 // The user's unfinished games, by id, with the newest first.
@@ -74,13 +75,9 @@ pub fn invited_to(db: State, user_id: Str, code: Str) -> (Text, Game) {
 
 // The user's rematch of a game, and its id. That's the one that they have a seat in, or else the
 // oldest that's waiting for them. There can be several, since someone who was removed from the
-// first, or came too late for it, may host another.
+// first, or came too late for it, may host another. One that an older release saved comes first.
 pub fn rematch_of(db: State, user_id: Str, id: Str, game: Game) -> (Text, Game)? {
-  if game.rematch_code is some(code)
-      and db.games.find(it => it.code, code) is some((next_id, next))
-      and (next.seat_of(user_id) is not none or not next.is_started) {
-    return (next_id, next)
-  }
+  if older_rematches.find(db, user_id, game) is some(older) { return older }
 
   rematches = db.games.all_with_key(it => it.follows, id).to_list()
   rematches.first_where(((_, next)) => next.seat_of(user_id) is not none)

@@ -42,8 +42,7 @@ pub data Game {
   follows: Text? = none,
   invited: List<Text> = [],
 
-  // Older releases saved the rematch's code in the game before it instead. Now this is only kept in
-  // step when that rematch's host asks for a new code.
+  // Only older_rematches.stet uses this. It stays so that saved games still open.
   rematch_code: Text? = none,
 }
   where 1 <= players.size <= max_players,

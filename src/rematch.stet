@@ -60,12 +60,13 @@ export mutation play_again(edit db: State, edit tx: Tx, id: Text) -> Text {
   next_id
 }
 
-// Whether `next_id` is a rematch of `id` that the user has a seat in, or is still invited to.
+// Whether `next_id` is a rematch of `id` that the user has a seat in, or is still invited to. Only
+// one from older_rematches.stet is found by its code.
 spec fn is_theirs(db: State, next_id: Str, id: Str, user_id: Str) -> Bool {
   next = db.games.row(next_id) else return false
-  has_its_code = db.games.row(id)?.rematch_code == next.code
-  is_invited = not next.is_started and (has_its_code or next.invited.has(user_id))
-  (next.follows == id or has_its_code) and (access.is_player(db, user_id, next_id) or is_invited)
+  is_older = db.games.row(id)?.rematch_code == next.code
+  is_invited = not next.is_started and (is_older or next.invited.has(user_id))
+  (next.follows == id or is_older) and (access.is_player(db, user_id, next_id) or is_invited)
 }
 
 // It has the same floor, time limit and robots, and is a match if the last was. The same people are

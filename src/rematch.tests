@@ -210,6 +210,16 @@ test "a rematch that an older release saved is still found, even with a new code
   }
 }
 
+test "a stranger's new code leaves alone a game that has their old one for its rematch" {
+  var evening = after_a_game()
+  saved_state.act_as(edit evening.tx, "mal")
+  id = seats.host(edit evening.db, edit evening.tx, "Monday")
+  code = evening.db.games.get(id)?.code
+  _ = evening.db.games.update("friday", game => { game.rematch_code = code })
+  seats.change_code(edit evening.db, edit evening.tx, id)
+  expect evening.db.games.get("friday")?.rematch_code == code
+}
+
 // A player who asks goes back to their seat. Without one, they join the oldest rematch that hasn't
 // started and that they weren't removed from, and only otherwise host another.
 test "whatever has happened since the crash, each player is led to the right rematch" (

@@ -7,6 +7,7 @@ import ./access
 import ./account
 import ./codes
 import ./game { Game, GameName, Player }
+import ./older_rematches
 import ./state { State }
 
 // This keeps the list of one's games short enough to read, and to send.
@@ -114,13 +115,7 @@ export mutation change_code(edit db: State, edit tx: Tx, id: Text) {
   var game = access.to_set_up(db, tx.user_id, id)
   old_code = replace(edit game.code, codes.from_secret(tx.new_id()))
   if game.code == old_code { panic("one draw in a trillion repeats the code") }
-
-  // A rematch that an older release saved is only found by the code that the last game has for it.
-  if db.games.find(it => it.rematch_code, old_code) is some((last_id, last))
-      and last.seat_of(tx.user_id) is not none {
-    db.games.put(last_id, Game { ..last, rematch_code: game.code })
-  }
-
+  older_rematches.follow_new_code(edit db, tx.user_id, old_code, game.code)
   db.games.put(id, game)
 }
 

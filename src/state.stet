@@ -24,7 +24,7 @@ pub data GameIndexes {
   open: store.Index<Text>,      // by player
   finished: store.Index<Text>,  // by player
   follows: store.Index<Text>,
-  rematch_code: store.Index<Text>,
+  rematch_code: store.Index<Text>,  // only for older_rematches.stet
   robot_due: store.Due,
 }
 
@@ -40,7 +40,7 @@ pub GameIndexes is store.Indexes<Text, Game> {
 
     @code.add_unique(game.code)
     if game.follows is some(last_id) { @follows.add(last_id) }
-    if game.rematch_code is some(code) { @rematch_code.add_unique(code) }
+    if game.rematch_code is some(code) { @rematch_code.add_unique(code) }  // older rematches
     @robot_due.add(game.robot_due())
 
     // A match is listed and counted once, by its latest game.
