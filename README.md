@@ -91,8 +91,9 @@ In short, it's proved that the collapse and the scores follow the rules, that no
 changes a policy, and that none of the game's calls tells you another's policy before the crash. Accounts
 and the page are only tested. Each topic below gives the details, in up to three strengths:
 
-- What's *proved* holds for every input, and a rule about what's saved holds for every route and job. The
-  proofs take Stet's store and sign-in on trust, and say nothing of a call that stops on an internal error.
+- What's *proved* holds for every input, and a limit on who may change a saved game, or how, holds for
+  every route and job. The proofs are about the game's rules and the server. They take Stet's store and
+  sign-in on trust, and say nothing of a call that stops on an internal error.
 - What's *checked* is tested by the server on every call, which fails if it's false.
 - What's *only tested* holds in the cases that the tests try. They have several people act at once, lose
   replies, restart the server, and call it as a stranger and as an admin.
@@ -182,7 +183,7 @@ It's only tested that the rest of the page sends nothing when you ask.
 
 ### Matches
 
-Everything above holds in each game of a match, and these are proved too:
+What's proved of the scores, insurance and turns holds in each game of a match. These are proved too:
 
 - Any of a match's players can go on from any crash but its last, and nobody else can. That starts the
   next game if there's none yet, and otherwise changes nothing. No game starts before the one before it
@@ -222,9 +223,9 @@ or the insurance breaks the rules about offers above.
 
 ### Accounts and the page
 
-These are only tested. That includes what the page passes to the rules and what it draws, "Hide", the
-keyboard's focus and finding the code in a link. No browser but Chromium has been tried, and no real
-screen reader. Three things are also tested by scripts in Chromium:
+Accounts and the page are only tested. That includes what the page passes to the rules and what it draws,
+"Hide", the keyboard's focus and finding the code in a link. No browser but Chromium has been tried, and no
+real screen reader. Three things are also tested by scripts in Chromium:
 
 - A hidden rack stays hidden. Scripts watch each frame of a load that's slow, cut short or the first after
   a browser's crash. What the server draws has to be the same whichever rack was insured, and so does the
